@@ -1,0 +1,34 @@
+// The frame that every page shares, and the page for a failure.
+import error
+import markup
+import server/http { Request, Response }
+import server/page
+
+const style: Html = embed "style.html"
+
+pub fn respond(title: Str, content: Html, status: u16 = 200) -> Response {
+  html: Html = """
+    <!doctype html>
+    <html lang="en">
+    <meta charset="utf-8">
+    <meta name="viewport" content="width=device-width, initial-scale=1">
+    <title>{title}</title>
+    {style}
+    <header><nav>
+    <a href="/">Overlay catalog</a>
+    </nav></header>
+    <main>
+    <h1>{title}</h1>
+    {content}
+    </main>
+    </html>
+    """
+
+  // Any upload can change a verdict, so a browser has to ask again each time.
+  page.html(status, html).header("cache-control", "no-cache")
+}
+
+pub fn error_page(_: Request, failure: error.Error) -> Response {
+  title = if failure.status == 404 { "Not found" } else { "That didn't work" }
+  respond(title, "<p>{failure.public_message()}</p>", failure.status)
+}

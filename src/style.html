@@ -1,0 +1,9 @@
+<style>
+  body { font: 16px/1.5 system-ui, sans-serif; margin: 0; color: #1d2622; background: #fbfcfb; }
+  header { background: #14452f; padding: 0.75rem 1.5rem; }
+  header a { color: #fff; margin-right: 1.25rem; text-decoration: none; }
+  header a:first-child { font-weight: 700; }
+  main { padding: 0.5rem 1.5rem 3rem; overflow-wrap: anywhere; }
+  p { max-width: 46rem; }
+  a { color: #0b5cad; }
+</style>
