@@ -1,0 +1,116 @@
+// Reads the site's text format, which README.md describes. A file is read whole or not at all.
+must only panic explicitly
+
+import ./description { Description, Kind, Name, max_name_size }
+
+pub const max_names = 2_000
+pub const max_title_chars = 200
+const byte_order_mark = "\u{FEFF}"
+
+pub data Parsed { kind: Kind, name: Name, description: Description }
+
+pub type Problem =
+  | not_text
+  | control_character
+  | no_heading
+  | bad_heading
+  | second_heading
+  | unknown_keyword(Text)
+  | bad_name(Text)
+  | no_names
+  | too_many_names
+  | bad_title
+  | second_title
+
+// The first problem in a file. Lines count from 1.
+pub data Invalid { line: Int, problem: Problem }
+
+pub fn Problem.explanation(self) -> Text {
+  match self {
+    :not_text => "this isn't UTF-8 text."
+    :control_character => "it has a control character."
+    :no_heading => "a file has to begin with “board NAME” or “overlay NAME”."
+    :bad_heading => "a board or an overlay has exactly one name."
+    :second_heading => "a file describes only one board or overlay."
+    :unknown_keyword(word) => "“{word}” isn't one of title, label, claim and ref."
+    :bad_name(word) => "“{word}” isn't a name. A name has up to {max_name_size} letters, digits, "
+      + "dots, dashes and underscores, and begins with a letter or a digit."
+    :no_names => "it needs at least one name."
+    :too_many_names => "a file can have at most {max_names} labels, claims and references in all."
+    :bad_title => "a title has 1 to {max_title_chars} characters."
+    :second_title => "a file has only one title."
+  }
+}
+
+pub fn parse(file: [u8]) -> Parsed {
+  content = file.strip_prefix(byte_order_mark) else file
+  var parsed: Parsed? = none
+  for index, bytes in content.split('\n').list() {
+    read_line(edit parsed, bytes.strip_suffix("\r") else bytes) catch problem {
+      fail Invalid { line: index + 1, problem }
+    }
+  }
+
+  parsed else fail Invalid { line: 1, problem: :no_heading }
+}
+
+// `parsed` is none until the heading has been read.
+fn read_line(edit parsed: Parsed?, bytes: [u8]) {
+  line = bytes.utf8() else fail Problem.not_text
+
+  // An editor may show one of these as a line break, and then a comment could hide a claim.
+  if line.chars.any(char => char != '\t' and char.is_unsafe_to_print()) {
+    fail Problem.control_character
+  }
+
+  words = words_before_comment(line)
+  keyword = words.first() else return
+  if edit parsed is some(so_far) {
+    read_statement(edit so_far.description, keyword, words[1..])
+  } else {
+    kind = Kind.from_name(keyword) else fail Problem.no_heading
+    [_, name] = words else fail Problem.bad_heading
+    parsed = Parsed { kind, name: read_name(name), description: Description {} }
+  }
+}
+
+// A # inside a word doesn't begin a comment, so `claim gpio#4 uart0` can't quietly lose uart0.
+fn words_before_comment(line: Str) -> List<Str> {
+  var words = line.words().list()
+  if words.find_where(word => word.starts_with("#")) is some(comment) { words.truncate(comment) }
+  words
+}
+
+fn read_statement(edit description: Description, keyword: Str, words: [Str]) {
+  match keyword {
+    "label" => add_names(edit description.labels, words)
+    "claim" => add_names(edit description.pin_groups, words)
+    "ref" => add_names(edit description.references, words)
+    "title" => set_title(edit description, words.join(" "))
+    "board" | "overlay" => fail Problem.second_heading
+    else => fail Problem.unknown_keyword(excerpt(keyword))
+  }
+
+  name_count = description.labels.size + description.pin_groups.size + description.references.size
+  if name_count > max_names { fail Problem.too_many_names }
+}
+
+fn set_title(edit description: Description, title: Str) {
+  if not description.title.is_empty() { fail Problem.second_title }
+  if not (1 <= title.char_count() <= max_title_chars) { fail Problem.bad_title }
+  description.title = title
+}
+
+fn add_names(edit names: Set<Name>, words: [Str]) {
+  if words.is_empty() { fail Problem.no_names }
+  for word in words { names.add(read_name(word)) }
+}
+
+fn read_name(word: Str) -> Name {
+  Name.of(word.lower_ascii()) else fail Problem.bad_name(excerpt(word))
+}
+
+// Shortens a word that's quoted in a message.
+fn excerpt(word: Str) -> Text {
+  if word.size > 80 { "{word.first_bytes(80)}…" } else { word }
+}
