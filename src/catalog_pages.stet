@@ -5,7 +5,7 @@ import server/verbs { Verbs }
 import ./layout
 import ./state { database }
 
-pub fn add_routes(edit router: http.Router<()>) { router.read("GET /", home) }
+pub fn add_routes(edit router: http.Router<Text>) { router.read("GET /", home) }
 
 fn home(_: Anyone) -> Response {
   state = database.state()

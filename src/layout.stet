@@ -16,6 +16,7 @@ pub fn respond(title: Str, content: Html, status: u16 = 200) -> Response {
     {style}
     <header><nav>
     <a href="/">Overlay catalog</a>
+    <a href="/contribute">Contribute</a>
     </nav></header>
     <main>
     <h1>{title}</h1>

@@ -6,28 +6,40 @@ import system
 import server/auth
 import server/config
 import server/http
+import server/members
 import server/saved_state
+import ./accounts
 import ./catalog_pages
+import ./contribute_page
 import ./layout
 import ./state { database }
 
-fn add_routes(edit router: http.Router<()>) { catalog_pages.add_routes(edit router) }
+fn add_routes(edit router: http.Router<Text>) {
+  accounts.add_routes(edit router)
+  catalog_pages.add_routes(edit router)
+  contribute_page.add_routes(edit router)
+}
+
+fn sign_in(request: http.SignInRequest) -> auth.SignIn<Text> {
+  members.identify_caller(request, database.members())
+}
 
 fn main() {
   system.private_file_modes()  // so that this machine's other users can't read what it saves
   host = settings.host("HOST") else "127.0.0.1"
   port = settings.port("PORT") else 8080
   http_config = http.Config { max_body: 65_536 }
+  store_options = saved_state.Options { members: members.Options { token_transport: :cookie } }
 
   // Check the settings first, since opening the data may upgrade it, and that can't be undone.
   http_config.validate(host)
-  with saved_state.Store = database.open() {
+  with saved_state.Store = database.open(store_options) {
     cores.each(config.core_count(port), _ => {
       http.serve(
         host,
         port,
         http_config,
-        auth.no_sign_in,
+        sign_in,
         layout.error_page,
         add_routes,
         store: database.upkeep(),

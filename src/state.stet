@@ -15,5 +15,7 @@ pub const database = saved_state.Database<State>.new()
 pub fn State.count(self, kind: Kind) -> Int { @entries.count_under(kind.name) }
 
 pub State is saved_state.Stored {
+  keeps_members = true
+
   fn rules(_before: State, _after: State, edit _tx: Tx) {}
 }

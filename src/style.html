@@ -6,4 +6,7 @@
   main { padding: 0.5rem 1.5rem 3rem; overflow-wrap: anywhere; }
   p { max-width: 46rem; }
   a { color: #0b5cad; }
+  label { display: block; margin: 0.5rem 0; }
+  label input { display: block; }
+  input, button { font: inherit; padding: 0.25rem 0.6rem; }
 </style>
