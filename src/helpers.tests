@@ -1,5 +1,9 @@
 // What the tests of the whole server share. They run it on a simulated network, disk and clock.
-import server/scenarios { TestClient, anonymous, as_user }
+import multipart
+import server/scenarios { Reply, TestClient, anonymous, as_user }
+import ./main
+
+pub fn with_server(scene: fn()) { scenarios.run(main.main, scene) }
 
 pub fn sign_up(name: Str) -> TestClient {
   as_user(name).with_login(anonymous().post("/join", "name={name}&password={name}+password", :form))
@@ -8,4 +12,14 @@ pub fn sign_up(name: Str) -> TestClient {
 pub fn log_in(name: Str) -> TestClient {
   as_user(name)
     .with_login(anonymous().post("/login", "name={name}&password={name}+password", :form))
+}
+
+// Sends a file as a browser's upload form does.
+pub fn upload_file(client: TestClient, content: [u8], field: Str = "file") -> Reply {
+  form = multipart.encode([:file(field, "part.txt", "text/plain", content)]) catch _ {
+    panic("the form can't be encoded")
+  }
+
+  client.with_header("content-type", form.content_type)
+    .call_with_bytes("POST", "/upload", form.body)
 }

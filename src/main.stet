@@ -13,18 +13,20 @@ import ./catalog_pages
 import ./contribute_page
 import ./layout
 import ./state { database }
+import ./uploads
 
 fn add_routes(edit router: http.Router<Text>) {
   accounts.add_routes(edit router)
   catalog_pages.add_routes(edit router)
   contribute_page.add_routes(edit router)
+  uploads.add_routes(edit router)
 }
 
 fn sign_in(request: http.SignInRequest) -> auth.SignIn<Text> {
   members.identify_caller(request, database.members())
 }
 
-fn main() {
+pub fn main() {
   system.private_file_modes()  // so that this machine's other users can't read what it saves
   host = settings.host("HOST") else "127.0.0.1"
   port = settings.port("PORT") else 8080

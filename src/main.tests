@@ -1,10 +1,8 @@
 // These tests run the real server on a simulated network, disk and clock.
 import server/scenarios { anonymous }
-import ./helpers { log_in, sign_up }
+import ./helpers { log_in, sign_up, with_server }
 
 with scenarios
-
-fn with_server(scene: fn()) { scenarios.run(main, scene) }
 
 test "a new catalog is empty" {
   with_server(() => {

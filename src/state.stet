@@ -1,21 +1,62 @@
 // The stored catalog, and the rules that every change to it has to pass.
+import error
+import server/attachments
 import server/saved_state { Tx }
 import server/store
 import ./description { Description, Kind }
+import ./parser { Parsed }
 
-// A board or an overlay in the catalog.
-pub data Entry { description: Description }
+// A board or an overlay in the catalog. `description` is what was read from `file`, and `owner` is
+// the id of the member who uploaded it.
+pub data Entry { description: Description, file: attachments.File, owner: Text, uploaded: Moment }
 
-// An entry's key is its kind's name, and then its own.
-pub type State { pub entries: store.Table<(Text, Text), Entry> = store.Table() }
+// An entry's kind, and then its name.
+pub type Key = (Text, Text)
+
+pub data EntryIndexes { owner: store.Index<Text> }
+
+pub EntryIndexes is store.Indexes<Key, Entry> {
+  fn add_keys(edit self, _key: Key, entry: Entry) { @owner.add(entry.owner) }
+}
+
+pub type State { entries: store.Table<Key, Entry, store.InMemory, EntryIndexes> = store.Table() }
 pub State is store.Tables
 
 pub const database = saved_state.Database<State>.new()
 
 pub fn State.count(self, kind: Kind) -> Int { @entries.count_under(kind.name) }
 
+pub fn State.names_owned_by(self, owner: Str, kind: Kind) -> List<Text> {
+  @entries.all_with_key(it => it.owner, owner).under(kind.name).keys().map(((_, name)) => name)
+}
+
+// Adds an entry, or replaces the contributor's own one of that name.
+pub fn State.save(edit self, tx: Tx, parsed: Parsed, file: attachments.File) {
+  key: Key = (parsed.kind.name, parsed.name)
+  if @entries.get(key) is some(existing) and existing.owner != tx.user_id {
+    fail error.conflict("Another contributor has that name. Choose another in the file.")
+  }
+
+  entry = Entry { description: parsed.description, file, owner: tx.user_id, uploaded: tx.now }
+  @entries.put(key, entry)
+}
+
 pub State is saved_state.Stored {
   keeps_members = true
+  keeps_files = true
 
-  fn rules(_before: State, _after: State, edit _tx: Tx) {}
+  fn rules(before: State, after: State, edit tx: Tx) {
+    State { entries } = after  // A new table won't compile until it's listed here.
+
+    only_own_entries = entries.all_old_rows(before.entries, entry => entry.owner == tx.user_id)
+      and entries.all_new_values(before.entries, entry => entry.owner, id => id == tx.user_id)
+    kept_only_own = tx.keeps_rule("a contributor changes only their own entries", only_own_entries)
+    proved require kept_only_own
+
+    tx.guard_rule(
+      "a contributor has at most 1,000 entries",
+      entries.count_by(it => it.owner, tx.user_id) <= 1_000,
+      message: "You already have 1,000 files in the catalog, which is the limit.",
+    )
+  }
 }

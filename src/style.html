@@ -9,4 +9,5 @@
   label { display: block; margin: 0.5rem 0; }
   label input { display: block; }
   input, button { font: inherit; padding: 0.25rem 0.6rem; }
+  pre { background: #edf1ee; padding: 0.75rem; max-width: 44rem; overflow-x: auto; }
 </style>

@@ -1,0 +1,32 @@
+// These tests break each rule in `State.rules` on purpose, which the routes never do.
+
+// Whether the rules let `user_id` make this edit, in a catalog where Ann has the board "0".
+fn is_allowed(user_id: Str, make_edit: fn(edit State)) -> Bool {
+  var before = State {}
+  put_board(edit before, "ann", 0)
+  var after = copy before, tx = saved_state.fake_tx(user_id, Moment.epoch())
+  make_edit(edit after)
+  saved_state.run_rules(before, after, edit tx)
+  tx.broken_rule is none
+}
+
+fn put_board(edit state: State, owner: Str, number: Int, title: Str = "") {
+  file = attachments.fake_file()
+  entry = Entry { description: Description { title }, file, owner, uploaded: Moment.epoch() }
+  state.entries.put(("board", "{number}"), entry)
+}
+
+test "a contributor changes only their own entries" {
+  expect is_allowed("ann", state => put_board(edit state, "ann", 0, "New"))
+  expect is_allowed("ann", state => state.entries.remove(("board", "0")))
+  expect is_allowed("bo", state => put_board(edit state, "bo", 1))
+
+  expect not is_allowed("bo", state => put_board(edit state, each("ann", "bo"), 0, "New"))
+  expect not is_allowed("bo", state => state.entries.remove(("board", "0")))
+  expect not is_allowed("bo", state => put_board(edit state, "ann", 1))
+}
+
+test "a contributor has at most 1,000 entries" {
+  expect is_allowed("ann", state => for i in 1..1_000 { put_board(edit state, "ann", i) })
+  expect not is_allowed("ann", state => for i in 1..1_001 { put_board(edit state, "ann", i) })
+}

@@ -1,0 +1,78 @@
+// Takes a contributor's file into the catalog.
+import error
+import markup
+import multipart
+import server/attachments
+import server/http { Response, SignedIn }
+import server/rules
+import server/verbs { Verbs }
+import ./layout
+import ./parser
+import ./state { database }
+
+const max_file_bytes = 256 << 10
+const max_form_overhead = 16 << 10
+
+pub fn add_routes(edit router: http.Router<Text>) {
+  router.with(http.Options { max_body: max_file_bytes + max_form_overhead }, group => {
+    group.write("POST /upload", upload)
+  })
+}
+
+fn upload(caller: SignedIn<Text>, form: multipart.Form) -> Response {
+  sent = form.file("file") else fail error.bad_request("Choose a file to upload.")
+  if sent.content.size > max_file_bytes { fail error.new(413, "A file can be 256 KiB at most.") }
+
+  accept(caller, sent.content) catch parser.Invalid(invalid) { refusal_page(invalid) }
+}
+
+fn accept(caller: SignedIn<Text>, content: [u8]) -> Response {
+  // Nothing is stored until this very file has been parsed.
+  claim before attachments.create_many(_, _, _, files, _, _) {
+    files.size == 1 and parser.parse(files[0]) returned _
+  }
+
+  parsed = parser.parse(content)
+  attachments.create_many(
+    rules.caller(caller),
+    caller.id,
+    database.upload_folder(),
+    [content],
+    database,
+    (state, tx, files) => state.save(tx, parsed, files[0]),
+  )
+
+  http.redirect("/contribute")
+}
+
+fn refusal_page(invalid: parser.Invalid) -> Response {
+  content: Html = """
+    <p>Line {invalid.line}: {invalid.problem.explanation()}</p>
+    <p>Nothing was saved. Fix the file, and upload it again.</p>
+    {upload_form()}
+    """
+
+  layout.respond("The file was refused", content, 422)
+}
+
+const example = """
+  overlay rtc-hat   # or: board NAME
+  title Real-time clock
+  label rtc         # labels that it declares
+  claim gpio4       # pin groups that it claims
+  ref i2c1 gpio     # labels that it needs
+  """
+
+pub fn upload_form() -> Html {
+  """
+    <h2>Upload a board or an overlay</h2>
+    <form method="post" action="/upload" enctype="multipart/form-data">
+    <label>File <input type="file" name="file" required></label>
+    <button>Upload</button>
+    </form>
+    <p>A file is plain text, like this. Only its first line is required, and you can repeat
+    <code>label</code>, <code>claim</code> and <code>ref</code>. If you already have a file with
+    the same first line, this one replaces it.</p>
+    <pre>{example}</pre>
+    """
+}
