@@ -1,11 +1,25 @@
 // The pages for browsing the catalog.
 import markup
-import server/http { Anyone, Response }
+import time
+import server/attachments
+import server/http { Anyone, Request, Response }
 import server/verbs { Verbs }
+import ./description { Kind, Name }
 import ./layout
+import ./links
 import ./state { database }
 
-pub fn add_routes(edit router: http.Router<Text>) { router.read("GET /", home) }
+const list_page_size = 200
+
+pub fn add_routes(edit router: http.Router<Text>) {
+  router.read("GET /", home)
+  router.read("GET /boards", (_: Anyone, start: Start) => list(:board, start))
+  router.read("GET /overlays", (_: Anyone, start: Start) => list(:overlay, start))
+  router.read("GET /boards/:name", (_: Anyone, name: Str) => show(:board, name))
+  router.read("GET /overlays/:name", (_: Anyone, name: Str) => show(:overlay, name))
+  router.stream("GET /boards/:name/file", download_board)
+  router.stream("GET /overlays/:name/file", download_overlay)
+}
 
 fn home(_: Anyone) -> Response {
   state = database.state()
@@ -13,8 +27,71 @@ fn home(_: Anyone) -> Response {
   overlays = state.count(:overlay).with_noun("overlay", "overlays")
   content: Html = """
     <p>Find out which overlays work with which boards, before you solder anything.</p>
-    <p>The catalog has {boards} and {overlays}.</p>
+    <p>The catalog has <a href="/boards">{boards}</a> and <a href="/overlays">{overlays}</a>.</p>
     """
 
   layout.respond("Overlay catalog", content)
+}
+
+data Start is http.Query { from: Text = "" }
+
+fn list(kind: Kind, start: Start) -> Response {
+  state = database.state()
+  listing = state.listing(kind, start.from, list_page_size)
+  if listing.names.is_empty() {
+    return layout.respond(kind.heading, "<p>There are none here.</p>")
+  }
+
+  items =
+    listing.names.map(name => list_item(kind, name, state.entry(kind, name).description.title))
+  var content: Html = "<ul>{items}</ul>"
+  if listing.next is some(next) {
+    content.add("<p><a rel='next' href='/{kind.plural}?from={next}'>More {kind.plural}</a></p>")
+  }
+
+  layout.respond(kind.heading, content)
+}
+
+fn list_item(kind: Kind, name: Str, title: Str) -> Html {
+  "<li>{links.named(kind, name)} {title}</li>"
+}
+
+fn show(kind: Kind, name: Str) -> Response {
+  entry = database.state().entry(kind, name)
+  description = entry.description
+  contributor = database.members().get(entry.owner) else panic("accounts are never removed")
+  content: Html = """
+    <p class="title">{description.title}</p>
+    <p>Uploaded by {contributor.name} on {time.format(entry.uploaded).first_bytes(10)}.
+    <a href="{links.file(kind, name)}">Download the file</a>.</p>
+    <h2>Labels that it declares</h2>
+    {name_list(description.labels)}
+    <h2>Pin groups that it claims</h2>
+    {name_list(description.pin_groups)}
+    <h2>Labels that it refers to</h2>
+    {name_list(description.references)}
+    """
+
+  layout.respond("The {kind.name} {name}", content)
+}
+
+fn name_list(names: Set<Name>) -> Html {
+  if names.is_empty() { return "<p>None.</p>" }
+
+  items = names.map<Html>(name => "<li><code>{name}</code></li>")
+  "<ul class='names'>{items}</ul>"
+}
+
+fn download_board(_: Anyone, edit out: http.Stream, name: Str, request: Request) {
+  download(:board, name, request, edit out)
+}
+
+fn download_overlay(_: Anyone, edit out: http.Stream, name: Str, request: Request) {
+  download(:overlay, name, request, edit out)
+}
+
+fn download(kind: Kind, name: Str, request: Request, edit out: http.Stream) {
+  file = database.state().entry(kind, name).file
+  media_type = "text/plain; charset=utf-8"
+  attachments.send(request, database.upload_folder(), file, media_type, "{name}.txt", edit out)
 }

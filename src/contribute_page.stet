@@ -6,6 +6,7 @@ import server/verbs { Verbs }
 import ./accounts
 import ./description { Kind }
 import ./layout
+import ./links
 import ./state { database }
 import ./uploads
 
@@ -23,8 +24,8 @@ fn show(visitor: IfSignedIn<Text>) -> Response {
 fn own_list(kind: Kind, names: [Text]) -> Html {
   if names.is_empty() { return "" }
 
-  items = names.map(name => own_item(name))
+  items = names.map(name => own_item(kind, name))
   "<h2>Your {kind.plural}</h2><ul>{items}</ul>"
 }
 
-fn own_item(name: Str) -> Html { "<li>{name}</li>" }
+fn own_item(kind: Kind, name: Str) -> Html { "<li>{links.named(kind, name)}</li>" }

@@ -23,3 +23,7 @@ pub fn upload_file(client: TestClient, content: [u8], field: Str = "file") -> Re
   client.with_header("content-type", form.content_type)
     .call_with_bytes("POST", "/upload", form.body)
 }
+
+pub fn publish(client: TestClient, files: [Text]) {
+  for file in files { expect upload_file(client, file).status() == 303 }
+}

@@ -16,6 +16,8 @@ pub fn respond(title: Str, content: Html, status: u16 = 200) -> Response {
     {style}
     <header><nav>
     <a href="/">Overlay catalog</a>
+    <a href="/boards">Boards</a>
+    <a href="/overlays">Overlays</a>
     <a href="/contribute">Contribute</a>
     </nav></header>
     <main>

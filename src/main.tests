@@ -6,7 +6,7 @@ with scenarios
 
 test "a new catalog is empty" {
   with_server(() => {
-    expect anonymous().get("/").contains("0 boards and 0 overlays")
+    expect anonymous().get("/").contains(each(">0 boards<", ">0 overlays<"))
   })
 }
 

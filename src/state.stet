@@ -26,6 +26,21 @@ pub const database = saved_state.Database<State>.new()
 
 pub fn State.count(self, kind: Kind) -> Int { @entries.count_under(kind.name) }
 
+// Fails with 404 if there's no such entry.
+pub fn State.entry(self, kind: Kind, name: Str) -> Entry {
+  @entries.get((kind.name, name)) else fail error.not_found("The catalog has no such {kind}.")
+}
+
+// Some names in alphabetical order, and the one that follows them.
+pub data Listing { names: List<Text>, next: Text? }
+
+pub fn State.listing(self, kind: Kind, from: Str, limit: Size) -> Listing {
+  rows = @entries.all().under(kind.name).from((kind.name, from)).limit(limit + 1)
+  var names = rows.keys().map(((_, name)) => name)
+  next = if names.size > limit { names.pop() } else { none }
+  Listing { names, next }
+}
+
 pub fn State.names_owned_by(self, owner: Str, kind: Kind) -> List<Text> {
   @entries.all_with_key(it => it.owner, owner).under(kind.name).keys().map(((_, name)) => name)
 }

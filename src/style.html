@@ -10,4 +10,7 @@
   label input { display: block; }
   input, button { font: inherit; padding: 0.25rem 0.6rem; }
   pre { background: #edf1ee; padding: 0.75rem; max-width: 44rem; overflow-x: auto; }
+  .title { font-size: 1.2rem; }
+  .names { display: flex; flex-wrap: wrap; gap: 0.4rem; list-style: none; padding: 0; }
+  .names li { background: #edf1ee; border-radius: 4px; padding: 0 0.5rem; }
 </style>

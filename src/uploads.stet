@@ -7,6 +7,7 @@ import server/http { Response, SignedIn }
 import server/rules
 import server/verbs { Verbs }
 import ./layout
+import ./links
 import ./parser
 import ./state { database }
 
@@ -42,7 +43,7 @@ fn accept(caller: SignedIn<Text>, content: [u8]) -> Response {
     (state, tx, files) => state.save(tx, parsed, files[0]),
   )
 
-  http.redirect("/contribute")
+  http.redirect(links.entry(parsed.kind, parsed.name))
 }
 
 fn refusal_page(invalid: parser.Invalid) -> Response {

@@ -11,7 +11,7 @@ test "an uploaded file joins the catalog, and uploading it again replaces it" {
       expect upload_file(ann, file).status() == 303
     }
 
-    expect anonymous().get("/").contains("1 board and 2 overlays")
+    expect anonymous().get("/").contains(each(">1 board<", ">2 overlays<"))
     expect ann.get("/contribute").contains(">rtc-hat<")
     expect not sign_up("bo").get("/contribute").contains("<h2>Your")
   })
