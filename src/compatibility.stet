@@ -4,6 +4,9 @@
 // stack with one overlay.
 import ./description { Description, Name }
 
+// It's frozen so that many stacks can share it without a copy.
+pub type Layer = Frozen<Description>
+
 // The layer at `position` refers to a label that it can't reach.
 pub data Unresolved { position: Size, label: Name }
 
@@ -15,17 +18,17 @@ pub data Verdict { unresolved: List<Unresolved>, contested: List<Contested> }
 pub fn Verdict.is_compatible(self) -> Bool { @unresolved.is_empty() and @contested.is_empty() }
 
 // The label is on the board, or on an overlay that's earlier than `position`.
-spec fn resolves(layers: [Description], position: Int, label: Name) -> Bool {
+spec fn resolves(layers: [Layer], position: Int, label: Name) -> Bool {
   any at in 0..layers.size { (at == 0 or at < position) and layers[at].labels.has(label) }
 }
 
-spec fn all_references_resolve(layers: [Description]) -> Bool {
+spec fn all_references_resolve(layers: [Layer]) -> Bool {
   every at in 0..layers.size {
     every label in layers[at].references { resolves(layers, at, label) }
   }
 }
 
-spec fn no_pin_group_is_shared(layers: [Description]) -> Bool {
+spec fn no_pin_group_is_shared(layers: [Layer]) -> Bool {
   every later in 0..layers.size {
     every group in layers[later].pin_groups {
       every earlier in 0..later { not layers[earlier].pin_groups.has(group) }
@@ -34,7 +37,7 @@ spec fn no_pin_group_is_shared(layers: [Description]) -> Bool {
 }
 
 // Every one of these references is unresolved, and no unresolved one is left out.
-spec fn are_the_unresolved(reasons: [Unresolved], layers: [Description]) -> Bool {
+spec fn are_the_unresolved(reasons: [Unresolved], layers: [Layer]) -> Bool {
   are_true = every reason in reasons {
     reason.position < layers.size
       and layers[reason.position].references.has(reason.label)
@@ -52,7 +55,7 @@ spec fn are_the_unresolved(reasons: [Unresolved], layers: [Description]) -> Bool
 }
 
 // Every one of these claims is contested, and no contested one is left out.
-spec fn are_the_contested(reasons: [Contested], layers: [Description]) -> Bool {
+spec fn are_the_contested(reasons: [Contested], layers: [Layer]) -> Bool {
   are_true = every reason in reasons {
     reason.holder < reason.position < layers.size
       and layers[reason.holder].pin_groups.has(reason.pin_group)
@@ -69,7 +72,7 @@ spec fn are_the_contested(reasons: [Contested], layers: [Description]) -> Bool {
   are_true and are_complete
 }
 
-pub fn judge(layers: [Description]) -> Verdict {
+pub fn judge(layers: [Layer]) -> Verdict {
   // The harm: someone solders a stack that has a dangling reference or two users of one pin group.
   claim if result.is_compatible() { all_references_resolve(layers) }
   claim if result.is_compatible() { no_pin_group_is_shared(layers) }
@@ -85,7 +88,7 @@ pub fn judge(layers: [Description]) -> Verdict {
   Verdict { unresolved: find_unresolved(layers), contested: find_contested(layers) }
 }
 
-fn find_unresolved(layers: [Description]) -> List<Unresolved> {
+fn find_unresolved(layers: [Layer]) -> List<Unresolved> {
   claim are_the_unresolved(result, layers)
 
   var found = List<Unresolved>()
@@ -102,7 +105,7 @@ fn find_unresolved(layers: [Description]) -> List<Unresolved> {
   found
 }
 
-fn find_contested(layers: [Description]) -> List<Contested> {
+fn find_contested(layers: [Layer]) -> List<Contested> {
   claim are_the_contested(result, layers)
 
   var found = List<Contested>()

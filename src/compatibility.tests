@@ -1,5 +1,9 @@
-fn layer(labels: [Name] = [], claims: [Name] = [], needs: [Name] = []) -> Description {
-  Description { labels: Set.of(labels), pin_groups: Set.of(claims), references: Set.of(needs) }
+fn layer(labels: [Name] = [], claims: [Name] = [], needs: [Name] = []) -> Layer {
+  Frozen.of(Description {
+    labels: Set.of(labels),
+    pin_groups: Set.of(claims),
+    references: Set.of(needs),
+  })
 }
 
 test "a reference resolves to a label on the board" {

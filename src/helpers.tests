@@ -27,3 +27,26 @@ pub fn upload_file(client: TestClient, content: [u8], field: Str = "file") -> Re
 pub fn publish(client: TestClient, files: [Text]) {
   for file in files { expect upload_file(client, file).status() == 303 }
 }
+
+// The verdict that a pairing's or a stack's page shows, and then each line of its reasons.
+pub fn shown_on(path: Str) -> List<Text> {
+  reply = anonymous().get(path)
+  expect reply.status() == 200
+  verdict = between(between(reply.body, `<p class="verdict `, "/p>"), ">", "<")
+  ["{verdict}"] + reasons_in(reply.body)
+}
+
+pub fn reasons_in(html: Str) -> List<Text> {
+  reasons = between(html, "<div class='reasons'>", "</div>")
+  lines = reasons.replace("</b>", "\n").replace("</li>", "\n").lines()
+  lines.map(line => without_tags(line)).filter(line => not line.is_empty())
+}
+
+pub fn between(text: Str, start: Str, end: Str) -> Text {
+  rest = text.cut_text(start).1 else panic("the page lacks something")
+  rest.cut_text(end).0
+}
+
+fn without_tags(html: Str) -> Text {
+  html.split('<').map(piece => "{piece.cut('>').1 else piece}").join("")
+}

@@ -12,6 +12,7 @@ import ./accounts
 import ./catalog_pages
 import ./contribute_page
 import ./layout
+import ./stack_pages
 import ./state { database }
 import ./uploads
 
@@ -19,6 +20,7 @@ fn add_routes(edit router: http.Router<Text>) {
   accounts.add_routes(edit router)
   catalog_pages.add_routes(edit router)
   contribute_page.add_routes(edit router)
+  stack_pages.add_routes(edit router)
   uploads.add_routes(edit router)
 }
 

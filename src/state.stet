@@ -8,7 +8,12 @@ import ./parser { Parsed }
 
 // A board or an overlay in the catalog. `description` is what was read from `file`, and `owner` is
 // the id of the member who uploaded it.
-pub data Entry { description: Description, file: attachments.File, owner: Text, uploaded: Moment }
+pub data Entry {
+  description: Frozen<Description>,
+  file: attachments.File,
+  owner: Text,
+  uploaded: Moment,
+}
 
 // An entry's kind, and then its name.
 pub type Key = (Text, Text)
@@ -52,8 +57,8 @@ pub fn State.save(edit self, tx: Tx, parsed: Parsed, file: attachments.File) {
     fail error.conflict("Another contributor has that name. Choose another in the file.")
   }
 
-  entry = Entry { description: parsed.description, file, owner: tx.user_id, uploaded: tx.now }
-  @entries.put(key, entry)
+  description = Frozen.of(parsed.description)
+  @entries.put(key, Entry { description, file, owner: tx.user_id, uploaded: tx.now })
 }
 
 pub State is saved_state.Stored {

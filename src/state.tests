@@ -11,8 +11,8 @@ fn is_allowed(user_id: Str, make_edit: fn(edit State)) -> Bool {
 }
 
 fn put_board(edit state: State, owner: Str, number: Int, title: Str = "") {
-  file = attachments.fake_file()
-  entry = Entry { description: Description { title }, file, owner, uploaded: Moment.epoch() }
+  (description, file) = (Frozen.of(Description { title }), attachments.fake_file())
+  entry = Entry { description, file, owner, uploaded: Moment.epoch() }
   state.entries.put(("board", "{number}"), entry)
 }
 
