@@ -7,6 +7,9 @@ const catalog: List<Text> = [
   "board pi\nlabel i2c1 uart0\nclaim sd",
   "overlay rtc\nref i2c1\nclaim gpio4",
   "overlay logger\nref spi0 i2c1 can0\nclaim sd gpio4",
+  "overlay mux\nref i2c1\nlabel mux0",
+  "overlay sensor\nref mux0",
+  "overlay fan\nclaim gpio4",
 ]
 
 test "a pairing that works is shown as compatible" {
@@ -42,5 +45,62 @@ test "a pairing that isn't a board and an overlay of the catalog isn't found" {
   with_server(() => {
     publish(sign_up("ann"), catalog)
     expect anonymous().get("/pairings/{each("pi/x", "x/rtc", "rtc/pi", "pi/pi")}").status() == 404
+  })
+}
+
+test "a stack's order decides whether a reference resolves" {
+  with_server(() => {
+    publish(sign_up("ann"), catalog)
+    expect shown_on("/stack?board=pi&overlay=mux&overlay=rtc&overlay=sensor") == ["compatible"]
+    expect shown_on("/stack?board=pi&overlay=sensor&overlay=mux")
+      == ["incompatible", "Unresolved references", "mux0, needed by sensor (overlay 1)"]
+  })
+}
+
+test "two overlays that each fit the board can't share a pin group" {
+  with_server(() => {
+    publish(sign_up("ann"), catalog)
+    second = each("fan", "rtc")
+    expect shown_on("/stack?board=pi&overlay={second}") == ["compatible"]
+    expect shown_on("/stack?board=pi&overlay=rtc&overlay=mux&overlay={second}") == [
+      "incompatible",
+      "Contested pin groups",
+      "gpio4, claimed by rtc (overlay 1) and {second} (overlay 3)",
+    ]
+  })
+}
+
+test "the stack's form ignores case, spaces and blank fields" {
+  with_server(() => {
+    publish(sign_up("ann"), catalog)
+    expect shown_on("/stack?board=Pi&overlay=&overlay=+LOGGER+&overlay=")
+      == shown_on("/pairings/pi/logger")
+  })
+}
+
+test "a stack that's unfinished or mistyped gets the form, and no verdict" {
+  with_server(() => {
+    publish(sign_up("ann"), catalog)
+    (query, status, message) = each(
+      ("", 200, "Choose a board"),
+      ("overlay=rtc", 200, "Choose a board"),
+      ("board=pi&overlay=", 200, "Choose the overlays"),
+      ("board=po&overlay=rtc", 404, "no board “po”"),
+      ("board=pi&overlay=rtc&overlay=%3Cb%3E", 404, "no overlay “&lt;b&gt;”"),
+      ("board={"x".repeat(9_000)}", 404, "no board “xx"),
+    )
+
+    reply = anonymous().get("/stack?{query}")
+    expect reply.status() == status and reply.body.contains(message)
+    expect reply.body.contains("<option>sensor</option>")
+    expect not reply.body.contains(`class="verdict`)
+  })
+}
+
+test "a stack has at most 32 overlays" {
+  with_server(() => {
+    publish(sign_up("ann"), catalog)
+    expect shown_on("/stack?board=pi{"&overlay=mux".repeat(32)}") == ["compatible"]
+    expect anonymous().get("/stack?board=pi{"&overlay=mux".repeat(33)}").status() == 400
   })
 }

@@ -31,6 +31,8 @@ pub const database = saved_state.Database<State>.new()
 
 pub fn State.count(self, kind: Kind) -> Int { @entries.count_under(kind.name) }
 
+pub fn State.has(self, kind: Kind, name: Str) -> Bool { @entries.has((kind.name, name)) }
+
 // Fails with 404 if there's no such entry.
 pub fn State.entry(self, kind: Kind, name: Str) -> Entry {
   @entries.get((kind.name, name)) else fail error.not_found("The catalog has no such {kind}.")
