@@ -28,6 +28,8 @@ fn home(_: Anyone) -> Response {
   content: Html = """
     <p>Find out which overlays work with which boards, before you solder anything.</p>
     <p>The catalog has <a href="/boards">{boards}</a> and <a href="/overlays">{overlays}</a>.</p>
+    <p>See each overlay against each board in <a href="/matrix">the matrix</a>, or
+    <a href="/stack">check a stack</a> of several overlays on one board.</p>
     """
 
   layout.respond("Overlay catalog", content)
@@ -60,10 +62,16 @@ fn show(kind: Kind, name: Str) -> Response {
   entry = database.state().entry(kind, name)
   description = entry.description
   contributor = database.members().get(entry.owner) else panic("accounts are never removed")
+  in_matrix = match kind {
+    :board => links.matrix(name, "")
+    :overlay => links.matrix("", name)
+  }
+
   content: Html = """
     <p class="title">{description.title}</p>
     <p>Uploaded by {contributor.name} on {time.format(entry.uploaded).first_bytes(10)}.
-    <a href="{links.file(kind, name)}">Download the file</a>.</p>
+    <a href="{links.file(kind, name)}">Download the file</a>, or
+    <a href="{in_matrix}">see what it works with</a>.</p>
     <h2>Labels that it declares</h2>
     {name_list(description.labels)}
     <h2>Pin groups that it claims</h2>

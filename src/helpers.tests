@@ -33,10 +33,24 @@ pub fn shown_on(path: Str) -> List<Text> {
   reply = anonymous().get(path)
   expect reply.status() == 200
   verdict = between(between(reply.body, `<p class="verdict `, "/p>"), ">", "<")
-  ["{verdict}"] + reasons_in(reply.body)
+  [verdict] + reasons_in(reply.body)
 }
 
-pub fn reasons_in(html: Str) -> List<Text> {
+// The same for each cell on a page of the matrix, under "board/overlay".
+pub fn cells_on(path: Str) -> Map<Text, List<Text>> {
+  reply = anonymous().get(path)
+  expect reply.status() == 200
+  var cells = Map<Text, List<Text>>()
+  for cell in reply.body.split_text("<td class=")[1..] {
+    verdict = between(between(cell, "<a ", "/a>"), ">", "<")
+    reasons: List<Text> = if cell.contains("<details>") { reasons_in(cell) } else { [] }
+    cells[between(cell, "/pairings/", "'")] = [verdict] + reasons
+  }
+
+  cells
+}
+
+fn reasons_in(html: Str) -> List<Text> {
   reasons = between(html, "<div class='reasons'>", "</div>")
   lines = reasons.replace("</b>", "\n").replace("</li>", "\n").lines()
   lines.map(line => without_tags(line)).filter(line => not line.is_empty())

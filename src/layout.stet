@@ -18,6 +18,7 @@ pub fn respond(title: Str, content: Html, status: u16 = 200) -> Response {
     <a href="/">Overlay catalog</a>
     <a href="/boards">Boards</a>
     <a href="/overlays">Overlays</a>
+    <a href="/matrix">Matrix</a>
     <a href="/stack">Check a stack</a>
     <a href="/contribute">Contribute</a>
     </nav></header>

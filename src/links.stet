@@ -6,5 +6,10 @@ pub fn entry(kind: Kind, name: Str) -> Href { "/{kind.plural}/{name}" }
 
 pub fn file(kind: Kind, name: Str) -> Href { "/{kind.plural}/{name}/file" }
 
+pub fn pairing(board: Str, overlay: Str) -> Href { "/pairings/{board}/{overlay}" }
+
+// The page of the matrix that starts from these names.
+pub fn matrix(board: Str, overlay: Str) -> Href { "/matrix?board={board}&overlay={overlay}" }
+
 // An entry's name, as a link to its page.
 pub fn named(kind: Kind, name: Str) -> Html { "<a href='{entry(kind, name)}'>{name}</a>" }

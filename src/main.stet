@@ -12,6 +12,7 @@ import ./accounts
 import ./catalog_pages
 import ./contribute_page
 import ./layout
+import ./matrix_page
 import ./stack_pages
 import ./state { database }
 import ./uploads
@@ -20,6 +21,7 @@ fn add_routes(edit router: http.Router<Text>) {
   accounts.add_routes(edit router)
   catalog_pages.add_routes(edit router)
   contribute_page.add_routes(edit router)
+  matrix_page.add_routes(edit router)
   stack_pages.add_routes(edit router)
   uploads.add_routes(edit router)
 }

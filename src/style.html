@@ -17,4 +17,14 @@
   .incompatible { background: #fbe3e0; color: #7d1a10; }
   .verdict { display: inline-block; font-size: 1.3rem; padding: 0.3rem 1rem; border-radius: 6px; }
   .reasons ul { margin: 0.2rem 0 0.6rem; padding-left: 1.2rem; }
+  .pages a { display: inline-block; margin: 0 1.25rem 0.75rem 0; }
+  table { border-spacing: 3px; overflow-wrap: normal; }
+  th, td { padding: 0.3rem 0.7rem; text-align: left; vertical-align: top; }
+  th { position: sticky; background: #fbfcfb; white-space: nowrap; }
+  thead th { top: 0; }
+  tbody th { left: 0; }
+  td a { color: inherit; }
+  details { font-size: 0.85rem; }
+  details .reasons { min-width: 14rem; }
+  summary { cursor: pointer; }
 </style>
