@@ -2,6 +2,7 @@
 //
 // A stack's layers are its board, at position 0, and then its overlays in order. A pairing is a
 // stack with one overlay.
+import json { Json }
 import ./description { Description, Name }
 
 // It's frozen so that many stacks can share it without a copy.
@@ -14,6 +15,7 @@ pub data Unresolved { position: Size, label: Name }
 pub data Contested { position: Size, pin_group: Name, holder: Size }
 
 pub data Verdict { unresolved: List<Unresolved>, contested: List<Contested> }
+pub Verdict is Json  // for the matrix's cache
 
 pub fn Verdict.is_compatible(self) -> Bool { @unresolved.is_empty() and @contested.is_empty() }
 

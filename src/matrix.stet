@@ -1,4 +1,5 @@
 // Judges boards against overlays, for a page of the matrix.
+import json
 import ./compatibility { Layer, Verdict }
 
 // One overlay's verdicts, with one for each board.
@@ -25,4 +26,9 @@ pub fn judge_rows(boards: [Layer], overlays: [Layer], max_reasons: Size) -> List
 spec fn is_row_for(row: Row, boards: [Layer], overlay: Layer) -> Bool {
   row.size == boards.size
     and every at, verdict in row { verdict == compatibility.judge([boards[at], overlay]) }
+}
+
+// The cache keeps rows as JSON, which mustn't lose or change a reason.
+pub proof fn rows_read_back(rows: List<Row>) {
+  claim json.try_decode<List<Row>>(json.encode(rows)) == rows
 }

@@ -1,5 +1,6 @@
 // The matrix of every board against every overlay. A large one is shown a page at a time.
 import markup
+import server/cached
 import server/http { Anyone, Request, Response }
 import server/verbs { Verbs }
 import ./compatibility { Layer, Verdict }
@@ -7,7 +8,7 @@ import ./description { Kind }
 import ./layout
 import ./links
 import ./matrix { Row }
-import ./state { database, Listing, State }
+import ./state { database, Entry, Listing, State }
 import ./verdict_view
 
 const max_columns = 25
@@ -28,10 +29,7 @@ fn show(_: Anyone, request: Request, corner: Corner) -> Response {
     return layout.respond("Compatibility matrix", "<p>There are no pairings here.</p>")
   }
 
-  rows = request.compute(() => {
-    matrix.judge_rows(layers(state, :board, boards), layers(state, :overlay, overlays), max_reasons)
-  })
-
+  rows = cached_rows(request, entries(state, :board, boards), entries(state, :overlay, overlays))
   grid = request.compute(() => table_of(boards.names, overlays.names, rows))
   next_overlay = overlays.names.get(rows.size) else overlays.next
   content: Html = """
@@ -43,9 +41,21 @@ fn show(_: Anyone, request: Request, corner: Corner) -> Response {
   layout.respond("Compatibility matrix", content)
 }
 
-fn layers(state: State, kind: Kind, listing: Listing) -> List<Layer> {
-  listing.names.map(name => state.entry(kind, name).description)
+fn entries(state: State, kind: Kind, listing: Listing) -> List<Entry> {
+  listing.names.map(name => state.entry(kind, name))
 }
+
+// The rows are cached under the hashes of the files that they're worked out from. So a change to
+// any of those files asks a new question, and there's never an old answer to clear away.
+fn cached_rows(request: Request, boards: [Entry], overlays: [Entry]) -> List<Row> {
+  cached.any_answer("matrix", 24h, (hashes(boards), hashes(overlays)), () => {
+    request.compute(() => matrix.judge_rows(layers(boards), layers(overlays), max_reasons))
+  })
+}
+
+fn hashes(of_entries: [Entry]) -> List<Text> { of_entries.map(entry => entry.file.sha256) }
+
+fn layers(of_entries: [Entry]) -> List<Layer> { of_entries.map(entry => entry.description) }
 
 fn table_of(boards: [Text], overlays: [Text], rows: [Row]) -> Html {
   headings = boards.map<Html>(board => "<th scope='col'>{links.named(:board, board)}</th>")

@@ -1,3 +1,4 @@
+import tasks
 import server/scenarios { anonymous }
 import ./helpers { between, cells_on, publish, shown_on, sign_up, with_server }
 
@@ -72,5 +73,35 @@ test "a page with very many reasons has fewer rows, and each cell still has all 
 
     shown = shown_on("/pairings/b4/o1")
     expect shown.size == 2_002 and cells_on("/matrix").get("b4/o1") == shown
+  })
+}
+
+test "a matrix that has been viewed shows each later upload at once" {
+  with_server(() => {
+    ann = sign_up("ann")
+    publish(ann, ["board pi\nlabel i2c1", "overlay rtc\nref i2c1"])
+    for _ in 0..2 { expect cells_on("/matrix").get("pi/rtc") == ["compatible"] }
+
+    publish(ann, [each("board pi\nlabel i2c0", "overlay rtc\nref i2c0")])
+    shown = shown_on("/pairings/pi/rtc")
+    expect shown[0] == "incompatible"
+    for _ in 0..2 { expect cells_on("/matrix").get("pi/rtc") == shown }
+
+    publish(ann, ["overlay fan"])
+    expect cells_on("/matrix").keys() == ["pi/fan", "pi/rtc"]
+  })
+}
+
+test "a view during an upload can't leave an old verdict in the cache" {
+  with_server(() => {
+    ann = sign_up("ann")
+    publish(ann, ["board pi", "overlay rtc"])
+    _ = simulate(only: [], () => tasks.map_index(3, task => {
+      if task == 1 { publish(ann, ["overlay rtc\nref i2c1"]) } else { _ = cells_on("/matrix") }
+      task
+    }))
+
+    expect cells_on("/matrix").get("pi/rtc")
+      == ["incompatible", "Unresolved references", "i2c1, needed by rtc"]
   })
 }
