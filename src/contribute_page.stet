@@ -1,7 +1,7 @@
 // The page where a contributor logs in and manages their files.
 import error
 import markup
-import server/http { IfSignedIn, Response }
+import server/http { IfSignedIn, Request, Response, SignedIn }
 import server/verbs { Verbs }
 import ./accounts
 import ./description { Kind }
@@ -10,7 +10,11 @@ import ./links
 import ./state { database }
 import ./uploads
 
-pub fn add_routes(edit router: http.Router<Text>) { router.read("GET /contribute", show) }
+pub fn add_routes(edit router: http.Router<Text>) {
+  router.read("GET /contribute", show)
+  router.write("POST /boards/:name/remove", remove_board)
+  router.write("POST /overlays/:name/remove", remove_overlay)
+}
 
 fn show(visitor: IfSignedIn<Text>) -> Response {
   caller = visitor.caller else return layout.respond("Contribute", accounts.login_forms())
@@ -28,4 +32,25 @@ fn own_list(kind: Kind, names: [Text]) -> Html {
   "<h2>Your {kind.plural}</h2><ul>{items}</ul>"
 }
 
-fn own_item(kind: Kind, name: Str) -> Html { "<li>{links.named(kind, name)}</li>" }
+fn own_item(kind: Kind, name: Str) -> Html {
+  """
+    <li><form method="post" action="/{kind.plural}/{name}/remove">
+    {links.named(kind, name)} <button aria-label="Remove {name}">Remove</button>
+    </form></li>
+    """
+}
+
+fn remove_board(caller: SignedIn<Text>, request: Request, name: Str) -> Response {
+  remove(caller, request, :board, name)
+}
+
+fn remove_overlay(caller: SignedIn<Text>, request: Request, name: Str) -> Response {
+  remove(caller, request, :overlay, name)
+}
+
+fn remove(caller: SignedIn<Text>, request: Request, kind: Kind, name: Str) -> Response {
+  database.write(request, caller, (state, tx) => {
+    state.remove(tx, kind, name)
+    http.redirect("/contribute")
+  })
+}

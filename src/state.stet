@@ -63,6 +63,14 @@ pub fn State.save(edit self, tx: Tx, parsed: Parsed, file: attachments.File) {
   @entries.put(key, Entry { description, file, owner: tx.user_id, uploaded: tx.now })
 }
 
+pub fn State.remove(edit self, tx: Tx, kind: Kind, name: Str) {
+  if @entry(kind, name).owner != tx.user_id {
+    fail error.forbidden("Only the contributor who uploaded a file can remove it.")
+  }
+
+  @entries.remove((kind.name, name))
+}
+
 pub State is saved_state.Stored {
   keeps_members = true
   keeps_files = true
@@ -78,7 +86,7 @@ pub State is saved_state.Stored {
     tx.guard_rule(
       "a contributor has at most 1,000 entries",
       entries.count_by(it => it.owner, tx.user_id) <= 1_000,
-      message: "You already have 1,000 files in the catalog, which is the limit.",
+      message: "You already have 1,000 files in the catalog. Remove one first.",
     )
   }
 }

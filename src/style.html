@@ -27,4 +27,5 @@
   details { font-size: 0.85rem; }
   details .reasons { min-width: 14rem; }
   summary { cursor: pointer; }
+  li button { font-size: 0.8rem; margin: 0.15rem 0.5rem; }
 </style>
