@@ -14,8 +14,12 @@ import ./contribute_page
 import ./layout
 import ./matrix_page
 import ./stack_pages
-import ./state { database }
+import ./state { database, State }
 import ./uploads
+
+// `uploads.accept` is the only way into the catalog, and it parses a file before it stores
+// anything.
+claim never uses State.save except [uploads.accept]
 
 fn add_routes(edit router: http.Router<Text>) {
   accounts.add_routes(edit router)

@@ -1,6 +1,9 @@
 // These tests run the real server on a simulated network, disk and clock.
-import server/scenarios { anonymous }
-import ./helpers { log_in, sign_up, with_server }
+import tasks
+import server/access_test { Customer }
+import server/request_search
+import server/scenarios { anonymous, power_loss, start }
+import ./helpers { cells_on, log_in, publish, shown_on, sign_up, upload_file, with_server }
 
 with scenarios
 
@@ -36,4 +39,99 @@ test "nobody can sign up under another contributor's name" {
     expect anonymous().post("/join", "name=Ann&password=another+password", :form).status() == 409
     expect log_in("ann").get("/contribute").contains("logged in as ann")
   })
+}
+
+test "a session that has logged out can't upload" {
+  with_server(() => {
+    ann = sign_up("ann")
+    expect ann.post("/logout", "", :form).status() == 303
+    expect upload_file(ann, "board pi").status() == 401
+  })
+}
+
+fn every_page() -> List<Text> {
+  paths = [
+    "/", "/boards", "/overlays", "/boards/pi", "/boards/pi/file", "/overlays/rtc",
+    "/overlays/rtc/file", "/matrix", "/pairings/pi/rtc", "/stack?board=pi&overlay=rtc&overlay=rtc",
+  ]
+
+  paths.map(path => anonymous().get(path).body)
+}
+
+test "an upload that doesn't parse changes no page, even after a restart" {
+  with_server(() => {
+    ann = sign_up("ann")
+    publish(ann, ["board pi\nlabel i2c1", "overlay rtc\nref i2c1\nclaim gpio4"])
+    before = every_page()
+    for heading in ["board pi", "overlay rtc", "board new", "overlay new"] {
+      expect upload_file(ann, "{heading}\ntitle New\nclaim gpio4\nref spi0\noops").status() == 422
+      expect every_page() == before
+    }
+
+    power_loss()
+    start([])
+    expect every_page() == before
+  })
+}
+
+// This runs many times, each with a different crash, power loss or disk fault inside `simulate`.
+test "whatever fails, an accepted upload is kept, and each entry's pages match its file" {
+  with_server(() => {
+    ann = sign_up("ann")
+    publish(ann, ["board pi", "overlay rtc"])
+    names = ["rtc", "fan"]
+    replies = simulate(() => tasks.map(names, name => upload_file(ann, "overlay {name}\nref i2c1")))
+
+    for at, name in names {
+      download = anonymous().get("/overlays/{name}/file")
+      cell = copy cells_on("/matrix").get("pi/{name}")
+      if download.body == "overlay {name}\nref i2c1" {
+        expect cell == ["incompatible", "Unresolved references", "i2c1, needed by {name}"]
+        continue
+      }
+
+      expect replies[at].end is not :status(303)
+      if name == "rtc" {
+        expect download.body == "overlay rtc" and cell == ["compatible"]
+      } else {
+        expect download.status() == 404 and cell is none
+      }
+    }
+  })
+}
+
+fn set_up_customer(name: Str) -> Customer {
+  (owner, spare) = (sign_up(name), log_in(name))
+  publish(owner, ["board {name}\nlabel i2c1", "overlay {name}\nref i2c1\nclaim gpio4"])
+  for path in [
+    "/boards/{name}",
+    "/boards/{name}/file",
+    "/overlays/{name}",
+    "/overlays/{name}/file",
+    "/pairings/{name}/{name}",
+    "/stack?board={name}&overlay={name}",
+  ] {
+    expect owner.get(path).status() == 200
+  }
+
+  Customer { people: [owner], leavers: [(spare, spare.new_request("POST", "/logout", ""))] }
+}
+
+test "each route keeps one contributor from changing another's files" {
+  set_time_limit(5m)
+
+  // Anyone may read the catalog.
+  access_test.run(with_server, set_up_customer, [
+    :shared("GET /"),
+    :shared("GET /boards/*"),
+    :shared("GET /overlays/*"),
+    :shared("GET /pairings/*"),
+    :shared("GET /matrix"),
+    :shared("GET /stack"),
+  ])
+}
+
+// This sends thousands of generated requests, and fails if one causes a panic or gets a 500.
+test "no sequence of requests breaks a rule" (seed: request_search.Seed) {
+  request_search.run(with_server, seed, set_up_customer)
 }
