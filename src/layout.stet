@@ -35,5 +35,16 @@ pub fn respond(title: Str, content: Html, status: u16 = 200) -> Response {
 
 pub fn error_page(_: Request, failure: error.Error) -> Response {
   title = if failure.status == 404 { "Not found" } else { "That didn't work" }
-  respond(title, "<p>{failure.public_message()}</p>", failure.status)
+  respond(title, explanation(failure), failure.status)
+}
+
+// The server library gives some of its refusals only a code, which means little to a visitor.
+fn explanation(failure: error.Error) -> Html {
+  match (failure.status, failure.client_code()) {
+    (400, "bad_name") => "<p>That can't be a name. Try a shorter one, of letters and digits.</p>"
+    (409, "taken") => "<p>Another contributor has signed up with that name.</p>"
+    (401, "bad_password") => "<p>Wrong name or password. <a href='/contribute'>Try again</a>.</p>"
+    (401, _) => "<p>You need to <a href='/contribute'>log in</a> first.</p>"
+    else => "<p>{failure.public_message()}</p>"
+  }
 }

@@ -41,6 +41,21 @@ test "nobody can sign up under another contributor's name" {
   })
 }
 
+test "a refused sign-up or login is explained in words" {
+  with_server(() => {
+    _ = sign_up("ann")
+    (path, form, message) = each(
+      ("/join", "name=ann&password=another+password", "has signed up with that name"),
+      ("/join", "name=bo&password=short", "at least 8 characters"),
+      ("/join", "name=a+b/c&password=another+password", "Try a shorter one"),
+      ("/login", "name=ann&password=a+wrong+guess", "Wrong name or password"),
+      ("/logout", "", "log in</a> first"),
+    )
+
+    expect anonymous().post(path, form, :form).body.contains(message)
+  })
+}
+
 test "a session that has logged out can't upload" {
   with_server(() => {
     ann = sign_up("ann")
