@@ -5,6 +5,7 @@ import multipart
 import server/attachments
 import server/http { Response, SignedIn }
 import server/rules
+import server/saved_state
 import server/verbs { Verbs }
 import ./layout
 import ./links
@@ -21,6 +22,12 @@ pub fn add_routes(edit router: http.Router<Text>) {
 }
 
 fn upload(caller: SignedIn<Text>, form: multipart.Form) -> Response {
+  // `accept` stores the file by `create_many`, and an upload has no other way to change anything.
+  claim never uses saved_state.Store except [
+    attachments.create_many,
+    saved_state.Database.upload_folder,
+  ]
+
   sent = form.file("file") else fail error.bad_request("Choose a file to upload.")
   if sent.content.size > max_file_bytes { fail error.new(413, "A file can be 256 KiB at most.") }
 
