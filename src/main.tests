@@ -20,6 +20,16 @@ test "an unknown address gets a page that says so" {
   })
 }
 
+test "a name that's too long to be a key finds nothing" {
+  with_server(() => {
+    publish(sign_up("ann"), ["board pi", "overlay rtc"])
+    long = "x".repeat(20_000)
+    expect anonymous().get("/boards/{long}").status() == 414  // the library's limit on a path
+    expect anonymous().get("/boards?from={long}").contains("There are none here.")
+    expect anonymous().get("/matrix?overlay={long}").contains("There are no pairings here.")
+  })
+}
+
 test "a contributor signs up, logs out and logs in again" {
   with_server(() => {
     var browser = anonymous().with_cookies()
@@ -61,6 +71,10 @@ test "a session that has logged out can't upload" {
     ann = sign_up("ann")
     expect ann.post("/logout", "", :form).status() == 303
     expect upload_file(ann, "board pi").status() == 401
+
+    // The old cookie doesn't get in the way of logging in again.
+    expect ann.get("/contribute").contains("Sign up")
+    expect ann.post("/login", "name=ann&password=ann+password", :form).status() == 303
   })
 }
 
@@ -91,6 +105,7 @@ test "an upload that doesn't parse changes no page, even after a restart" {
 
 // This runs many times, each with a different crash, power loss or disk fault inside `simulate`.
 test "whatever fails, an accepted upload is kept, and each entry's pages match its file" {
+  set_time_limit(120s)
   with_server(() => {
     ann = sign_up("ann")
     publish(ann, ["board pi", "overlay rtc"])
