@@ -19,3 +19,22 @@
 5. An upload that doesn't parse changes nothing that any page shows.
 6. Nobody else can replace or remove my file.
 7. Once my upload is accepted, it isn't lost, and its pages describe the file that I sent.
+
+## Other rules
+- An overlay's reference doesn't resolve to its own label, since it isn't earlier than itself.
+- Two files in a stack may declare the same label. A name that's repeated in one file counts once.
+- Labels and pin groups are matched by name alone, and are separate from each other. The site doesn't
+  know if two pin groups with different names share a pin.
+- A stack has 1 to 32 overlays. One may be in it twice, and then contests its own pin groups.
+- If several files claim a pin group, each later one is reported against the first.
+- A stack with a name that isn't in the catalog gets a 404 and no verdict. Its form suggests the
+  first 1,000 names of each kind, and accepts any.
+- Uploading a file with the kind and name of one of your own replaces it, and no history is kept.
+  If that name is another contributor's, the upload gets a 409. A board and an overlay may share one.
+- A file that doesn't parse gets a 422. That includes one with a control character other than a tab
+  or an LF or CR LF line ending, even in a comment. A byte order mark is skipped.
+- A contributor has at most 1,000 files. Removing one frees its name for anyone.
+- A contributor's name is shown with their files. An account can't be closed, and a password can't
+  be changed or reset.
+- Lists are in order of name, 200 to a page. A page of the matrix has up to 25 boards and 100
+  overlays, and links to the rest. It ends early, after the row that brings it to 20,000 reasons.
