@@ -58,7 +58,8 @@ fn list_item(kind: Kind, name: Str, title: Str) -> Html {
   "<li>{links.named(kind, name)} {title}</li>"
 }
 
-fn show(kind: Kind, name: Str) -> Response {
+fn show(kind: Kind, typed: Str) -> Response {
+  name = typed.lower_ascii()
   entry = database.state().entry(kind, name)
   description = entry.description
   contributor = database.members().get(entry.owner) else panic("accounts are never removed")
@@ -98,7 +99,8 @@ fn download_overlay(_: Anyone, edit out: http.Stream, name: Str, request: Reques
   download(:overlay, name, request, edit out)
 }
 
-fn download(kind: Kind, name: Str, request: Request, edit out: http.Stream) {
+fn download(kind: Kind, typed: Str, request: Request, edit out: http.Stream) {
+  name = typed.lower_ascii()
   file = database.state().entry(kind, name).file
   media_type = "text/plain; charset=utf-8"
   attachments.send(request, database.upload_folder(), file, media_type, "{name}.txt", edit out)

@@ -30,6 +30,41 @@ test "a name that's too long to be a key finds nothing" {
   })
 }
 
+test "a name in an address ignores case" {
+  with_server(() => {
+    ann = sign_up("ann")
+    publish(ann, [
+      "board bone",
+      "board pi4\nclaim sd",
+      "overlay fan",
+      "overlay rtc\nref a\nclaim sd",
+    ])
+    for path in [
+      "/boards/PI4",
+      "/boards/Pi4/file",
+      "/overlays/RTC",
+      "/overlays/rtC/file",
+      "/pairings/PI4/RTC",
+      "/boards?from=PI4",
+      "/overlays?from=RTC",
+      "/matrix?board=PI4&overlay=RTC",
+      "/stack?board=PI4&overlay=RTC",
+    ] {
+      (reply, usual) = (anonymous().get(path), anonymous().get(path.lower_ascii()))
+      expect reply.status() == 200 and reply.body == usual.body
+    }
+
+    expect anonymous().get("/boards/PI4/file").header("content-disposition").contains("pi4.txt")
+
+    bo = sign_up("bo")
+    for path in ["/boards/PI4", "/overlays/RTC"] {
+      expect bo.post("{path}/remove", "", :form).status() == 403
+      expect ann.post("{path}/remove", "", :form).status() == 303
+      expect anonymous().get(path.lower_ascii()).status() == 404
+    }
+  })
+}
+
 test "a contributor signs up, logs out and logs in again" {
   with_server(() => {
     var browser = anonymous().with_cookies()

@@ -19,6 +19,10 @@ pub fn add_routes(edit router: http.Router<Text>) {
 }
 
 fn pairing(_: Anyone, request: Request, board: Str, overlay: Str) -> Response {
+  pairing_page(request, board.lower_ascii(), overlay.lower_ascii())
+}
+
+fn pairing_page(request: Request, board: Str, overlay: Str) -> Response {
   outcome = database.read(request, state => report(state, board, [overlay]))
   content: Html = """
     {outcome}

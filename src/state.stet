@@ -18,6 +18,9 @@ pub data Entry {
 // An entry's kind, and then its name.
 pub type Key = (Text, Text)
 
+// Every lookup makes its key here, so a name ignores case wherever it comes from.
+fn key_of(kind: Kind, name: Str) -> Key { (kind.name, name.lower_ascii()) }
+
 pub data EntryIndexes { owner: store.Index<Text> }
 
 pub EntryIndexes is store.Indexes<Key, Entry> {
@@ -31,18 +34,18 @@ pub const database = saved_state.Database<State>.new()
 
 pub fn State.count(self, kind: Kind) -> Int { @entries.count_under(kind.name) }
 
-pub fn State.has(self, kind: Kind, name: Str) -> Bool { @entries.has((kind.name, name)) }
+pub fn State.has(self, kind: Kind, name: Str) -> Bool { @entries.has(key_of(kind, name)) }
 
 // Fails with 404 if there's no such entry.
 pub fn State.entry(self, kind: Kind, name: Str) -> Entry {
-  @entries.get((kind.name, name)) else fail error.not_found("The catalog has no such {kind}.")
+  @entries.get(key_of(kind, name)) else fail error.not_found("The catalog has no such {kind}.")
 }
 
 // Some names in alphabetical order, and the one that follows them.
 pub data Listing { names: List<Text>, next: Text? }
 
 pub fn State.listing(self, kind: Kind, from: Str, limit: Size) -> Listing {
-  rows = @entries.all().under(kind.name).from((kind.name, from)).limit(limit + 1)
+  rows = @entries.all().under(kind.name).from(key_of(kind, from)).limit(limit + 1)
   var names = rows.keys().map(((_, name)) => name)
   next = if names.size > limit { names.pop() } else { none }
   Listing { names, next }
@@ -54,7 +57,7 @@ pub fn State.names_owned_by(self, owner: Str, kind: Kind) -> List<Text> {
 
 // Adds an entry, or replaces the contributor's own one of that name.
 pub fn State.save(edit self, tx: Tx, parsed: Parsed, file: attachments.File) {
-  key: Key = (parsed.kind.name, parsed.name)
+  key = key_of(parsed.kind, parsed.name)
   if @entries.get(key) is some(existing) and existing.owner != tx.user_id {
     fail error.conflict("Another contributor has that name. Choose another in the file.")
   }
@@ -68,7 +71,7 @@ pub fn State.remove(edit self, tx: Tx, kind: Kind, name: Str) {
     fail error.forbidden("Only the contributor who uploaded a file can remove it.")
   }
 
-  @entries.remove((kind.name, name))
+  @entries.remove(key_of(kind, name))
 }
 
 pub State is saved_state.Stored {
