@@ -74,6 +74,15 @@ spec fn are_the_contested(reasons: [Contested], layers: [Layer]) -> Bool {
   are_true and are_complete
 }
 
+// The holder is the first layer that claims the pin group.
+spec fn name_first_holders(reasons: [Contested], layers: [Layer]) -> Bool {
+  every reason in reasons {
+    every at, layer in layers {
+      at >= reason.holder or not layer.pin_groups.has(reason.pin_group)
+    }
+  }
+}
+
 pub fn judge(layers: [Layer]) -> Verdict {
   // The harm: someone solders a stack that has a dangling reference or two users of one pin group.
   claim if result.is_compatible() { all_references_resolve(layers) }
@@ -86,18 +95,33 @@ pub fn judge(layers: [Layer]) -> Verdict {
 
   claim are_the_unresolved(result.unresolved, layers)
   claim are_the_contested(result.contested, layers)
+  claim name_first_holders(result.contested, layers)
+
+  // No reason is given twice.
+  claim result.unresolved.all_distinct(reason => (reason.position, reason.label))
+  claim result.contested.all_distinct(reason => (reason.position, reason.pin_group))
 
   Verdict { unresolved: find_unresolved(layers), contested: find_contested(layers) }
 }
 
 fn find_unresolved(layers: [Layer]) -> List<Unresolved> {
   claim are_the_unresolved(result, layers)
+  claim result.all_distinct(reason => (reason.position, reason.label))
 
   var found = List<Unresolved>()
   for position, layer in layers {
+    invariant every reason in found { reason.position < position }
+    invariant found.all_distinct(reason => (reason.position, reason.label))
+
     // Nothing is under the board, so it can only reach its own labels.
     reachable = layers[..max(position, 1)]
     for label in layer.references {
+      invariant every reason in found {
+        reason.position < position or (reason.position == position and not _rest.has(reason.label))
+      }
+
+      invariant found.all_distinct(reason => (reason.position, reason.label))
+
       if not reachable.any(other => other.labels.has(label)) {
         found.push(Unresolved { position, label })
       }
@@ -109,10 +133,22 @@ fn find_unresolved(layers: [Layer]) -> List<Unresolved> {
 
 fn find_contested(layers: [Layer]) -> List<Contested> {
   claim are_the_contested(result, layers)
+  claim name_first_holders(result, layers)
+  claim result.all_distinct(reason => (reason.position, reason.pin_group))
 
   var found = List<Contested>()
   for position, layer in layers {
+    invariant every reason in found { reason.position < position }
+    invariant found.all_distinct(reason => (reason.position, reason.pin_group))
+
     for pin_group in layer.pin_groups {
+      invariant every reason in found {
+        reason.position < position
+          or (reason.position == position and not _rest.has(reason.pin_group))
+      }
+
+      invariant found.all_distinct(reason => (reason.position, reason.pin_group))
+
       if layers[..position].find_where(other => other.pin_groups.has(pin_group)) is some(holder) {
         found.push(Contested { position, pin_group, holder })
       }
