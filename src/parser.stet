@@ -1,7 +1,13 @@
 // Reads the site's text format, which README.md describes. A file is read whole or not at all.
 must only panic explicitly
 
+part proofs/parser
+
 import ./description { Description, Kind, Name, max_name_size }
+import ./file_format {
+  Words, describe, has_just, is_heading_of, lines_of, names_after, names_in, statements_on,
+  title_after, words_on,
+}
 
 pub const max_names = 2_000
 pub const max_title_chars = 200
@@ -42,13 +48,28 @@ pub fn Problem.explanation(self) -> Text {
   }
 }
 
+// These statements have this heading, and declare just what's in this description.
+pub spec fn Parsed.is_said_by(self, statements: [Words]) -> Bool {
+  statements.size > 0
+    and is_heading_of(statements[0], @kind, @name)
+    and describe(statements, @description)
+}
+
 pub fn parse(file: [u8]) -> Parsed {
+  // The harm: a name is lost or made up, and a stack that can't work is shown as compatible.
+  claim if succeeds { result.is_said_by(statements_on(lines_of(file))) }
+
   content = file.strip_prefix(byte_order_mark) else file
   var parsed: Parsed? = none
   for index, bytes in content.split('\n').list() {
+    invariant is_reading_of(parsed, statements_on(lines_of(file)[..index]))
+
+    spec was = parsed
     read_line(edit parsed, bytes.strip_suffix("\r") else bytes) catch problem {
       fail Invalid { line: index + 1, problem }
     }
+
+    proof lines_add_up(was, parsed, lines_of(file), index)
   }
 
   parsed else fail Invalid { line: 1, problem: :no_heading }
@@ -56,6 +77,8 @@ pub fn parse(file: [u8]) -> Parsed {
 
 // `parsed` is none until the heading has been read.
 fn read_line(edit parsed: Parsed?, bytes: [u8]) {
+  claim if succeeds { gains_line(old parsed, parsed, words_on(bytes)) }
+
   line = bytes.utf8() else fail Problem.not_text
 
   // An editor may show one of these as a line break, and then a comment could hide a claim.
@@ -76,12 +99,18 @@ fn read_line(edit parsed: Parsed?, bytes: [u8]) {
 
 // A # inside a word doesn't begin a comment, so `claim gpio#4 uart0` can't quietly lose uart0.
 fn words_before_comment(line: Str) -> List<Str> {
+  claim result == words_on(line.bytes)
+
   var words = line.words().list()
   if words.find_where(word => word.starts_with("#")) is some(comment) { words.truncate(comment) }
   words
 }
 
 fn read_statement(edit description: Description, keyword: Str, words: [Str]) {
+  claim if succeeds {
+    gains_statement(old description, description, [keyword] + words)
+  }
+
   match keyword {
     "label" => add_names(edit description.labels, words)
     "claim" => add_names(edit description.pin_groups, words)
@@ -102,11 +131,17 @@ fn set_title(edit description: Description, title: Str) {
 }
 
 fn add_names(edit names: Set<Name>, words: [Str]) {
+  claim if succeeds {
+    gains_names(old names, names, words.map(word => word.bytes.lower_ascii()))
+  }
+
   if words.is_empty() { fail Problem.no_names }
   for word in words { names.add(read_name(word)) }
 }
 
 fn read_name(word: Str) -> Name {
+  claim if succeeds { result.bytes == word.bytes.lower_ascii() }
+
   Name.of(word.lower_ascii()) else fail Problem.bad_name(excerpt(word))
 }
 
