@@ -50,9 +50,88 @@ pub spec fn title_after(statement: Words) -> List<u8> {
   if begins_with(statement, "title") { statement[1..].join(" ") } else { [] }
 }
 
+// This is empty if there's no title.
+pub spec fn title_in(statements: [Words]) -> List<u8> {
+  statements.flat_map(statement => title_after(statement))
+}
+
 pub spec fn describe(statements: [Words], description: Description) -> Bool {
   has_just(description.labels, names_in(statements, "label"))
     and has_just(description.pin_groups, names_in(statements, "claim"))
     and has_just(description.references, names_in(statements, "ref"))
-    and description.title.bytes == statements.flat_map(statement => title_after(statement))
+    and description.title.bytes == title_in(statements)
+}
+
+// The rest says which files are allowed. Its limits are README.md's, and not the code's constants.
+
+pub spec fn is_plain_text(line: [u8]) -> Bool {
+  line.size <= Size.max_items()
+    and line.utf8() is some(text)
+    and every char in text.chars { char == '\t' or not char.is_unsafe_to_print() }
+}
+
+pub spec fn is_spelled_as_name(word: [u8]) -> Bool {
+  1 <= word.size <= 64
+    and word[0] is 'a'..='z' | 'A'..='Z' | '0'..='9'
+    and every byte in word { byte is 'a'..='z' | 'A'..='Z' | '0'..='9' | '.' | '-' | '_' }
+}
+
+pub spec fn are_names(words: Words) -> Bool {
+  words.size > 0 and every word in words { is_spelled_as_name(word) }
+}
+
+pub spec fn is_heading(statement: Words) -> Bool {
+  (begins_with(statement, "board") or begins_with(statement, "overlay"))
+    and statement.size == 2
+    and is_spelled_as_name(statement[1])
+}
+
+// A statement that may come after the heading.
+pub spec fn is_declaration(statement: Words, has_title: Bool) -> Bool {
+  if begins_with(statement, "title") {
+    return not has_title and 1 <= title_after(statement).char_count() <= 200
+  }
+
+  (begins_with(statement, "label")
+      or begins_with(statement, "claim")
+      or begins_with(statement, "ref"))
+    and are_names(statement[1..])
+}
+
+pub spec fn without_repeats(words: Words) -> Words {
+  claim result.all_distinct(word => word)
+  claim every word in words { result.has(word) }
+  claim every word in result { words.has(word) }
+
+  last = words.last() else return []
+  others = without_repeats(words[..words.size - 1])
+  if others.has(last) { others } else { others + [last] }
+}
+
+pub spec fn name_count_of(statements: [Words]) -> Int {
+  without_repeats(names_in(statements, "label")).size
+    + without_repeats(names_in(statements, "claim")).size
+    + without_repeats(names_in(statements, "ref")).size
+}
+
+pub spec fn may_follow(earlier: [Words], statement: Words) -> Bool {
+  if earlier.size == 0 { return is_heading(statement) }
+
+  is_declaration(statement, title_in(earlier).size > 0)
+    and name_count_of(earlier + [statement]) <= 2_000
+}
+
+pub spec fn is_good_line(lines: [List<u8>], at: Int) -> Bool {
+  0 <= at < lines.size
+    and is_plain_text(lines[at])
+    and (words_on(lines[at]).size == 0
+      or may_follow(statements_on(lines[..at]), words_on(lines[at])))
+}
+
+pub spec fn are_good_lines(lines: [List<u8>], count: Int) -> Bool {
+  every at in 0..count { is_good_line(lines, at) }
+}
+
+pub spec fn is_well_formed(lines: [List<u8>]) -> Bool {
+  statements_on(lines).size > 0 and are_good_lines(lines, lines.size)
 }

@@ -5,8 +5,9 @@ part proofs/parser
 
 import ./description { Description, Kind, Name, max_name_size }
 import ./file_format {
-  Words, describe, has_just, is_heading_of, lines_of, names_after, names_in, statements_on,
-  title_after, words_on,
+  Words, without_repeats, are_good_lines, are_names, is_declaration, is_good_line, is_heading,
+  is_plain_text, is_spelled_as_name, is_well_formed, name_count_of, describe, has_just,
+  is_heading_of, lines_of, names_after, names_in, statements_on, title_after, words_on,
 }
 
 pub const max_names = 2_000
@@ -59,17 +60,29 @@ pub fn parse(file: [u8]) -> Parsed {
   // The harm: a name is lost or made up, and a stack that can't work is shown as compatible.
   claim if succeeds { result.is_said_by(statements_on(lines_of(file))) }
 
+  claim succeeds == is_well_formed(lines_of(file))
+
+  // A refusal names the first bad line, unless the file has only blank lines and comments.
+  claim if fails invalid {
+    are_good_lines(lines_of(file), invalid.line - 1)
+      and (not is_good_line(lines_of(file), invalid.line - 1)
+        or statements_on(lines_of(file)).size == 0)
+  }
+
   content = file.strip_prefix(byte_order_mark) else file
   var parsed: Parsed? = none
   for index, bytes in content.split('\n').list() {
     invariant is_reading_of(parsed, statements_on(lines_of(file)[..index]))
+    invariant are_good_lines(lines_of(file), index)
 
     spec was = parsed
     read_line(edit parsed, bytes.strip_suffix("\r") else bytes) catch problem {
+      proof line_is_judged(was, parsed, lines_of(file), index)
       fail Invalid { line: index + 1, problem }
     }
 
     proof lines_add_up(was, parsed, lines_of(file), index)
+    proof line_is_judged(was, parsed, lines_of(file), index)
   }
 
   parsed else fail Invalid { line: 1, problem: :no_heading }
@@ -77,7 +90,8 @@ pub fn parse(file: [u8]) -> Parsed {
 
 // `parsed` is none until the heading has been read.
 fn read_line(edit parsed: Parsed?, bytes: [u8]) {
-  claim if succeeds { gains_line(old parsed, parsed, words_on(bytes)) }
+  claim succeeds == (fits(old parsed, bytes) and is_within_limit(parsed, bytes))
+  claim if fits(old parsed, bytes) { gains_line(old parsed, parsed, words_on(bytes)) }
 
   line = bytes.utf8() else fail Problem.not_text
 
@@ -107,7 +121,9 @@ fn words_before_comment(line: Str) -> List<Str> {
 }
 
 fn read_statement(edit description: Description, keyword: Str, words: [Str]) {
-  claim if succeeds {
+  spec is_allowed = is_declaration([keyword] + words, (old description).title.size > 0)
+  claim succeeds == (is_allowed and name_total(description) <= 2_000)
+  claim if is_allowed {
     gains_statement(old description, description, [keyword] + words)
   }
 
@@ -131,6 +147,7 @@ fn set_title(edit description: Description, title: Str) {
 }
 
 fn add_names(edit names: Set<Name>, words: [Str]) {
+  claim succeeds == are_names(words)
   claim if succeeds {
     gains_names(old names, names, words.map(word => word.bytes.lower_ascii()))
   }
@@ -140,6 +157,7 @@ fn add_names(edit names: Set<Name>, words: [Str]) {
 }
 
 fn read_name(word: Str) -> Name {
+  claim succeeds == is_spelled_as_name(word.bytes)
   claim if succeeds { result.bytes == word.bytes.lower_ascii() }
 
   Name.of(word.lower_ascii()) else fail Problem.bad_name(excerpt(word))

@@ -80,3 +80,53 @@ proof fn lines_add_up(was: Parsed?, now: Parsed?, lines: [List<u8>], at: Int) {
     )
   }
 }
+
+// The line is allowed after what has been read, apart from the limit on names.
+spec fn fits(parsed: Parsed?, line: [u8]) -> Bool {
+  if not is_plain_text(line) { return false }
+  words = words_on(line)
+  if words.size == 0 { return true }
+  if parsed is some(so_far) {
+    is_declaration(words, so_far.description.title.size > 0)
+  } else {
+    is_heading(words)
+  }
+}
+
+spec fn name_total(description: Description) -> Int {
+  description.labels.size + description.pin_groups.size + description.references.size
+}
+
+spec fn is_within_limit(parsed: Parsed?, line: [u8]) -> Bool {
+  words_on(line).size == 0
+    or if parsed is some(so_far) { name_total(so_far.description) <= 2_000 } else { true }
+}
+
+proof fn repeats_count_once(names: Set<Name>, written: Words) {
+  require has_just(names, written)
+  claim names.size == without_repeats(written).size
+
+  pigeonhole(names.keys(), name => name.bytes, without_repeats(written))
+  pigeonhole(without_repeats(written), word => word, names.keys().map(name => name.bytes))
+}
+
+proof fn names_are_counted(description: Description, statements: [Words]) {
+  require describe(statements, description)
+  claim name_total(description) == name_count_of(statements)
+
+  repeats_count_once(description.labels, names_in(statements, "label"))
+  repeats_count_once(description.pin_groups, names_in(statements, "claim"))
+  repeats_count_once(description.references, names_in(statements, "ref"))
+}
+
+proof fn line_is_judged(was: Parsed?, now: Parsed?, lines: [List<u8>], at: Int) {
+  require 0 <= at < lines.size, is_reading_of(was, statements_on(lines[..at]))
+  require if fits(was, lines[at]) { gains_line(was, now, words_on(lines[at])) }
+  claim is_good_line(lines, at) == (fits(was, lines[at]) and is_within_limit(now, lines[at]))
+
+  if fits(was, lines[at]) and now is some(after) {
+    one_more_line(lines, at)
+    lines_add_up(was, now, lines, at)
+    names_are_counted(after.description, statements_on(lines[..at + 1]))
+  }
+}
