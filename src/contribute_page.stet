@@ -7,7 +7,7 @@ import ./accounts
 import ./description { Kind }
 import ./layout
 import ./links
-import ./state { database }
+import ./state { database, State }
 import ./uploads
 
 pub fn add_routes(edit router: http.Router<Text>) {
@@ -49,6 +49,8 @@ fn remove_overlay(caller: SignedIn<Text>, request: Request, name: Str) -> Respon
 }
 
 fn remove(caller: SignedIn<Text>, request: Request, kind: Kind, name: Str) -> Response {
+  claim before State.remove(_, _, its_kind, its_name) { its_kind == kind and its_name == name }
+
   database.write(request, caller, (state, tx) => {
     state.remove(tx, kind, name)
     http.redirect("/contribute")

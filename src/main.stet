@@ -21,6 +21,9 @@ import ./uploads
 // anything.
 claim never uses State.save except [uploads.accept]
 
+// And an entry only leaves it when its contributor asks.
+claim never uses State.remove except [contribute_page.remove]
+
 fn add_routes(edit router: http.Router<Text>) {
   accounts.add_routes(edit router)
   catalog_pages.add_routes(edit router)

@@ -32,12 +32,25 @@ pub State is store.Tables
 
 pub const database = saved_state.Database<State>.new()
 
+// What a claim uses to read the catalog.
+pub spec fn State.stored(self, kind: Kind, name: Str) -> Entry? {
+  @entries.row((kind.name, name.lower_ascii()))
+}
+
+// Every other entry is as it was.
+pub spec fn State.differs_only_at(self, was: State, kind: Kind, name: Str) -> Bool {
+  @entries.differs_only_at(was.entries, (kind.name, name.lower_ascii()))
+}
+
 pub fn State.count(self, kind: Kind) -> Int { @entries.count_under(kind.name) }
 
 pub fn State.has(self, kind: Kind, name: Str) -> Bool { @entries.has(key_of(kind, name)) }
 
 // Fails with 404 if there's no such entry.
 pub fn State.entry(self, kind: Kind, name: Str) -> Entry {
+  claim succeeds == (@stored(kind, name) is not none)
+  claim if succeeds { identical(@stored(kind, name), some(result)) }
+
   @entries.get(key_of(kind, name)) else fail error.not_found("The catalog has no such {kind}.")
 }
 
@@ -57,6 +70,16 @@ pub fn State.names_owned_by(self, owner: Str, kind: Kind) -> List<Text> {
 
 // Adds an entry, or replaces the contributor's own one of that name.
 pub fn State.save(edit self, tx: Tx, parsed: Parsed, file: attachments.File) {
+  claim fails
+    == ((old self).stored(parsed.kind, parsed.name) is some(was) and was.owner != tx.user_id)
+  claim if succeeds {
+    @stored(parsed.kind, parsed.name) is some(entry)
+      and identical(entry.description.value, parsed.description)
+      and identical(entry.file, file)
+      and entry.owner == tx.user_id
+      and @differs_only_at(old self, parsed.kind, parsed.name)
+  }
+
   key = key_of(parsed.kind, parsed.name)
   if @entries.get(key) is some(existing) and existing.owner != tx.user_id {
     fail error.conflict("Another contributor has that name. Choose another in the file.")
@@ -67,6 +90,11 @@ pub fn State.save(edit self, tx: Tx, parsed: Parsed, file: attachments.File) {
 }
 
 pub fn State.remove(edit self, tx: Tx, kind: Kind, name: Str) {
+  claim succeeds == ((old self).stored(kind, name)?.owner == tx.user_id)
+  claim if succeeds {
+    @stored(kind, name) is none and @differs_only_at(old self, kind, name)
+  }
+
   if @entry(kind, name).owner != tx.user_id {
     fail error.forbidden("Only the contributor who uploaded a file can remove it.")
   }

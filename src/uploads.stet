@@ -7,10 +7,11 @@ import server/http { Response, SignedIn }
 import server/rules
 import server/saved_state
 import server/verbs { Verbs }
+import ./file_format { lines_of, statements_on }
 import ./layout
 import ./links
 import ./parser
-import ./state { database }
+import ./state { database, State }
 
 const max_file_bytes = 256 << 10
 const max_form_overhead = 16 << 10
@@ -28,6 +29,13 @@ fn upload(caller: SignedIn<Text>, form: multipart.Form) -> Response {
     saved_state.Database.upload_folder,
   ]
 
+  // What's accepted is the file that was sent, and only a refusal is sent without accepting it.
+  claim before accept(_, content) {
+    form.file("file") is some(chosen) and content == chosen.content
+  }
+
+  claim if succeeds and result.status != 422 { accept returned _ }
+
   sent = form.file("file") else fail error.bad_request("Choose a file to upload.")
   if sent.content.size > max_file_bytes { fail error.new(413, "A file can be 256 KiB at most.") }
 
@@ -35,10 +43,16 @@ fn upload(caller: SignedIn<Text>, form: multipart.Form) -> Response {
 }
 
 fn accept(caller: SignedIn<Text>, content: [u8]) -> Response {
-  // Nothing is stored until this very file has been parsed.
+  // Nothing is stored but this very file, and not until it has been parsed.
   claim before attachments.create_many(_, _, _, files, _, _) {
-    files.size == 1 and parser.parse(files[0]) returned _
+    files.size == 1 and files[0] == content and parser.parse(files[0]) returned _
   }
+
+  // Its entry has the kind, the name and the description that are written in it.
+  claim before State.save(_, _, saved, _) { saved.is_said_by(statements_on(lines_of(content))) }
+
+  // It's only accepted once that has been saved.
+  claim if succeeds { attachments.create_many returned _ }
 
   parsed = parser.parse(content)
   attachments.create_many(
@@ -47,7 +61,12 @@ fn accept(caller: SignedIn<Text>, content: [u8]) -> Response {
     database.upload_folder(),
     [content],
     database,
-    (state, tx, files) => state.save(tx, parsed, files[0]),
+    (state, tx, files) => {
+      claim before State.save(_, _, _, file) { identical(file, files[0]) }
+      claim if succeeds { State.save returned _ }
+
+      state.save(tx, parsed, files[0])
+    },
   )
 
   http.redirect(links.entry(parsed.kind, parsed.name))
