@@ -83,6 +83,11 @@ spec fn name_first_holders(reasons: [Contested], layers: [Layer]) -> Bool {
   }
 }
 
+// `judge` gives this verdict.
+pub spec fn is_verdict_on(layers: [Layer], verdict: Verdict) -> Bool {
+  judge(layers) returns _ and judge(layers) == verdict
+}
+
 pub fn judge(layers: [Layer]) -> Verdict {
   // The harm: someone solders a stack that has a dangling reference or two users of one pin group.
   claim if result.is_compatible() { all_references_resolve(layers) }

@@ -25,7 +25,7 @@ pub fn judge_rows(boards: [Layer], overlays: [Layer], max_reasons: Size) -> List
 // Each cell is what its pairing gets when it's judged alone.
 spec fn is_row_for(row: Row, boards: [Layer], overlay: Layer) -> Bool {
   row.size == boards.size
-    and every at, verdict in row { verdict == compatibility.judge([boards[at], overlay]) }
+    and every at, verdict in row { compatibility.is_verdict_on([boards[at], overlay], verdict) }
 }
 
 // The cache keeps rows as JSON, which mustn't lose or change a reason.

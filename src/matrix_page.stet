@@ -22,14 +22,35 @@ data Corner is http.Query { board: Text = "", overlay: Text = "" }
 
 fn show(_: Anyone, request: Request, corner: Corner) -> Response {
   // Everything on the page comes from this one version of the catalog.
-  state = database.state()
+  page_of(request, database.state(), corner)
+}
+
+fn page_of(request: Request, state: State, corner: Corner) -> Response {
+  // Unless the cache gives a wrong answer, each cell has the verdict on the pairing that it names.
+  claim before cell(board, overlay, verdict) {
+    state.gives_verdict([board, overlay], verdict)
+      or any cached_rows(_, boards, overlays) returned rows {
+        not are_rows_for(rows, boards, overlays)
+      }
+  }
+
   boards = state.listing(:board, corner.board, max_columns)
   overlays = state.listing(:overlay, corner.overlay, max_rows)
   if boards.names.is_empty() or overlays.names.is_empty() {
     return layout.respond("Compatibility matrix", "<p>There are no pairings here.</p>")
   }
 
-  rows = cached_rows(request, entries(state, :board, boards), entries(state, :overlay, overlays))
+  board_entries = entries(state, :board, boards)
+  overlay_entries = entries(state, :overlay, overlays)
+  rows = cached_rows(request, board_entries, overlay_entries)
+  prove if are_rows_for(rows, board_entries, overlay_entries) {
+    every at, row in rows {
+      every column, verdict in row {
+        state.gives_verdict([boards.names[column], overlays.names[at]], verdict)
+      }
+    }
+  }
+
   grid = request.compute(() => table_of(boards.names, overlays.names, rows))
   next_overlay = overlays.names.get(rows.size) else overlays.next
   content: Html = """
@@ -42,15 +63,69 @@ fn show(_: Anyone, request: Request, corner: Corner) -> Response {
 }
 
 fn entries(state: State, kind: Kind, listing: Listing) -> List<Entry> {
+  claim if succeeds {
+    result.size == listing.names.size
+      and every at, name in listing.names { identical(state.stored(kind, name), some(result[at])) }
+  }
+
   listing.names.map(name => state.entry(kind, name))
 }
 
 // The rows are cached under the hashes of the files that they're worked out from. So a change to
 // any of those files asks a new question, and there's never an old answer to clear away.
 fn cached_rows(request: Request, boards: [Entry], overlays: [Entry]) -> List<Row> {
-  cached.any_answer("matrix", 24h, (hashes(boards), hashes(overlays)), () => {
+  claim before cached.any_answer<Question>(_, _, question, _) {
+    question == question_for(boards, overlays)
+  }
+
+  claim if succeeds {
+    any cached.any_answer<Question, List<Row>>(_, _, _, _) returned rows { rows == result }
+  }
+
+  cached.any_answer("matrix", 24h, question_for(boards, overlays), () => {
+    claim if succeeds { are_rows_for(result, boards, overlays) }
+
     request.compute(() => matrix.judge_rows(layers(boards), layers(overlays), max_reasons))
   })
+}
+
+type Question = (List<Text>, List<Text>)
+
+fn question_for(boards: [Entry], overlays: [Entry]) -> Question {
+  (hashes(boards), hashes(overlays))
+}
+
+// There's a row for each of the first few overlays, with its verdict on each board.
+spec fn are_rows_for(rows: [Row], boards: [Entry], overlays: [Entry]) -> Bool {
+  opaque
+  min(1, overlays.size) <= rows.size <= overlays.size and every at, row in rows {
+    row.size == boards.size and every column, verdict in row {
+      compatibility.is_verdict_on([boards[column].description, overlays[at].description], verdict)
+    }
+  }
+}
+
+// This is so unless two different files have the same SHA-256.
+spec fn same_hash_same_description(now: [Entry], then: [Entry]) -> Bool {
+  every entry in now {
+    every other in then {
+      entry.file.sha256 != other.file.sha256 or identical(entry.description, other.description)
+    }
+  }
+}
+
+// The question leaves out nothing that its answer depends on, so a cached answer is never stale.
+pub proof fn an_old_answer_is_still_right(
+  rows: [Row],
+  boards: [Entry],
+  overlays: [Entry],
+  old_boards: [Entry],
+  old_overlays: [Entry],
+) {
+  require same_hash_same_description(boards + overlays, old_boards + old_overlays)
+  require question_for(boards, overlays) == question_for(old_boards, old_overlays)
+  require are_rows_for(rows, old_boards, old_overlays)
+  claim are_rows_for(rows, boards, overlays)
 }
 
 fn hashes(of_entries: [Entry]) -> List<Text> { of_entries.map(entry => entry.file.sha256) }
@@ -70,6 +145,11 @@ fn table_of(boards: [Text], overlays: [Text], rows: [Row]) -> Html {
 }
 
 fn cell(board: Str, overlay: Str, verdict: Verdict) -> Html {
+  claim before verdict_view.word(shown) { shown == verdict }
+  claim before verdict_view.reasons(shown, names) { shown == verdict and names == [board, overlay] }
+  claim verdict_view.word called
+  claim if not verdict.is_compatible() { verdict_view.reasons called }
+
   word = verdict_view.word(verdict)
   link: Html = "<a href='{links.pairing(board, overlay)}'>{word}</a>"
   if verdict.is_compatible() { return "<td class='{word}'>{link}</td>" }

@@ -19,6 +19,10 @@ pub fn add_routes(edit router: http.Router<Text>) {
 }
 
 fn pairing(_: Anyone, request: Request, board: Str, overlay: Str) -> Response {
+  claim before report(_, its_board, its_overlays) {
+    its_board == board.lower_ascii() and its_overlays == [overlay.lower_ascii()]
+  }
+
   pairing_page(request, board.lower_ascii(), overlay.lower_ascii())
 }
 
@@ -96,6 +100,13 @@ fn suggestions(state: State, kind: Kind) -> List<Html> {
 
 // Fails with 404 if the board or one of the overlays isn't in the catalog.
 fn report(state: State, board: Str, overlays: [Text]) -> Html {
+  claim before verdict_view.word(verdict) { state.gives_verdict([board] + overlays, verdict) }
+  claim before verdict_view.reasons(verdict, names) {
+    names == [board] + overlays and state.gives_verdict(names, verdict)
+  }
+
+  claim if succeeds { verdict_view.word called and verdict_view.reasons called }
+
   var names: List<Text> = [board], layers = List<compatibility.Layer>()
   layers.push(state.entry(:board, board).description)
   for overlay in overlays {

@@ -3,6 +3,7 @@ import error
 import server/attachments
 import server/saved_state { Tx }
 import server/store
+import ./compatibility { Layer, Verdict }
 import ./description { Description, Kind }
 import ./parser { Parsed }
 
@@ -35,6 +36,27 @@ pub const database = saved_state.Database<State>.new()
 // What a claim uses to read the catalog.
 pub spec fn State.stored(self, kind: Kind, name: Str) -> Entry? {
   @entries.row((kind.name, name.lower_ascii()))
+}
+
+// The catalog has a board of the first name and an overlay of each other one, and this is the
+// verdict on that stack. The pages' claims all come down to this.
+pub spec fn State.gives_verdict(self, names: [Text], verdict: Verdict) -> Bool {
+  any layers: List<Layer> {
+    @has_stack(names, layers) and compatibility.is_verdict_on(layers, verdict)
+  }
+}
+
+pub spec fn State.has_stack(self, names: [Text], layers: [Layer]) -> Bool {
+  layers.size == names.size and every at, name in names {
+    @stored(if at == 0 { :board } else { :overlay }, name) is some(entry)
+      and identical(entry.description, layers[at])
+  }
+}
+
+// So two pages that both show such a verdict show the same one, with its reasons in the same order.
+pub proof fn a_stack_has_one_verdict(state: State, names: [Text], one: Verdict, other: Verdict) {
+  require state.gives_verdict(names, one), state.gives_verdict(names, other)
+  claim one == other
 }
 
 // Every other entry is as it was.

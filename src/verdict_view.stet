@@ -3,6 +3,8 @@ import markup
 import ./compatibility { Verdict }
 
 pub fn word(verdict: Verdict) -> Str {
+  claim (result == "compatible") == (verdict.unresolved == [] and verdict.contested == [])
+
   if verdict.is_compatible() { "compatible" } else { "incompatible" }
 }
 
