@@ -1,15 +1,25 @@
 // Compares the site's pages with a plain model, which is written from SPEC.md and NOTES.md and
 // calls none of the site's code. Its names come from small sets, so that they often meet.
-import server/scenarios
-import ./helpers { cells_on, shown_on, sign_up, upload_file, with_server }
+import server/scenarios { anonymous, kill, power_loss, start }
+import ./helpers { between, cells_on, shown_on, sign_up, upload_file, with_server }
+
+with scenarios
 
 type Slot = a | b | c
 type Word = x | y | z
+type Person = ann | bo
 
 data File { labels: List<Word>, claims: List<Word>, refs: List<Word> }
 data Place { is_board: Bool, slot: Slot }
+data Owned { owner: Person, file: File }
 
-type Step = upload(Place, File) | upload_broken(Place, File) | remove(Place)
+type Step =
+  | upload(Person, Place, File)
+  | upload_broken(Person, Place, File)
+  | remove(Person, Place)
+  | crash
+  | lose_power
+
 type Steps = List<Step> where it.size <= 12
 type Stack = List<Slot> where 2 <= it.size <= 4
 
@@ -17,21 +27,28 @@ fn Place.kind(self) -> Str {
   if @is_board { "board" } else { "overlay" }
 }
 
-fn File.written_as(self, place: Place) -> Text {
-  var text = "{place.kind()} {place.slot}\n"
+// The site ignores a name's case, so its addresses are asked for in capitals.
+fn Slot.in_address(self) -> Text { @name.upper_ascii() }
+
+fn Place.path(self) -> Text { "/{@kind()}s/{@slot.in_address()}" }
+
+fn File.written_as(self, kind: Str, name: Str) -> Text {
+  var text = "{kind} {name}\n"
   for word in @labels { text.add("label {word}\n") }
   for word in @claims { text.add("claim {word}\n") }
   for word in @refs { text.add("ref {word}\n") }
   text
 }
 
+fn Place.text_of(self, file: File) -> Text { file.written_as(@kind(), @slot.name) }
+
 // What the page of this stack should say. Its first layer is the board.
-fn expected_for(layers: [(Slot, File)]) -> List<Text> {
+fn expected_for(layers: [(Text, File)]) -> List<Text> {
   var labels = Set.of(layers[0].1.labels), holders = Map<Word, Text>()
   var unresolved = List<Text>(), contested = List<Text>()
-  for at, (slot, file) in layers {
+  for at, (name, file) in layers {
     number = if layers.size > 2 { " (overlay {at})" } else { "" }
-    who = if at == 0 { "the board {slot}" } else { "{slot}{number}" }
+    who = if at == 0 { "the board {name}" } else { "{name}{number}" }
     for word in Set.of(file.refs) {
       if not labels.has(word) { unresolved.push("{word}, needed by {who}") }
     }
@@ -55,54 +72,95 @@ fn expected_for(layers: [(Slot, File)]) -> List<Text> {
   lines
 }
 
-fn check_pages(boards: Map<Slot, File>, overlays: Map<Slot, File>, stack: [Slot]) {
+fn layer_at(catalog: Map<Place, Owned>, is_board: Bool, slot: Slot) -> (Text, File)? {
+  owned = try catalog.get(Place { is_board, slot })
+  (slot.name, owned.file)
+}
+
+fn check_verdicts(catalog: Map<Place, Owned>, stack: [Slot]) {
+  boards = Slot.all.filter_map(slot => layer_at(catalog, true, slot))
+  overlays = Slot.all.filter_map(slot => layer_at(catalog, false, slot))
+  stacked = stack.filter_map(slot => layer_at(catalog, false, slot))
+
   cells = cells_on("/matrix")
   expect cells.size == boards.size * overlays.size
-  for board, board_file in boards {
-    for overlay, overlay_file in overlays {
-      expected = expected_for([(board, board_file), (overlay, overlay_file)])
-      expect cells.get("{board}/{overlay}") == expected
-      expect shown_on("/pairings/{board}/{overlay}") == expected
+  for board in boards {
+    for overlay in overlays {
+      (pairing, expected) = ("{board.0}/{overlay.0}", expected_for([board, overlay]))
+      expect cells.get(pairing) == expected
+      expect shown_on("/pairings/{pairing.upper_ascii()}") == expected
     }
 
-    stacked = stack.filter_map(slot => (slot, copy try overlays.get(slot)))
     if stacked.is_empty() { continue }
 
-    query = stacked.map(((slot, _)) => "&overlay={slot}").join("")
-    expect shown_on("/stack?board={board}{query}") == expected_for([(board, board_file)] + stacked)
+    query = stacked.map(((name, _)) => "&overlay={name}").join("")
+    expect shown_on("/stack?board={board.0}{query}") == expected_for([board] + stacked)
   }
 }
 
-test "after each step, every verdict is the model's" (first: [File; 3], steps: Steps, stack: Stack)
-    with scenarios {
+fn check_entry(place: Place, owned: Owned?) {
+  (page, download) = (anonymous().get(place.path()), anonymous().get("{place.path()}/file"))
+  if owned is some(Owned { owner, file }) {
+    expect download.body == place.text_of(file)
+    expect page.body.contains("Uploaded by {owner} on")
+    for (heading, words) in [
+      ("declares", file.labels),
+      ("claims", file.claims),
+      ("refers to", file.refs),
+    ] {
+      list = between(page.body, "{heading}</h2>\n", "\n")
+      listed = list.split_text("<code>")[1..].map(item => "{item.cut('<').0}")
+      expect listed == Set.of(words).map(word => "{word}")
+    }
+  } else {
+    expect page.status() == 404 and download.status() == 404
+  }
+}
+
+test "after each step, every page is the model's" (first: [File; 3], steps: Steps, stack: Stack) {
   set_time_limit(120s)
   opening: List<Step> = [
-    :upload(Place { is_board: true, slot: :a }, first[0]),
-    :upload(Place { is_board: false, slot: :a }, first[1]),
-    :upload(Place { is_board: false, slot: :b }, first[2]),
+    :upload(:ann, Place { is_board: true, slot: :a }, first[0]),
+    :upload(:ann, Place { is_board: false, slot: :a }, first[1]),
+    :upload(:bo, Place { is_board: false, slot: :b }, first[2]),
   ]
 
   with_server(() => {
-    ann = sign_up("ann")
-    var boards = Map<Slot, File>(), overlays = Map<Slot, File>()
+    clients = Person.all.map(person => sign_up(person.name))
+    var catalog = Map<Place, Owned>()
     for step in opening + steps {
       match step {
-        :upload(place, file) => {
-          expect upload_file(ann, file.written_as(place)).status() == 303
-          edit files = if place.is_board { boards } else { overlays }
-          files[place.slot] = file
+        :upload(person, place, file) => {
+          is_taken = catalog.get(place) is some(owned) and owned.owner != person
+          reply = upload_file(clients[Int(person)], place.text_of(file))
+          expect reply.status() == if is_taken { 409 } else { 303 }
+          if not is_taken { catalog[place] = Owned { owner: person, file } }
         }
-        :upload_broken(place, file) => {
-          expect upload_file(ann, "{file.written_as(place)}oops").status() == 422
+        :upload_broken(person, place, file) => {
+          expect upload_file(clients[Int(person)], "{place.text_of(file)}oops").status() == 422
         }
-        :remove(place) => {
-          edit files = if place.is_board { boards } else { overlays }
-          status = if files.swap_remove(place.slot) is none { 404 } else { 303 }
-          expect ann.post("/{place.kind()}s/{place.slot}/remove", "", :form).status() == status
+        :remove(person, place) => {
+          owner = catalog.get(place)?.owner
+          status = if owner is none { 404 } else if owner == person { 303 } else { 403 }
+          expect clients[Int(person)].post("{place.path()}/remove", "", :form).status() == status
+          if status == 303 { _ = catalog.swap_remove(place) }
+        }
+        :crash => {
+          kill()
+          start([])
+        }
+        :lose_power => {
+          power_loss()
+          start([])
         }
       }
 
-      check_pages(boards, overlays, stack)
+      check_verdicts(catalog, stack)
+      for slot in Slot.all {
+        for place in [Place { is_board: true, slot }, Place { is_board: false, slot }] {
+          check_entry(place, copy catalog.get(place))
+        }
+      }
     }
   })
 }
