@@ -37,17 +37,49 @@ pub fn shown_on(path: Str) -> List<Text> {
 }
 
 // The same for each cell on a page of the matrix, under "board/overlay".
-pub fn cells_on(path: Str) -> Map<Text, List<Text>> {
+pub type Cells = Map<Text, List<Text>>
+
+// A cell is named by the headings of its column and its row, as a visitor reads it.
+pub fn cells_on(path: Str) -> Cells {
   reply = anonymous().get(path)
   expect reply.status() == 200
-  var cells = Map<Text, List<Text>>()
-  for cell in reply.body.split_text("<td class=")[1..] {
-    verdict = between(between(cell, "<a ", "/a>"), ">", "<")
-    reasons: List<Text> = if cell.contains("<details>") { reasons_in(cell) } else { [] }
-    cells[between(cell, "/pairings/", "'")] = [verdict] + reasons
+  boards = reply.body.split_text("<th scope='col'>")[1..].map(it => between(it, ">", "<"))
+  var cells = Cells()
+  for row in reply.body.split_text("<th scope='row'>")[1..] {
+    for column, cell in row.split_text("<td class=")[1..] {
+      pairing = "{boards[column]}/{between(row, ">", "<")}"
+      expect between(cell, "/pairings/", "'") == pairing
+
+      verdict = between(between(cell, "<a ", "/a>"), ">", "<")
+      reasons: List<Text> = if cell.contains("<details>") { reasons_in(cell) } else { [] }
+      cells[pairing] = [verdict] + reasons
+    }
   }
 
   cells
+}
+
+fn link_on(path: Str, caption: Str) -> Text? {
+  (before, after) = anonymous().get(path).body.cut_text("'>{caption}</a>")
+  _ = try after
+  address = try before.cut_last('\'').1
+  address.replace("&amp;", "&")
+}
+
+// Follows the matrix's links, and returns the cells on each page.
+pub fn matrix_pages() -> List<Cells> {
+  var pages = List<Cells>(), top: Text? = "/matrix"
+  while copy top is some(first) {
+    var next: Text? = first
+    while copy next is some(path) {
+      pages.push(cells_on(path))
+      next = link_on(path, "More overlays")
+    }
+
+    top = link_on(first, "More boards")
+  }
+
+  pages
 }
 
 fn reasons_in(html: Str) -> List<Text> {

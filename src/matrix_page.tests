@@ -1,6 +1,6 @@
 import tasks
 import server/scenarios { anonymous }
-import ./helpers { between, cells_on, publish, shown_on, sign_up, with_server }
+import ./helpers { between, cells_on, matrix_pages, publish, shown_on, sign_up, with_server }
 
 with scenarios
 
@@ -27,38 +27,15 @@ test "the matrix has a cell for each board and each overlay, under their names" 
   })
 }
 
-fn link_on(path: Str, caption: Str) -> Text? {
-  (before, after) = anonymous().get(path).body.cut_text("'>{caption}</a>")
-  _ = try after
-  address = try before.cut_last('\'').1
-  address.replace("&amp;", "&")
-}
-
-// Follows the matrix's links, and returns the pairings on each page.
-fn all_pages() -> List<List<Text>> {
-  var pages = List<List<Text>>(), top: Text? = "/matrix"
-  while copy top is some(first) {
-    var next: Text? = first
-    while copy next is some(path) {
-      pages.push(cells_on(path).keys())
-      next = link_on(path, "More overlays")
-    }
-
-    top = link_on(first, "More boards")
-  }
-
-  pages
-}
-
 test "the pages of a large matrix have every pairing once" {
   with_server(() => {
     publish(
       sign_up("ann"),
       List.filled_by(26, i => "board b{i}") + List.filled_by(101, i => "overlay o{i}"),
     )
-    pages = all_pages()
+    pages = matrix_pages()
     expect pages.map(page => page.size) == [2_500, 25, 100, 1]
-    expect Set.of(pages.flat_map(page => page)).size == 26 * 101
+    expect Set.of(pages.flat_map(page => page.keys())).size == 26 * 101
   })
 }
 
@@ -69,7 +46,7 @@ test "a page with very many reasons has fewer rows, and each cell still has all 
       sign_up("ann"),
       List.filled_by(5, i => "board b{i}") + List.filled_by(3, i => "overlay o{i}\nref {names}"),
     )
-    expect all_pages().map(page => page.size) == [10, 5]
+    expect matrix_pages().map(page => page.size) == [10, 5]
 
     shown = shown_on("/pairings/b4/o1")
     expect shown.size == 2_002 and cells_on("/matrix").get("b4/o1") == shown

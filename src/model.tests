@@ -1,7 +1,9 @@
 // Compares the site's pages with a plain model, which is written from SPEC.md and NOTES.md and
 // calls none of the site's code. Its names come from small sets, so that they often meet.
 import server/scenarios { anonymous, kill, power_loss, start }
-import ./helpers { between, cells_on, shown_on, sign_up, upload_file, with_server }
+import ./helpers {
+  between, cells_on, matrix_pages, publish, shown_on, sign_up, upload_file, with_server,
+}
 
 with scenarios
 
@@ -162,5 +164,60 @@ test "after each step, every page is the model's" (first: [File; 3], steps: Step
         }
       }
     }
+  })
+}
+
+// There are 512 different files, and this gives neighbors quite different ones.
+fn numbered_file(number: Int) -> File {
+  bits = number * 149 % 512
+  File {
+    labels: Word.all.filter(word => (bits >> Int(word)) % 2 == 1),
+    claims: Word.all.filter(word => (bits >> (3 + Int(word))) % 2 == 1),
+    refs: Word.all.filter(word => (bits >> (6 + Int(word))) % 2 == 1),
+  }
+}
+
+fn check_whole_matrix(boards: Map<Text, File>, overlays: Map<Text, File>, page_sizes: [Int]) {
+  pages = matrix_pages()
+  expect pages.map(page => page.size) == page_sizes
+
+  cells = Map.of_pairs(pages.flat_map(page => page.map((pairing, shown) => (pairing, shown))))
+  for board, board_file in boards {
+    for overlay, overlay_file in overlays {
+      expected = expected_for([(board, board_file), (overlay, overlay_file)])
+      expect cells.get("{board}/{overlay}") == expected
+    }
+  }
+
+  // The last page is the one that's farthest from what the other tests see.
+  for pairing, shown in pages[pages.size - 1] { expect shown_on("/pairings/{pairing}") == shown }
+}
+
+test "every page of a large matrix is the model's, as its files change" {
+  set_time_limit(120s)
+  with_server(() => {
+    (ann, bo) = (sign_up("ann"), sign_up("bo"))
+    var boards = Map.of_pairs(List.filled_by(27, i => ("b{i.zero_pad(3)}", numbered_file(i))))
+    var overlays =
+      Map.of_pairs(List.filled_by(102, i => ("o{i.zero_pad(3)}", numbered_file(27 + i))))
+    publish(ann, boards.map((name, file) => file.written_as("board", name)))
+    publish(bo, overlays.map((name, file) => file.written_as("overlay", name)))
+    check_whole_matrix(boards, overlays, [2_500, 50, 200, 4])
+
+    // Every page is in the cache by now. Each of these is the last of its kind on its pages.
+    boards["b026"] = numbered_file(200)
+    publish(ann, [boards["b026"].written_as("board", "b026")])
+    overlays["o099"] = numbered_file(201)
+    publish(bo, [overlays["o099"].written_as("overlay", "o099")])
+    check_whole_matrix(boards, overlays, [2_500, 50, 200, 4])
+
+    // This moves a row from the second pages to the first.
+    _ = overlays.swap_remove("o050")
+    expect bo.post("/overlays/o050/remove", "", :form).status() == 303
+    check_whole_matrix(boards, overlays, [2_500, 25, 200, 2])
+
+    power_loss()
+    start([])
+    check_whole_matrix(boards, overlays, [2_500, 25, 200, 2])
   })
 }
