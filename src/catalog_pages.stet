@@ -101,7 +101,23 @@ fn download_overlay(_: Anyone, edit out: http.Stream, name: Str, request: Reques
 
 fn download(kind: Kind, typed: Str, request: Request, edit out: http.Stream) {
   name = typed.lower_ascii()
-  file = database.state().entry(kind, name).file
   media_type = "text/plain; charset=utf-8"
-  attachments.send(request, database.upload_folder(), file, media_type, "{name}.txt", edit out)
+  loop {
+    file = database.state().entry(kind, name).file
+    attachments.send(
+      request,
+      database.upload_folder(),
+      file,
+      media_type,
+      "{name}.txt",
+      edit out,
+    ) catch failure {
+      // A file is deleted when its entry is replaced or removed, which can happen before it's
+      // opened here. If nothing has been sent yet, start again from what the catalog has now.
+      if out.status() == 0 and database.state().entry(kind, name).file != file { continue }
+      fail failure
+    }
+
+    return
+  }
 }

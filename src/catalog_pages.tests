@@ -1,3 +1,4 @@
+import tasks
 import server/scenarios { anonymous }
 import ./helpers { publish, sign_up, upload_file, with_server }
 
@@ -23,6 +24,24 @@ test "a download is the latest file, byte for byte" {
     publish(sign_up("ann"), ["board pi", "overlay pi", latest])
     expect anonymous().get("/boards/pi/file").body == latest
     expect anonymous().get("/overlays/pi/file").body == "overlay pi"
+  })
+}
+
+// A replaced file is deleted, perhaps just after a download has looked it up. That gave a 503.
+test "a download during a replacement gets a whole version of the file" {
+  with_server(() => {
+    ann = sign_up("ann")
+    versions = List.filled_by(9, i => "board pi # version {i}")
+    publish(ann, versions[..1])
+    _ = simulate(only: [], () => tasks.map_index(9, task => {
+      if task % 2 == 1 {
+        publish(ann, versions[task..task + 2])
+      } else {
+        for _ in 0..10 { expect versions.has(anonymous().get("/boards/pi/file").body) }
+      }
+
+      task
+    }))
   })
 }
 

@@ -1,6 +1,6 @@
 import tasks
-import server/scenarios { anonymous }
-import ./helpers { sign_up, upload_file, with_server }
+import server/scenarios { anonymous, wait }
+import ./helpers { cells_on, publish, shown_on, sign_up, upload_file, with_server }
 
 with scenarios
 
@@ -53,5 +53,63 @@ test "when two contributors upload the same name at once, only one gets it" {
     for at, person in people {
       expect person.get("/contribute").contains("<h2>Your boards") == (statuses[at] == 303)
     }
+  })
+}
+
+test "when a file is replaced twice at once, a visitor sees whole versions, and one of them stays" {
+  with_server(() => {
+    ann = sign_up("ann")
+    labels = ["old", "one", "two"]
+    files = labels.map(label => "overlay rtc\nref {label}")
+    verdicts = labels.map<List<Text>>(label => [
+      "incompatible",
+      "Unresolved references",
+      "{label}, needed by rtc",
+    ])
+    publish(ann, ["board pi", files[0]])
+
+    _ = simulate(only: [], () => tasks.map_index(4, task => {
+      match task {
+        0 => expect files.has(anonymous().get("/overlays/rtc/file").body)
+        1 | 2 => publish(ann, [files[task]])
+        else => expect verdicts.has(cells_on("/matrix")["pi/rtc"])
+      }
+
+      task
+    }))
+
+    kept = files.find(anonymous().get("/overlays/rtc/file").body) else panic("it's no version")
+    expect kept != 0
+    expect shown_on("/pairings/pi/rtc") == verdicts[kept]
+    expect cells_on("/matrix").get("pi/rtc") == verdicts[kept]
+  })
+}
+
+test "a removal that's sent again can't remove the file of whoever takes the name meanwhile" {
+  with_server(() => {
+    (ann, bo) = (sign_up("ann"), sign_up("bo"))
+    publish(ann, ["board pi"])
+
+    // Bo tries until he has the name, and two of Ann's requests try until she's told it's his.
+    removals = simulate(only: [], () => tasks.map_index(3, task => {
+      var removed = 0
+      for _ in 0..100 {
+        if task == 1 {
+          status = upload_file(bo, "board pi # Bo's").status()
+          if status == 303 { return 0 }
+          expect status == 409
+        } else {
+          status = ann.post("/boards/pi/remove", "", :form).status()
+          if status == 403 { return removed }
+          if status == 303 { removed += 1 } else { expect status == 404 }
+          wait(10ms)
+        }
+      }
+
+      panic("the name never became Bo's")
+    }))
+
+    expect removals.sum() == 1
+    expect anonymous().get("/boards/pi/file").body == "board pi # Bo's"
   })
 }

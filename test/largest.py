@@ -82,12 +82,26 @@ def check_largest_matrix_and_stack():
         assert view(f"a stack of 32 {overlay} overlays", path).count(reason) == count * 2000
 
 
+def check_most_files():
+    assert call("/join", b"name=bo&password=a+long+password")[0] == 200
+    for number in range(1000):
+        assert upload(f"{'overlay' if number % 2 else 'board'} z{number}") == 200
+    assert upload("board one-more") == 409
+    assert call("/boards/one-more")[0] == 404
+
+    # At the limit, a contributor can still replace a file, or remove one to make room.
+    assert upload("board z0\nlabel new") == 200
+    assert call("/boards/z0/remove", b"")[0] == 200
+    assert upload("board one-more") == 200
+
+
 def main():
     server = start()
     try:
         assert call("/join", b"name=ann&password=a+long+password")[0] == 200
         check_largest_files()
         check_largest_matrix_and_stack()
+        check_most_files()
 
         before = call("/matrix")
         server.kill()
