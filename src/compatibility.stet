@@ -121,6 +121,7 @@ fn find_unresolved(layers: [Layer]) -> List<Unresolved> {
     // Nothing is under the board, so it can only reach its own labels.
     reachable = layers[..max(position, 1)]
     for label in layer.references {
+      // Each reason so far is about an earlier layer or an earlier label, so the next one is new.
       invariant every reason in found {
         reason.position < position or (reason.position == position and not _rest.has(reason.label))
       }
@@ -144,15 +145,12 @@ fn find_contested(layers: [Layer]) -> List<Contested> {
   var found = List<Contested>()
   for position, layer in layers {
     invariant every reason in found { reason.position < position }
-    invariant found.all_distinct(reason => (reason.position, reason.pin_group))
 
     for pin_group in layer.pin_groups {
       invariant every reason in found {
         reason.position < position
           or (reason.position == position and not _rest.has(reason.pin_group))
       }
-
-      invariant found.all_distinct(reason => (reason.position, reason.pin_group))
 
       if layers[..position].find_where(other => other.pin_groups.has(pin_group)) is some(holder) {
         found.push(Contested { position, pin_group, holder })

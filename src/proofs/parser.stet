@@ -42,6 +42,7 @@ proof fn statements_add_up(was: Description, now: Description, earlier: [Words],
   require describe(earlier, was), gains_statement(was, now, statement)
   claim describe(earlier + [statement], now)
 
+  // Each of the three sets gains the names after its own keyword.
   names_add_up(was.labels, now.labels, names_in(earlier, "label"), names_after("label", statement))
   names_add_up(
     was.pin_groups,
@@ -114,6 +115,7 @@ proof fn names_are_counted(description: Description, statements: [Words]) {
   require describe(statements, description)
   claim name_total(description) == name_count_of(statements)
 
+  // Each of the three sets is counted by itself.
   repeats_count_once(description.labels, names_in(statements, "label"))
   repeats_count_once(description.pin_groups, names_in(statements, "claim"))
   repeats_count_once(description.references, names_in(statements, "ref"))
