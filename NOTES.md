@@ -23,6 +23,7 @@
 ## Other rules
 - An overlay's reference doesn't resolve to its own label, since it isn't earlier than itself.
 - Two files in a stack may declare the same label. A name that's repeated in one file counts once.
+- Pages show a name in lower case, however a file or an address spells it.
 - Labels and pin groups are matched by name alone, and are separate from each other. The site doesn't
   know if two pin groups with different names share a pin.
 - A stack has 1 to 32 overlays. One may be in it twice, and then contests its own pin groups.

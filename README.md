@@ -58,23 +58,46 @@ ignores case. Anything else refuses the whole file, with the number of its first
 
 ## What's proved, and what's tested
 
-**Proved,** for every input, trusting the server library's store:
-- A stack is judged compatible exactly when every reference resolves and no pin group is claimed
-  twice.
-- A verdict has every unresolved reference and every contested pin group, and no false ones.
-- Each cell that's worked out for the matrix has the verdict and reasons that its pairing gets when
-  it's judged alone, and they survive being written as the cache's JSON and read back.
-- An upload is stored only after that same file has been parsed without an error.
-- No route replaces or removes another contributor's entry.
+**Proved,** for every input, trusting the libraries for text, the store and uploaded files. A claim
+about a result says nothing of a request that panics or runs out of time.
 
-**Checked on every change:** that last rule again, and the limit on a contributor's files.
+- **Reading a file.** The parser accepts exactly the files in the format above, and names the first
+  bad line of any other. What it returns has the file's kind, name and title, every name on its
+  `label`, `claim` and `ref` lines, and no other names. src/file_format.stet is the account of the
+  format that this is proved against. It takes the standard library's word for what's a control
+  character. The limit of 256 KiB and the wording of a refusal are only tested.
+- **Storing it.** Nothing is stored unless the file that was sent has parsed, and an upload is only
+  accepted once the store has taken it. Its entry then has that file, under the kind and name that
+  are written in it, with the description that's written in it. Saving or removing an entry changes
+  no other. These proofs are about the two methods in src/state.stet that change entries, so a third
+  would need its own, and they don't look again at entries that are already stored.
+- **Owners.** No route replaces or removes another contributor's entry. The method that saves
+  refuses only a name that's someone else's, and the one that removes always lets the owner. Telling
+  which contributor sent a request is the server library's job, and is only tested.
+- **Verdicts.** A stack is judged compatible exactly when every reference resolves and no pin group
+  is claimed twice. A verdict has every unresolved reference and every contested pin group, each
+  once, and no false ones. A contested pin group is reported against its first claimant.
+- **Pages.** The verdict that a pairing's page puts into words is the one on the stored board and
+  overlay in its address, whatever their case. So is the verdict of each cell in the matrix, on the
+  pairing that the cell is made for, provided that the cache's answer is right. One version of the
+  catalog has only one verdict for a pairing, so the two agree, in their reasons too. The word is
+  "compatible" exactly when there are no reasons. A stack's page has the same proof, from the point
+  where its form has been read. These proofs stop where the HTML is made.
+- **The cache.** What's put in it is right, and survives being written as JSON and read back. An
+  answer that was right for a key is right whenever that key comes up again, provided that entries
+  whose files have the same SHA-256 have the same description. That the library returns what was
+  put in under that key is only tested.
+
+**Checked on every change:** the rule about owners again, and the limit on a contributor's files.
 
 **Only tested:**
-- That the parser reads the format above, and refuses everything else.
-- That pages look up the right files and put their verdicts into the right words and cells, and that
-  the cache never shows an old verdict. Generated uploads and removals are compared with a plain
-  model after each step.
+- That pages put their verdicts and reasons into the right words, rows and columns, that the matrix
+  has every pairing, and that an entry's page and its download show what's stored. Two contributors'
+  generated uploads and removals, with crashes and power failures in between, are compared with a
+  plain model after each step. So is every page of a large matrix, as its files change.
+- Reading the stack's form, and that every kind of address ignores a name's case.
 - That every page is the same after a refused upload, and that an accepted one survives crashes,
   power failures and disk faults.
-- Accounts, paging, and the largest files, stacks and matrix pages, which test/largest.py sends to
-  the built server.
+- Uploads, removals, downloads and views of the matrix that happen at the same time.
+- Accounts, paging, and the largest files, stacks, matrix pages and number of files, which
+  test/largest.py sends to the built server.
