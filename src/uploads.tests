@@ -96,8 +96,8 @@ test "a removal that's sent again can't remove the file of whoever takes the nam
       for _ in 0..100 {
         if task == 1 {
           status = upload_file(bo, "board pi # Bo's").status()
+          expect status is 303 | 409
           if status == 303 { return 0 }
-          expect status == 409
         } else {
           status = ann.post("/boards/pi/remove", "", :form).status()
           if status == 403 { return removed }
