@@ -81,8 +81,8 @@ about a result says nothing of a request that panics or runs out of time.
   overlay in its address, whatever their case. So is the verdict of each cell in the matrix, on the
   pairing that the cell is made for, provided that the cache's answer is right. One version of the
   catalog has only one verdict for a pairing, so the two agree, in their reasons too. The word is
-  "compatible" exactly when there are no reasons. A stack's page has the same proof, from the point
-  where its form has been read. These proofs stop where the HTML is made.
+  "compatible" exactly when there are no reasons. A stack's page has the same proof, for the board
+  and all of the overlays in its form, in their order. These proofs stop where the HTML is made.
 - **The cache.** What's put in it is right, and survives being written as JSON and read back. An
   answer that was right for a key is right whenever that key comes up again, provided that entries
   whose files have the same SHA-256 have the same description. That the library returns what was
@@ -95,7 +95,7 @@ about a result says nothing of a request that panics or runs out of time.
   has every pairing, and that an entry's page and its download show what's stored. Two contributors'
   generated uploads and removals, with crashes and power failures in between, are compared with a
   plain model after each step. So is every page of a large matrix, as its files change.
-- Reading the stack's form, and that every kind of address ignores a name's case.
+- Splitting a stack's address into its fields, and that every kind of address ignores a name's case.
 - That every page is the same after a refused upload, and that an accepted one survives crashes,
   power failures and disk faults.
 - Uploads, removals, downloads and views of the matrix that happen at the same time.

@@ -39,8 +39,16 @@ fn pairing_page(request: Request, board: Str, overlay: Str) -> Response {
 data StackForm is http.Query { board: Text = "", overlay: List<Text> = [] }
 
 fn stack(_: Anyone, request: Request, form: StackForm) -> Response {
+  // The harm: an overlay is left out or moved, and a stack that can't work is shown as compatible.
+  claim before report(_, its_board, its_overlays) {
+    its_board == form.board.trim().lower_ascii() and its_overlays == filled_in(form.overlay)
+  }
+
   board = as_name(form.board)
   overlays = form.overlay.map(typed => as_name(typed)).filter(name => not name.is_empty())
+  prove form.overlay.map(typed => as_name(typed))
+    == form.overlay.map(typed => typed.trim().lower_ascii())
+  prove overlays == filled_in(form.overlay)
   if overlays.size > max_overlays {
     fail error.bad_request("A stack can have at most {max_overlays} overlays.")
   }
@@ -51,6 +59,11 @@ fn stack(_: Anyone, request: Request, form: StackForm) -> Response {
   })
 
   layout.respond("Check a stack", content, status)
+}
+
+// The names in the fields that aren't blank, in their order.
+spec fn filled_in(fields: [Text]) -> List<Text> {
+  fields.map(typed => typed.trim().lower_ascii()).filter(name => not name.is_empty())
 }
 
 fn as_name(typed: Str) -> Text { typed.trim().lower_ascii() }
