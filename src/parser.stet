@@ -62,11 +62,15 @@ pub fn parse(file: [u8]) -> Parsed {
 
   claim succeeds == is_well_formed(lines_of(file))
 
-  // A refusal names the first bad line, unless the file has only blank lines and comments.
+  // A refusal names the first bad line, or line 1 if all that's wrong is that there's no heading.
   claim if fails invalid {
-    are_good_lines(lines_of(file), invalid.line - 1)
-      and (not is_good_line(lines_of(file), invalid.line - 1)
-        or statements_on(lines_of(file)).size == 0)
+    if are_good_lines(lines_of(file), lines_of(file).size) {
+      invalid.line == 1
+    } else {
+      1 <= invalid.line <= lines_of(file).size
+        and are_good_lines(lines_of(file), invalid.line - 1)
+        and not is_good_line(lines_of(file), invalid.line - 1)
+    }
   }
 
   content = file.strip_prefix(byte_order_mark) else file
