@@ -32,8 +32,9 @@
   first 1,000 names of each kind, and accepts any.
 - Uploading a file with the kind and name of one of your own replaces it, and no history is kept.
   If that name is another contributor's, the upload gets a 409. A board and an overlay may share one.
-- A file that doesn't parse gets a 422. That includes one with a control character other than a tab
-  or an LF or CR LF line ending, even in a comment. A byte order mark is skipped.
+- A file that doesn't parse gets a 422. A line ends with LF or CR LF, and the last may lack its LF.
+  U+2028, U+2029 and U+10FE80 to U+10FEFF count as control characters. A byte order mark at the
+  start is skipped.
 - A contributor has at most 1,000 files. Removing one frees its name for anyone.
 - A contributor's name is shown with their files. An account can't be closed, and a password can't
   be changed or reset.

@@ -54,7 +54,9 @@ The forms work from a shell too:
 A file is UTF-8 text of up to 256 KiB, with up to 2,000 labels, claims and references in all. The
 last three kinds of line can be repeated. A word that begins with `#` starts a comment. A name has
 up to 64 ASCII letters, digits, dots, dashes and underscores, begins with a letter or a digit, and
-ignores case. Anything else refuses the whole file, with the number of its first bad line.
+ignores case. Keywords are in lower case. Not even a comment may have a control character other than
+a tab, or a mark that changes the direction of text. Anything else refuses the whole file, with the
+number of its first bad line.
 
 ## What's proved, and what's tested
 

@@ -30,6 +30,7 @@ expect parse("board bare") == Parsed { kind: :board, name: "bare", description: 
 // Names ignore case, and a file may come from Windows.
 expect parse("board Pi\nclaim UART0") == parse("board pi\nclaim uart0")
 expect parse("\u{FEFF}board pi\r\nlabel a\r\n") == parse("board pi\nlabel a")
+expect parse("board pi\r") == parse("board pi")
 
 expect refusal(each("", "# only a comment", "label a", "Board pi")) == (1, :no_heading)
 expect refusal(each("board", "board a b", "overlay #a")) == (1, :bad_heading)
@@ -48,6 +49,17 @@ expect refusal(concat(["board a\n# ", [0xFF]])) == (2, :not_text)
 test "a comment can't hide a claim behind an unusual line break" {
   line_break = each("\r", "\u{B}", "\u{C}", "\u{85}", "\u{2028}", "\u{2029}")
   expect refusal("overlay a\n# note{line_break}claim uart0") == (2, :control_character)
+}
+
+// The parser and its claims both ask the standard library, so only this test fixes the list.
+test "a file can't have a mark that changes the direction of text" {
+  mark = each("\u{61C}", "\u{200E}", "\u{200F}", "\u{202A}", "\u{202E}", "\u{2066}", "\u{2069}")
+  expect refusal("overlay a\n{each("title", "#")} b{mark}c") == (2, :control_character)
+}
+
+test "a title can be in any script, with the joiners that it needs" {
+  title = each("שעון", "時計", "a\u{200C}b", "a\u{200D}b")
+  expect parse("overlay a\ntitle {title}").description.title == title
 }
 
 test "a file has at most 2,000 names" {
