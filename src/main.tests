@@ -101,11 +101,16 @@ test "a refused sign-up or login is explained in words" {
   })
 }
 
-test "a session that has logged out can't upload" {
+test "a session that has logged out can't upload or remove a file" {
   with_server(() => {
     ann = sign_up("ann")
+    publish(ann, ["board pi # kept", "overlay pi # kept"])
     expect ann.post("/logout", "", :form).status() == 303
     expect upload_file(ann, "board pi").status() == 401
+    for path in ["/boards/pi", "/overlays/pi"] {
+      expect ann.post("{path}/remove", "", :form).status() == 401
+      expect anonymous().get("{path}/file").body.ends_with("# kept")
+    }
 
     // The old cookie doesn't get in the way of logging in again.
     expect ann.get("/contribute").contains("Sign up")
