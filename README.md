@@ -66,8 +66,8 @@ about a result says nothing of a request that panics or runs out of time.
 - **Reading a file.** The parser accepts exactly the files in the format above, and names the first
   bad line of any other. What it returns has the file's kind, name and title, every name on its
   `label`, `claim` and `ref` lines, and no other names. src/file_format.stet is the account of the
-  format that this is proved against. It takes the standard library's word for what's a control
-  character. The limit of 256 KiB and the wording of a refusal are only tested.
+  format that this is proved against. It takes the standard library's word for which characters
+  are refused. The limit of 256 KiB and the wording of a refusal are only tested.
 - **Storing it.** Nothing is stored unless the file that was sent has parsed, and an upload is only
   accepted once the store has taken it. Its entry then has that file, under the kind and name that
   are written in it, with the description that's written in it. Saving or removing an entry changes
@@ -98,8 +98,9 @@ about a result says nothing of a request that panics or runs out of time.
   generated uploads and removals, with crashes and power failures in between, are compared with a
   plain model after each step. So is every page of a large matrix, as its files change.
 - Splitting a stack's address into its fields, and that every kind of address ignores a name's case.
-- That every page is the same after a refused upload, and that an accepted one survives crashes,
-  power failures and disk faults.
+- That a page is made from the latest version of the catalog.
+- That a good upload is accepted, that every page is the same after a refused one, and that an
+  accepted one survives crashes, power failures and disk faults.
 - Uploads, removals, downloads and views of the matrix that happen at the same time.
 - Accounts, paging, and the largest files, stacks, matrix pages and number of files, which
   test/largest.py sends to the built server.
