@@ -6,8 +6,22 @@
   names contested pin groups. We take the safer reading: the pin group is contested.
 - **What can a board's own reference resolve to?** No overlay is earlier than the board, so only to
   one of the board's labels. A board with any other reference is accepted, and fails every pairing.
+  Each of its cells repeats those reasons, so one with 2,000 cuts a page of the matrix from 100 rows
+  to 10, and makes it 2 MB. The alternative is to refuse such a board.
 - **Who is a contributor?** Anyone who signs up. A name belongs to whoever uploaded it first. There
-  are no moderators, so nobody can take down someone else's file.
+  are no moderators, so nobody can take down someone else's file. A stranger can take a name once
+  it's removed, and sign up under a name that only looks like another's, such as "ann" with a
+  Cyrillic "а". The alternatives are to approve contributors, or to have moderators.
+- **How much may strangers store?** Each account may have 1,000 files, and nothing limits the
+  accounts. The catalog is in memory, where a file can take 20 times its size. Three accounts that
+  sent 18 MB filled a 512 MB server in 16 s. Other uploads then get a 507, and large pages may get a
+  503, until those accounts remove their files or the server gets more memory. A smaller quota
+  wouldn't stop that while anyone can sign up, but approving contributors would.
+- **Must a pin group be one that the board has?** The spec gives a board no list of them, so they're
+  matched by name alone. Overlays that claim `gpio4` and `gpio_4`, or two groups that share a pin,
+  are shown as compatible. The alternative is for a board to list its pin groups and their pins.
+- **What if a contributor forgets their password?** The site has no address to send a new one to, so
+  their files can never be corrected or removed. The alternative is a reset by mail or by staff.
 
 ## Rules that must always hold
 1. If the site says compatible, every reference resolves to a label on the board or on an overlay
@@ -24,8 +38,7 @@
 - An overlay's reference doesn't resolve to its own label, since it isn't earlier than itself.
 - Two files in a stack may declare the same label. A name that's repeated in one file counts once.
 - Pages show a name in lower case, however a file or an address spells it.
-- Labels and pin groups are matched by name alone, and are separate from each other. The site doesn't
-  know if two pin groups with different names share a pin.
+- Labels and pin groups are separate from each other.
 - A stack has 1 to 32 overlays. One may be in it twice, and then contests its own pin groups.
 - If several files claim a pin group, each later one is reported against the first.
 - A stack with a name that isn't in the catalog gets a 404 and no verdict. Its form suggests the

@@ -14,7 +14,8 @@ pin group is claimed twice, counting the board's claims.
 
 Then open http://127.0.0.1:8080. `HOST` and `PORT` change that address, and `DATA` is the folder for
 its data, which is data/ by default. In public, put it behind an HTTPS proxy, and set
-`STET_BEHIND_PROXY=https` and `HOSTS` to the site's name.
+`STET_BEHIND_PROXY=https` and `HOSTS` to the site's name. The catalog is kept in memory, and one
+contributor can use up to about 250 MB.
 
 | Page | Shows |
 |-|-|
