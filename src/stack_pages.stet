@@ -46,8 +46,6 @@ fn stack(_: Anyone, request: Request, form: StackForm) -> Response {
 
   board = as_name(form.board)
   overlays = form.overlay.map(typed => as_name(typed)).filter(name => not name.is_empty())
-  prove form.overlay.map(typed => as_name(typed))
-    == form.overlay.map(typed => typed.trim().lower_ascii())
   prove overlays == filled_in(form.overlay)
   if overlays.size > max_overlays {
     fail error.bad_request("A stack can have at most {max_overlays} overlays.")
