@@ -51,5 +51,8 @@
 - A contributor has at most 1,000 files. Removing one frees its name for anyone.
 - A contributor's name is shown with their files. An account can't be closed, and a password can't
   be changed or reset.
+- A keeper's name ignores case too. If it's a keeper's already, `KEEPER_PASSWORD` isn't looked at.
+  Otherwise the site refuses to start unless it can make that keeper, as when the password is
+  missing or too short. It also refuses `KEEPER_PASSWORD` by itself. An empty setting is unset.
 - Lists are in order of name, 200 to a page. A page of the matrix has up to 25 boards and 100
   overlays, and links to the rest. It ends early, after the row that brings it to 20,000 reasons.

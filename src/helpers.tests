@@ -5,13 +5,21 @@ import ./main
 
 pub fn with_server(scene: fn()) { scenarios.run(main.main, scene) }
 
+// A new site, whose keeper is kim.
+pub fn with_keeper(scene: fn()) {
+  scenarios.run(main.main, settings: ["KEEPER_NAME=kim", "KEEPER_PASSWORD=kim password"], scene)
+}
+
 pub fn sign_up(name: Str) -> TestClient {
   as_user(name).with_login(anonymous().post("/join", "name={name}&password={name}+password", :form))
 }
 
+pub fn try_log_in(name: Str, password: Str) -> Reply {
+  anonymous().post("/login", "name={name}&password={password.percent_encode()}", :form)
+}
+
 pub fn log_in(name: Str) -> TestClient {
-  as_user(name)
-    .with_login(anonymous().post("/login", "name={name}&password={name}+password", :form))
+  as_user(name).with_login(try_log_in(name, "{name} password"))
 }
 
 // Sends a file as a browser's upload form does.

@@ -11,6 +11,7 @@ import server/saved_state
 import ./accounts
 import ./catalog_pages
 import ./contribute_page
+import ./keepers
 import ./layout
 import ./matrix_page
 import ./stack_pages
@@ -47,6 +48,7 @@ pub fn main() {
   // Check the settings first, since opening the data may upgrade it, and that can't be undone.
   http_config.validate(host)
   with saved_state.Store = database.open(store_options) {
+    keepers.add_from_settings()
     cores.each(config.core_count(port), _ => {
       http.serve(
         host,

@@ -28,7 +28,14 @@ pub EntryIndexes is store.Indexes<Key, Entry> {
   fn add_keys(edit self, _key: Key, entry: Entry) { @owner.add(entry.owner) }
 }
 
-pub type State { entries: store.Table<Key, Entry, store.InMemory, EntryIndexes> = store.Table() }
+// A keeper is a member who has this role.
+pub const keeper_role = 1
+
+pub type State {
+  entries: store.Table<Key, Entry, store.InMemory, EntryIndexes> = store.Table(),
+  pub has_keeper: Bool = false,
+}
+
 pub State is store.Tables
 
 pub const database = saved_state.Database<State>.new()
@@ -129,12 +136,16 @@ pub State is saved_state.Stored {
   keeps_files = true
 
   fn rules(before: State, after: State, edit tx: Tx) {
-    State { entries } = after  // A new table won't compile until it's listed here.
+    State { entries, has_keeper } = after  // A new table won't compile until it's listed here.
 
     only_own_entries = entries.all_old_rows(before.entries, entry => entry.owner == tx.user_id)
       and entries.all_new_values(before.entries, entry => entry.owner, id => id == tx.user_id)
     kept_only_own = tx.keeps_rule("a contributor changes only their own entries", only_own_entries)
     proved require kept_only_own
+
+    keeper_stays = has_keeper or not before.has_keeper
+    kept_keeper_stays = tx.keeps_rule("a site that has had a keeper still has one", keeper_stays)
+    proved require kept_keeper_stays
 
     tx.guard_rule(
       "a contributor has at most 1,000 entries",

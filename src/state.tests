@@ -1,8 +1,8 @@
 // These tests break each rule in `State.rules` on purpose, which the routes never do.
 
 // Whether the rules let `user_id` make this edit, in a catalog where Ann has the board "0".
-fn is_allowed(user_id: Str, make_edit: fn(edit State)) -> Bool {
-  var before = State {}
+fn is_allowed(user_id: Str, has_keeper: Bool = false, make_edit: fn(edit State)) -> Bool {
+  var before = State { has_keeper }
   put_board(edit before, "ann", 0)
   var after = copy before, tx = saved_state.fake_tx(user_id, Moment.epoch())
   make_edit(edit after)
@@ -29,4 +29,9 @@ test "a contributor changes only their own entries" {
 test "a contributor has at most 1,000 entries" {
   expect is_allowed("ann", state => for i in 1..1_000 { put_board(edit state, "ann", i) })
   expect not is_allowed("ann", state => for i in 1..1_001 { put_board(edit state, "ann", i) })
+}
+
+test "a site that has had a keeper still has one" {
+  expect is_allowed("kim", state => state.has_keeper = true)
+  expect not is_allowed("kim", has_keeper: true, state => state.has_keeper = false)
 }
