@@ -33,6 +33,7 @@
 5. An upload that doesn't parse changes nothing that any page shows.
 6. Nobody else can replace or remove my file.
 7. Once my upload is accepted, it isn't lost, and its pages describe the file that I sent.
+8. Only a keeper can approve an account or withdraw that, and neither changes any file or verdict.
 
 ## Other rules
 - An overlay's reference doesn't resolve to its own label, since it isn't earlier than itself.
@@ -54,5 +55,8 @@
 - A keeper's name ignores case too. If it's a keeper's already, `KEEPER_PASSWORD` isn't looked at.
   Otherwise the site refuses to start unless it can make that keeper, as when the password is
   missing or too short. It also refuses `KEEPER_PASSWORD` by itself. An empty setting is unset.
-- Lists are in order of name, 200 to a page. A page of the matrix has up to 25 boards and 100
+- /keeper lists the accounts in the order that they joined. It and its forms give a 401 to a visitor
+  who's logged out, and a 403 to anyone else who isn't a keeper. Its forms give a 403 for a keeper's
+  account.
+- Other lists are in order of name, 200 to a page. A page of the matrix has up to 25 boards and 100
   overlays, and links to the rest. It ends early, after the row that brings it to 20,000 reasons.

@@ -7,7 +7,7 @@ import ./accounts
 import ./description { Kind }
 import ./layout
 import ./links
-import ./state { database, State }
+import ./state { database, keeper_role, State }
 import ./uploads
 
 pub fn add_routes(edit router: http.Router<Text>) {
@@ -21,7 +21,12 @@ fn show(visitor: IfSignedIn<Text>) -> Response {
   member = error.found(database.members().get(caller.id))
   state = database.state()
   own_files = Kind.all.map(kind => own_list(kind, state.names_owned_by(member.id, kind)))
-  content: Html = "{accounts.logout_form(member.name)}{uploads.upload_form()}{own_files}"
+  var content = accounts.logout_form(member.name)
+  if member.role >= keeper_role {
+    content.add("<p>You're a keeper, so you can <a href='/keeper'>look after the accounts</a>.</p>")
+  }
+
+  content.add("{uploads.upload_form()}{own_files}")
   layout.respond("Contribute", content)
 }
 

@@ -36,6 +36,26 @@ pub fn publish(client: TestClient, files: [Text]) {
   for file in files { expect upload_file(client, file).status() == 303 }
 }
 
+// Each row of a keeper's page, as "name, number of files, standing".
+pub fn accounts_on(keeper: TestClient, path: Str = "/keeper") -> List<Text> {
+  reply = keeper.get(path)
+  expect reply.status() == 200
+  reply.body.split_text("<th scope='row'>")[1..].map(row => {
+    row.split_text("<td>")[..3].map(cell => "{cell.cut('<').0}").join(", ")
+  })
+}
+
+// The address of the form for this action, in an account's row of a keeper's page.
+pub fn form_for(keeper: TestClient, name: Str, action: Str, path: Str = "/keeper") -> Text {
+  row = between(keeper.get(path).body, "<th scope='row'>{name}</th>", "</tr>")
+  addresses = row.split_text(`action="`)[1..].map(rest => "{rest.cut('"').0}")
+  addresses.first_where(it => it.contains("/{action}?")) else panic("the row has no such form")
+}
+
+pub fn press(keeper: TestClient, name: Str, action: Str) {
+  expect keeper.post(form_for(keeper, name, action), "", :form).status() == 303
+}
+
 // The verdict that a pairing's or a stack's page shows, and then each line of its reasons.
 pub fn shown_on(path: Str) -> List<Text> {
   reply = anonymous().get(path)

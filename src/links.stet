@@ -11,5 +11,8 @@ pub fn pairing(board: Str, overlay: Str) -> Href { "/pairings/{board}/{overlay}"
 // The page of the matrix that starts from these names.
 pub fn matrix(board: Str, overlay: Str) -> Href { "/matrix?board={board}&overlay={overlay}" }
 
+// The page of a keeper's list of accounts that follows this cursor.
+pub fn accounts(after: Str) -> Href { "/keeper?after={after}" }
+
 // An entry's name, as a link to its page.
 pub fn named(kind: Kind, name: Str) -> Html { "<a href='{entry(kind, name)}'>{name}</a>" }

@@ -11,11 +11,12 @@ import server/saved_state
 import ./accounts
 import ./catalog_pages
 import ./contribute_page
+import ./keeper_page
 import ./keepers
 import ./layout
 import ./matrix_page
 import ./stack_pages
-import ./state { database, State }
+import ./state { database, keeper_role, State }
 import ./uploads
 
 // `uploads.accept` is the only way into the catalog, and it parses a file before it stores
@@ -29,6 +30,7 @@ fn add_routes(edit router: http.Router<Text>) {
   accounts.add_routes(edit router)
   catalog_pages.add_routes(edit router)
   contribute_page.add_routes(edit router)
+  keeper_page.add_routes(edit router)
   matrix_page.add_routes(edit router)
   stack_pages.add_routes(edit router)
   uploads.add_routes(edit router)
@@ -42,7 +44,7 @@ pub fn main() {
   system.private_file_modes()  // so that this machine's other users can't read what it saves
   host = settings.host("HOST") else "127.0.0.1"
   port = settings.port("PORT") else 8080
-  http_config = http.Config { max_body: 65_536 }
+  http_config = http.Config { max_body: 65_536, staff_role: keeper_role }
   store_options = saved_state.Options { members: members.Options { token_transport: :cookie } }
 
   // Check the settings first, since opening the data may upgrade it, and that can't be undone.

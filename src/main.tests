@@ -2,8 +2,10 @@
 import tasks
 import server/access_test { Customer }
 import server/request_search
-import server/scenarios { anonymous, power_loss, start }
-import ./helpers { cells_on, log_in, publish, shown_on, sign_up, upload_file, with_server }
+import server/scenarios { TestClient, anonymous, power_loss, start }
+import ./helpers {
+  cells_on, log_in, press, publish, shown_on, sign_up, upload_file, with_keeper, with_server,
+}
 
 with scenarios
 
@@ -170,8 +172,16 @@ test "whatever fails, an accepted upload is kept, and each entry's pages match i
   })
 }
 
-fn set_up_customer(name: Str) -> Customer {
-  (owner, spare) = (sign_up(name), log_in(name))
+fn set_up_customer(name: Str) -> Customer { publishing_customer(name, sign_up(name)) }
+
+fn set_up_approved_customer(name: Str) -> Customer {
+  (kim, owner) = (log_in("kim"), sign_up(name))
+  for action in ["approve", "withdraw", "approve"] { press(kim, name, action) }
+  Customer { ..publishing_customer(name, owner), staff: [kim], staff_only: ["/keeper/*"] }
+}
+
+fn publishing_customer(name: Str, owner: TestClient) -> Customer {
+  spare = log_in(name)
   publish(owner, ["board {name}\nlabel i2c1", "overlay {name}\nref i2c1\nclaim gpio4"])
   for path in [
     "/boards/{name}",
@@ -187,21 +197,34 @@ fn set_up_customer(name: Str) -> Customer {
   Customer { people: [owner], leavers: [(spare, spare.new_request("POST", "/logout", ""))] }
 }
 
+// Anyone may read the catalog.
+const public_routes: List<access_test.Exception> = [
+  :shared("GET /"),
+  :shared("GET /boards/*"),
+  :shared("GET /overlays/*"),
+  :shared("GET /pairings/*"),
+  :shared("GET /matrix"),
+  :shared("GET /stack"),
+]
+
 test "each route keeps one contributor from changing another's files" {
   set_time_limit(5m)
 
-  // Anyone may read the catalog.
-  access_test.run(with_server, set_up_customer, [
-    :shared("GET /"),
-    :shared("GET /boards/*"),
-    :shared("GET /overlays/*"),
-    :shared("GET /pairings/*"),
-    :shared("GET /matrix"),
-    :shared("GET /stack"),
-  ])
+  // Nobody can use /keeper on this site, so the next test has it.
+  access_test.run(with_server, set_up_customer, public_routes + [:untested("/keeper/*")])
 }
 
-// This sends thousands of generated requests, and fails if one causes a panic or gets a 500.
+test "on a site with a keeper, each route does too, and only the keeper can use /keeper" {
+  set_time_limit(5m)
+  access_test.run(with_keeper, set_up_approved_customer, public_routes)
+}
+
+// These send thousands of generated requests, and fail if one causes a panic or gets a 500.
 test "no sequence of requests breaks a rule" (seed: request_search.Seed) {
-  request_search.run(with_server, seed, set_up_customer)
+  keeper_routes: List<Str> = ["POST /keeper/:id/approve", "POST /keeper/:id/withdraw"]
+  request_search.run(with_server, seed, set_up_customer, except: keeper_routes)
+}
+
+test "no sequence of requests breaks a rule on a site with a keeper" (seed: request_search.Seed) {
+  request_search.run(with_keeper, seed, set_up_approved_customer)
 }

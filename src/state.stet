@@ -34,6 +34,7 @@ pub const keeper_role = 1
 pub type State {
   entries: store.Table<Key, Entry, store.InMemory, EntryIndexes> = store.Table(),
   pub has_keeper: Bool = false,
+  approved: store.Table<Text, ()> = store.Table(),  // the ids of the members who are approved
 }
 
 pub State is store.Tables
@@ -97,6 +98,20 @@ pub fn State.names_owned_by(self, owner: Str, kind: Kind) -> List<Text> {
   @entries.all_with_key(it => it.owner, owner).under(kind.name).keys().map(((_, name)) => name)
 }
 
+pub fn State.count_owned_by(self, owner: Str) -> Int { @entries.count_by(it => it.owner, owner) }
+
+pub fn State.is_approved(self, id: Str) -> Bool { @approved.has(id) }
+
+pub fn State.set_approved(edit self, tx: Tx, id: Str, is_approved: Bool) {
+  claim succeeds == (tx.role >= keeper_role)
+  claim if succeeds {
+    @is_approved(id) == is_approved and @approved.differs_only_at(old @approved, id)
+  }
+
+  if tx.role < keeper_role { fail error.forbidden("Only a keeper can do that.") }
+  if is_approved { @approved.put(id, ()) } else { @approved.remove(id) }
+}
+
 // Adds an entry, or replaces the contributor's own one of that name.
 pub fn State.save(edit self, tx: Tx, parsed: Parsed, file: attachments.File) {
   claim fails
@@ -136,7 +151,8 @@ pub State is saved_state.Stored {
   keeps_files = true
 
   fn rules(before: State, after: State, edit tx: Tx) {
-    State { entries, has_keeper } = after  // A new table won't compile until it's listed here.
+    // A new table won't compile until it's listed here.
+    State { entries, has_keeper, approved } = after
 
     only_own_entries = entries.all_old_rows(before.entries, entry => entry.owner == tx.user_id)
       and entries.all_new_values(before.entries, entry => entry.owner, id => id == tx.user_id)
@@ -146,6 +162,15 @@ pub State is saved_state.Stored {
     keeper_stays = has_keeper or not before.has_keeper
     kept_keeper_stays = tx.keeps_rule("a site that has had a keeper still has one", keeper_stays)
     proved require kept_keeper_stays
+
+    same_approvals = approved.all_changes(before.approved, (_, _, _) => false)
+    by_keeper = same_approvals or tx.role >= keeper_role
+    kept_by_keeper = tx.keeps_rule("only a keeper changes who is approved", by_keeper)
+    proved require kept_by_keeper
+
+    files_stay = same_approvals or entries.all_changes(before.entries, (_, _, _) => false)
+    kept_files_stay = tx.keeps_rule("a change of approval changes no entry", files_stay)
+    proved require kept_files_stay
 
     tx.guard_rule(
       "a contributor has at most 1,000 entries",

@@ -1,10 +1,13 @@
 // These tests break each rule in `State.rules` on purpose, which the routes never do.
 
 // Whether the rules let `user_id` make this edit, in a catalog where Ann has the board "0".
+// Kim is a keeper, and Ann is approved.
 fn is_allowed(user_id: Str, has_keeper: Bool = false, make_edit: fn(edit State)) -> Bool {
   var before = State { has_keeper }
+  before.approved.put("ann", ())
   put_board(edit before, "ann", 0)
-  var after = copy before, tx = saved_state.fake_tx(user_id, Moment.epoch())
+  role = if user_id == "kim" { keeper_role } else { 0 }
+  var after = copy before, tx = saved_state.fake_tx(user_id, Moment.epoch(), role)
   make_edit(edit after)
   saved_state.run_rules(before, after, edit tx)
   tx.broken_rule is none
@@ -34,4 +37,17 @@ test "a contributor has at most 1,000 entries" {
 test "a site that has had a keeper still has one" {
   expect is_allowed("kim", state => state.has_keeper = true)
   expect not is_allowed("kim", has_keeper: true, state => state.has_keeper = false)
+}
+
+test "only a keeper changes who is approved" {
+  user_id = each("kim", "ann", "bo", "")
+  expect is_allowed(user_id, state => state.approved.put("bo", ())) == (user_id == "kim")
+  expect is_allowed(user_id, state => state.approved.remove("ann")) == (user_id == "kim")
+}
+
+test "a change of approval changes no entry" {
+  expect not is_allowed("kim", state => {
+    state.approved.remove("ann")
+    put_board(edit state, "kim", 1)
+  })
 }

@@ -1,0 +1,90 @@
+// The page where a keeper looks after the accounts.
+import error
+import markup
+import server/http { Request, Response, Staff }
+import server/members { Member }
+import server/verbs { Verbs }
+import ./layout
+import ./links
+import ./state { database, keeper_role, State }
+
+const page_size = 200
+
+// The server's staff are the keepers, so the library refuses anyone else.
+pub fn add_routes(edit router: http.Router<Text>) {
+  claim before http.Router.adds(_, route, _) { route.entry is :staff }
+
+  router.read("GET /keeper", show)
+  router.write("POST /keeper/:id/approve", approve)
+  router.write("POST /keeper/:id/withdraw", withdraw)
+}
+
+// Which page of the list a keeper is on. Each form has it too, so as to lead back there.
+data Position is http.Query { after: Text = "" }
+
+fn show(_: Staff<Text>, position: Position) -> Response {
+  page = database.members().list(position.after, page_size)
+  state = database.state()
+  rows = page.items.map(member => row(state, member, position))
+  var content: Html = """
+    <p>Only keepers and approved accounts can upload. The oldest account comes first.</p>
+    <table>
+    <thead><tr><th>Account</th><th>Files</th><th>Standing</th></tr></thead>
+    <tbody>{rows}</tbody>
+    </table>
+    """
+
+  if page.next is some(next) {
+    content.add("<p><a rel='next' href='{links.accounts(next)}'>More accounts</a></p>")
+  }
+
+  layout.respond("Accounts", content)
+}
+
+fn row(state: State, member: Member, position: Position) -> Html {
+  standing: Html = if member.role >= keeper_role {
+    "<td>keeper</td>"
+  } else if state.is_approved(member.id) {
+    "<td>approved</td><td>{button(member, "withdraw", "Withdraw approval", position)}</td>"
+  } else {
+    "<td>not approved</td><td>{button(member, "approve", "Approve", position)}</td>"
+  }
+
+  "<tr><th scope='row'>{member.name}</th><td>{state.count_owned_by(member.id)}</td>{standing}</tr>"
+}
+
+fn button(member: Member, action: Str, caption: Str, position: Position) -> Html {
+  """
+    <form method="post" action="/keeper/{member.id}/{action}?after={position.after}">
+    <button aria-label="{caption}: {member.name}">{caption}</button>
+    </form>
+    """
+}
+
+fn approve(keeper: Staff<Text>, request: Request, id: Str, position: Position) -> Response {
+  set_approved(keeper, request, id, true, position)
+}
+
+fn withdraw(keeper: Staff<Text>, request: Request, id: Str, position: Position) -> Response {
+  set_approved(keeper, request, id, false, position)
+}
+
+fn set_approved(
+  keeper: Staff<Text>,
+  request: Request,
+  id: Str,
+  is_approved: Bool,
+  position: Position,
+) -> Response {
+  database.write(request, keeper, (state, tx) => {
+    _ = ordinary_account(tx.members, id)
+    state.set_approved(tx, id, is_approved)
+    http.redirect(links.accounts(position.after))
+  })
+}
+
+fn ordinary_account(accounts: members.Members, id: Str) -> Member {
+  member = accounts.get(id) else fail error.not_found("There's no such account.")
+  if member.role >= keeper_role { fail error.forbidden("A keeper's account can't be changed.") }
+  member
+}

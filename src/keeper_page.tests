@@ -1,0 +1,87 @@
+import server/scenarios { anonymous, start, stored_rows }
+import ./helpers {
+  accounts_on, between, form_for, log_in, press, publish, sign_up, with_keeper, with_server,
+}
+
+with scenarios
+
+test "an older account starts unapproved, and a keeper can approve it and withdraw that" {
+  with_server(() => {
+    (ann, _) = (sign_up("ann"), sign_up("bob"))
+    publish(ann, ["board pi", "overlay rtc"])
+    expect ann.get("/keeper").status() == 403
+
+    start(["KEEPER_NAME=kim", "KEEPER_PASSWORD=kim password"])
+    kim = log_in("kim")
+    at_first: List<Text> = ["ann, 2, not approved", "bob, 0, not approved", "kim, 0, keeper"]
+    expect accounts_on(kim) == at_first
+
+    // A form that's sent twice does the same as once.
+    approval = form_for(kim, "ann", "approve")
+    for _ in 0..2 { expect kim.post(approval, "", :form).status() == 303 }
+    expect accounts_on(kim) == ["ann, 2, approved", "bob, 0, not approved", "kim, 0, keeper"]
+
+    withdrawal = form_for(kim, "ann", "withdraw")
+    for _ in 0..2 { expect kim.post(withdrawal, "", :form).status() == 303 }
+    expect accounts_on(kim) == at_first
+  })
+}
+
+test "nobody but a keeper can see the page or send its forms" {
+  with_keeper(() => {
+    (kim, ann, bob) = (log_in("kim"), sign_up("ann"), sign_up("bob"))
+    press(kim, "ann", "approve")
+    forms = [form_for(kim, "bob", "approve"), form_for(kim, "ann", "withdraw")]
+    before = accounts_on(kim)
+
+    expect kim.get("/contribute").body.contains("href='/keeper'")
+    for (client, status) in [(ann, 403), (bob, 403), (anonymous(), 401)] {
+      expect not client.get("/contribute").contains("/keeper")
+      expect client.get("/keeper").status() == status
+      for form in forms { expect client.post(form, "", :form).status() == status }
+    }
+
+    forged = kim.with_header("sec-fetch-site", "cross-site")
+    for form in forms { expect forged.post(form, "", :form).status() == 403 }
+    expect accounts_on(kim) == before
+  })
+}
+
+test "the page's forms refuse a keeper's account, and one that doesn't exist" {
+  with_keeper(() => {
+    start(["KEEPER_NAME=lee", "KEEPER_PASSWORD=lee password"])
+    kim = log_in("kim")
+    expect not kim.get("/keeper").contains("<form")
+
+    // No page shows a keeper's id, so these come from the library's table of members.
+    ids = stored_rows("kit_people").map(member => member.key)
+    expect ids.size == 2
+    for action in ["approve", "withdraw"] {
+      for id in ids {
+        expect kim.post("/keeper/{id}/{action}", "", :form).status() == 403
+      }
+
+      expect kim.post("/keeper/nobody/{action}", "", :form).status() == 404
+    }
+
+    expect accounts_on(kim) == ["kim, 0, keeper", "lee, 0, keeper"]
+  })
+}
+
+test "the accounts come 200 to a page, and a form leads back to its own page" {
+  with_keeper(() => {
+    kim = log_in("kim")
+    for number in 1..200 { _ = sign_up("user{number}") }
+    expect accounts_on(kim).size == 200 and not kim.get("/keeper").contains("More accounts")
+
+    _ = sign_up("last")
+    expect accounts_on(kim).size == 200
+    second = between(kim.get("/keeper").body, "rel='next' href='", "'")
+    expect accounts_on(kim, second) == ["last, 0, not approved"]
+    expect kim.post(form_for(kim, "last", "approve", second), "", :form).header("location")
+      == second
+    expect accounts_on(kim, second) == ["last, 0, approved"]
+
+    expect kim.get("/keeper?after={each("nonsense", "%00", "z".repeat(20_000))}").status() == 200
+  })
+}
