@@ -33,7 +33,9 @@
 5. An upload that doesn't parse changes nothing that any page shows.
 6. Nobody else can replace or remove my file.
 7. Once my upload is accepted, it isn't lost, and its pages describe the file that I sent.
-8. Only a keeper can approve an account or withdraw that, and neither changes any file or verdict.
+8. On a site with a keeper, an upload by an account that isn't approved changes nothing that any
+   page shows. A keeper counts as approved, and a site that has had one has one for good.
+9. Only a keeper can approve an account or withdraw that, and neither changes any file or verdict.
 
 ## Other rules
 - An overlay's reference doesn't resolve to its own label, since it isn't earlier than itself.

@@ -159,6 +159,11 @@ pub State is saved_state.Stored {
     kept_only_own = tx.keeps_rule("a contributor changes only their own entries", only_own_entries)
     proved require kept_only_own
 
+    is_trusted = not before.has_keeper or tx.role >= keeper_role or before.is_approved(tx.user_id)
+    no_strangers = is_trusted or entries.all_changes(before.entries, (_, _, entry) => entry is none)
+    kept_no_strangers = tx.keeps_rule("an account that's waiting can only remove", no_strangers)
+    proved require kept_no_strangers
+
     keeper_stays = has_keeper or not before.has_keeper
     kept_keeper_stays = tx.keeps_rule("a site that has had a keeper still has one", keeper_stays)
     proved require kept_keeper_stays

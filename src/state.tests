@@ -1,10 +1,15 @@
 // These tests break each rule in `State.rules` on purpose, which the routes never do.
 
 // Whether the rules let `user_id` make this edit, in a catalog where Ann has the board "0".
-// Kim is a keeper, and Ann is approved.
-fn is_allowed(user_id: Str, has_keeper: Bool = false, make_edit: fn(edit State)) -> Bool {
+// Kim is a keeper.
+fn is_allowed(
+  user_id: Str,
+  has_keeper: Bool = false,
+  approved: [Str] = ["ann"],
+  make_edit: fn(edit State),
+) -> Bool {
   var before = State { has_keeper }
-  before.approved.put("ann", ())
+  for id in approved { before.approved.put(id, ()) }
   put_board(edit before, "ann", 0)
   role = if user_id == "kim" { keeper_role } else { 0 }
   var after = copy before, tx = saved_state.fake_tx(user_id, Moment.epoch(), role)
@@ -50,4 +55,14 @@ test "a change of approval changes no entry" {
     state.approved.remove("ann")
     put_board(edit state, "kim", 1)
   })
+}
+
+test "an account that's waiting can only remove" {
+  user_id = each("kim", "ann", "bo", "")
+  expect is_allowed(user_id, has_keeper: true, state => put_board(edit state, user_id, 1))
+    == (user_id == "kim" or user_id == "ann")
+
+  expect is_allowed("ann", has_keeper: true, state => put_board(edit state, "ann", 0, "New"))
+  expect not is_allowed("ann", true, [], state => put_board(edit state, "ann", 0, "New"))
+  expect is_allowed("ann", true, [], state => state.entries.remove(("board", "0")))
 }
