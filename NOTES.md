@@ -12,11 +12,6 @@
   are no moderators, so nobody can take down someone else's file. A stranger can take a name once
   it's removed, and sign up under a name that only looks like another's, such as "ann" with a
   Cyrillic "а". The alternatives are to approve contributors, or to have moderators.
-- **How much may strangers store?** Each account may have 1,000 files, and nothing limits the
-  accounts. The catalog is in memory, where a file can take 20 times its size. Three accounts that
-  sent 18 MB filled a 512 MB server in 16 s. Other uploads then get a 507, and large pages may get a
-  503, until those accounts remove their files or the server gets more memory. A smaller quota
-  wouldn't stop that while anyone can sign up, but approving contributors would.
 - **Must a pin group be one that the board has?** The spec gives a board no list of them, so they're
   matched by name alone. Overlays that claim `gpio4` and `gpio_4`, or two groups that share a pin,
   are shown as compatible. The alternative is for a board to list its pin groups and their pins.
@@ -48,6 +43,8 @@
   first 1,000 names of each kind, and accepts any.
 - Uploading a file with the kind and name of one of your own replaces it, and no history is kept.
   If that name is another contributor's, the upload gets a 409. A board and an overlay may share one.
+- An account that's waiting for approval gets its 403 whatever file it sends, unless the request is
+  too large to be read, which gets a 413. Its Contribute page has no upload form.
 - A file that doesn't parse gets a 422. A line ends with LF or CR LF, and the last may lack its LF.
   U+2028, U+2029 and U+10FE80 to U+10FEFF count as control characters. A byte order mark at the
   start is skipped.

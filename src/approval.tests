@@ -1,7 +1,8 @@
 // Who may upload, on a site that has a keeper.
-import server/scenarios { anonymous }
+import tasks
+import server/scenarios { anonymous, count_writes_containing, kill, run_command, start }
 import ./helpers {
-  accounts_on, log_in, press, publish, shown_on, sign_up, upload_file, with_keeper,
+  accounts_on, form_for, log_in, press, publish, shown_on, sign_up, upload_file, with_keeper,
 }
 
 with scenarios
@@ -31,5 +32,63 @@ test "an account can upload only while a keeper approves it" {
     expect ann.get("/contribute").body.contains(`action="/overlays/rtc/remove"`)
     expect ann.post("/overlays/rtc/remove", "", :form).status() == 303
     publish(kim, ["overlay rtc"])
+  })
+}
+
+test "an account that's waiting gets a 403 whatever it sends, and nothing is written to disk" {
+  with_keeper(() => {
+    publish(log_in("kim"), ["board pi # from-the-keeper"])
+    ann = sign_up("ann")
+    for file in ["board new", "board pi", "oops", "board new\n#".pad_end(256 * 1024, 'x')] {
+      expect upload_file(ann, "{file} # from-a-stranger").contains("waiting for approval")
+      expect upload_file(ann, file, field: each("file", "other")).status() == 403
+    }
+
+    expect ann.post("/upload", "not a form", :text).status() == 403
+    expect upload_file(anonymous(), "board new").status() == 401
+    expect count_writes_containing("from-the-keeper") > 0
+    expect count_writes_containing("from-a-stranger") == 0
+  })
+}
+
+test "approval is needed for good, even when the site starts without a keeper's settings" {
+  with_keeper(() => {
+    (ann, bob) = (sign_up("ann"), sign_up("bob"))
+    press(log_in("kim"), "ann", "approve")
+    kill()
+    start(["KEEPER_NAME=", "KEEPER_PASSWORD="])
+    publish(ann, ["board pi"])
+    expect upload_file(bob, "board bone").status() == 403
+
+    kill()
+    refused = run_command("PORT=8090 DATA=data KEEPER_NAME=bob KEEPER_PASSWORD=a-long-password")
+    expect refused.exit_code == 2
+    start([])
+    expect accounts_on(log_in("kim"))
+      == ["kim, 0, keeper", "ann, 1, approved", "bob, 0, not approved"]
+    expect bob.get("/keeper").status() == 403 and upload_file(bob, "board bone").status() == 403
+  })
+}
+
+test "once approval has been withdrawn, no upload that was under way is saved" {
+  with_keeper(() => {
+    (kim, ann) = (log_in("kim"), sign_up("ann"))
+    press(kim, "ann", "approve")
+    withdrawal = form_for(kim, "ann", "withdraw")
+
+    // The first task counts her files after the withdrawal, and the others count their uploads.
+    counts = simulate(only: [], () => tasks.map_index(5, task => {
+      if task == 0 {
+        expect kim.post(withdrawal, "", :form).status() == 303
+        return anonymous().get("/boards").body.count("<li>")
+      }
+
+      status = upload_file(ann, "board b{task}").status()
+      expect status is 303 | 403
+      if status == 303 { 1 } else { 0 }
+    }))
+
+    expect counts[1..].sum() == counts[0]
+    expect accounts_on(kim).has("ann, {counts[0]}, not approved")
   })
 }

@@ -26,7 +26,13 @@ fn show(visitor: IfSignedIn<Text>) -> Response {
     content.add("<p>You're a keeper, so you can <a href='/keeper'>look after the accounts</a>.</p>")
   }
 
-  content.add("{uploads.upload_form()}{own_files}")
+  if state.is_waiting(member.id, member.role) {
+    content.add("<p>You're waiting for approval. You can upload once a keeper approves you.</p>")
+  } else {
+    content.add(uploads.upload_form())
+  }
+
+  content.add("{own_files}")
   layout.respond("Contribute", content)
 }
 

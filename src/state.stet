@@ -102,6 +102,15 @@ pub fn State.count_owned_by(self, owner: Str) -> Int { @entries.count_by(it => i
 
 pub fn State.is_approved(self, id: Str) -> Bool { @approved.has(id) }
 
+// Whether this account has to be approved before it can upload.
+pub fn State.is_waiting(self, id: Str, role: Int) -> Bool {
+  @has_keeper and role < keeper_role and not @is_approved(id)
+}
+
+pub fn not_approved() -> error.Error {
+  error.forbidden("You're waiting for approval, so you can't upload yet.")
+}
+
 pub fn State.set_approved(edit self, tx: Tx, id: Str, is_approved: Bool) {
   claim succeeds == (tx.role >= keeper_role)
   claim if succeeds {
@@ -115,7 +124,8 @@ pub fn State.set_approved(edit self, tx: Tx, id: Str, is_approved: Bool) {
 // Adds an entry, or replaces the contributor's own one of that name.
 pub fn State.save(edit self, tx: Tx, parsed: Parsed, file: attachments.File) {
   claim fails
-    == ((old self).stored(parsed.kind, parsed.name) is some(was) and was.owner != tx.user_id)
+    == ((old self).is_waiting(tx.user_id, tx.role)
+      or ((old self).stored(parsed.kind, parsed.name) is some(was) and was.owner != tx.user_id))
   claim if succeeds {
     @stored(parsed.kind, parsed.name) is some(entry)
       and identical(entry.description.value, parsed.description)
@@ -123,6 +133,8 @@ pub fn State.save(edit self, tx: Tx, parsed: Parsed, file: attachments.File) {
       and entry.owner == tx.user_id
       and @differs_only_at(old self, parsed.kind, parsed.name)
   }
+
+  if @is_waiting(tx.user_id, tx.role) { fail not_approved() }
 
   key = key_of(parsed.kind, parsed.name)
   if @entries.get(key) is some(existing) and existing.owner != tx.user_id {

@@ -11,7 +11,7 @@ import ./file_format { lines_of, statements_on }
 import ./layout
 import ./links
 import ./parser
-import ./state { database, State }
+import ./state { database, not_approved, State }
 
 const max_file_bytes = 256 << 10
 const max_form_overhead = 16 << 10
@@ -22,7 +22,19 @@ pub fn add_routes(edit router: http.Router<Text>) {
   })
 }
 
-fn upload(caller: SignedIn<Text>, form: multipart.Form) -> Response {
+// Someone who may upload. Anyone else is refused before their file is parsed or written to disk.
+// `State.save` asks again, since approval can be withdrawn meanwhile.
+check Uploader { caller: SignedIn<Text> }
+
+Uploader is verbs.Caller<Text> {
+  checks = ["approved"]
+  fn admit(take by: SignedIn<Text>, _: (), edit _tx: verbs.NoDatabase) -> Uploader {
+    if database.state().is_waiting(by.id, by.role) { fail not_approved() }
+    Uploader { caller: by }
+  }
+}
+
+fn upload(uploader: Uploader, form: multipart.Form) -> Response {
   // `accept` stores the file by `create_many`, and an upload has no other way to change anything.
   claim never uses saved_state.Store except [
     attachments.create_many,
@@ -39,7 +51,7 @@ fn upload(caller: SignedIn<Text>, form: multipart.Form) -> Response {
   sent = form.file("file") else fail error.bad_request("Choose a file to upload.")
   if sent.content.size > max_file_bytes { fail error.new(413, "A file can be 256 KiB at most.") }
 
-  accept(caller, sent.content) catch parser.Invalid(invalid) { refusal_page(invalid) }
+  accept(uploader.caller, sent.content) catch parser.Invalid(invalid) { refusal_page(invalid) }
 }
 
 fn accept(caller: SignedIn<Text>, content: [u8]) -> Response {
