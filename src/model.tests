@@ -1,8 +1,9 @@
 // Compares the site's pages with a plain model, which is written from SPEC.md and NOTES.md and
 // calls none of the site's code. Its names come from small sets, so that they often meet.
-import server/scenarios { anonymous, kill, power_loss, start }
+import server/scenarios { TestClient, anonymous, kill, power_loss, start }
 import ./helpers {
-  between, cells_on, matrix_pages, publish, shown_on, sign_up, upload_file, with_server,
+  accounts_on, between, cells_on, log_in, matrix_pages, press, publish, shown_on, sign_up,
+  upload_file, with_server,
 }
 
 with scenarios
@@ -119,50 +120,117 @@ fn check_entry(place: Place, owned: Owned?) {
   }
 }
 
-test "after each step, every page is the model's" (first: [File; 3], steps: Steps, stack: Stack) {
-  set_time_limit(120s)
-  opening: List<Step> = [
+// What the site should have, and each person's session.
+type Site {
+  clients: List<TestClient>,
+  catalog: Map<Place, Owned> = Map(),
+  has_keeper: Bool = false,
+  approved: Set<Person> = Set(),
+}
+
+fn Site.new() -> Site {
+  Site { clients: Person.all.map(person => sign_up(person.name)) }
+}
+
+fn opening(first: [File; 3]) -> List<Step> {
+  [
     :upload(:ann, Place { is_board: true, slot: :a }, first[0]),
     :upload(:ann, Place { is_board: false, slot: :a }, first[1]),
     :upload(:bo, Place { is_board: false, slot: :b }, first[2]),
   ]
+}
 
+fn Site.may_upload(self, person: Person) -> Bool { not @has_keeper or @approved.has(person) }
+
+fn Site.take_step(edit self, step: Step) {
+  match step {
+    :upload(person, place, file) => {
+      is_taken = @catalog.get(place) is some(owned) and owned.owner != person
+      status = if not @may_upload(person) { 403 } else if is_taken { 409 } else { 303 }
+      expect upload_file(@clients[Int(person)], place.text_of(file)).status() == status
+      if status == 303 { @catalog[place] = Owned { owner: person, file } }
+    }
+    :upload_broken(person, place, file) => {
+      status = if @may_upload(person) { 422 } else { 403 }
+      expect upload_file(@clients[Int(person)], "{place.text_of(file)}oops").status() == status
+    }
+    :remove(person, place) => {
+      owner = @catalog.get(place)?.owner
+      status = if owner is none { 404 } else if owner == person { 303 } else { 403 }
+      expect @clients[Int(person)].post("{place.path()}/remove", "", :form).status() == status
+      if status == 303 { _ = @catalog.swap_remove(place) }
+    }
+    :crash => {
+      kill()
+      start([])
+    }
+    :lose_power => {
+      power_loss()
+      start([])
+    }
+  }
+}
+
+fn Site.check_catalog(self, stack: [Slot]) {
+  check_verdicts(@catalog, stack)
+  for slot in Slot.all {
+    for place in [Place { is_board: true, slot }, Place { is_board: false, slot }] {
+      check_entry(place, copy @catalog.get(place))
+    }
+  }
+}
+
+test "after each step, every page is the model's" (first: [File; 3], steps: Steps, stack: Stack) {
+  set_time_limit(120s)
   with_server(() => {
-    clients = Person.all.map(person => sign_up(person.name))
-    var catalog = Map<Place, Owned>()
-    for step in opening + steps {
-      match step {
-        :upload(person, place, file) => {
-          is_taken = catalog.get(place) is some(owned) and owned.owner != person
-          reply = upload_file(clients[Int(person)], place.text_of(file))
-          expect reply.status() == if is_taken { 409 } else { 303 }
-          if not is_taken { catalog[place] = Owned { owner: person, file } }
-        }
-        :upload_broken(person, place, file) => {
-          expect upload_file(clients[Int(person)], "{place.text_of(file)}oops").status() == 422
-        }
-        :remove(person, place) => {
-          owner = catalog.get(place)?.owner
-          status = if owner is none { 404 } else if owner == person { 303 } else { 403 }
-          expect clients[Int(person)].post("{place.path()}/remove", "", :form).status() == status
-          if status == 303 { _ = catalog.swap_remove(place) }
-        }
-        :crash => {
-          kill()
-          start([])
-        }
-        :lose_power => {
-          power_loss()
-          start([])
-        }
+    var site = Site()
+    for step in opening(first) + steps {
+      site.take_step(step)
+      site.check_catalog(stack)
+    }
+  })
+}
+
+// A keeper approves an account or withdraws that, and then the contributors take a step or two.
+data Round { person: Person, steps: FewSteps }
+type FewSteps = List<Step> where it.size <= 2
+type Rounds = List<Round> where it.size <= 5
+
+fn Site.switch_approval(edit self, keeper: TestClient, person: Person) {
+  was_approved = @approved.has(person)
+  press(keeper, person.name, if was_approved { "withdraw" } else { "approve" })
+  if was_approved { _ = @approved.swap_remove(person) } else { @approved.add(person) }
+}
+
+fn Site.check_accounts(self, keeper: TestClient) {
+  rows = Person.all.map(person => {
+    page = @clients[Int(person)].get("/contribute")
+    expect page.contains("waiting for approval") != @may_upload(person)
+    standing = if @approved.has(person) { "approved" } else { "not approved" }
+    "{person}, {@catalog.count((_, owned) => owned.owner == person)}, {standing}"
+  })
+
+  expect accounts_on(keeper) == rows + ["kim, 0, keeper"]
+}
+
+test "with a keeper, every page is the model's" (first: [File; 3], rounds: Rounds, stack: Stack) {
+  set_time_limit(120s)
+  with_server(() => {
+    var site = Site()
+    for step in opening(first) { site.take_step(step) }
+
+    start(["KEEPER_NAME=kim", "KEEPER_PASSWORD=kim password"])
+    site.has_keeper = true
+    kim = log_in("kim")
+    for round in rounds {
+      site.switch_approval(kim, round.person)
+      site.check_catalog(stack)
+      for step in round.steps {
+        site.take_step(step)
+        site.check_catalog(stack)
       }
 
-      check_verdicts(catalog, stack)
-      for slot in Slot.all {
-        for place in [Place { is_board: true, slot }, Place { is_board: false, slot }] {
-          check_entry(place, copy catalog.get(place))
-        }
-      }
+      site.check_accounts(kim)
     }
   })
 }
