@@ -56,6 +56,10 @@ pub fn press(keeper: TestClient, name: Str, action: Str) {
   expect keeper.post(form_for(keeper, name, action), "", :form).status() == 303
 }
 
+pub fn set_password(keeper: TestClient, name: Str, password: Str) -> Reply {
+  keeper.post(form_for(keeper, name, "password"), "password={password.percent_encode()}", :form)
+}
+
 // The verdict that a pairing's or a stack's page shows, and then each line of its reasons.
 pub fn shown_on(path: Str) -> List<Text> {
   reply = anonymous().get(path)

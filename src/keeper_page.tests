@@ -1,6 +1,7 @@
-import server/scenarios { anonymous, start, stored_rows }
+import server/scenarios { anonymous, as_user, count_writes_containing, start, stored_rows }
 import ./helpers {
-  accounts_on, between, form_for, log_in, press, publish, sign_up, with_keeper, with_server,
+  accounts_on, between, form_for, log_in, press, publish, set_password, sign_up, try_log_in,
+  with_keeper, with_server,
 }
 
 with scenarios
@@ -83,5 +84,31 @@ test "the accounts come 200 to a page, and a form leads back to its own page" {
     expect accounts_on(kim, second) == ["last, 0, approved"]
 
     expect kim.get("/keeper?after={each("nonsense", "%00", "z".repeat(20_000))}").status() == 200
+  })
+}
+
+test "a keeper gives an account a new password, which ends the old one and its sessions" {
+  with_keeper(() => {
+    (kim, ann, bob) = (log_in("kim"), sign_up("ann"), sign_up("bob"))
+    elsewhere = log_in("ann")
+    press(kim, "ann", "approve")
+    publish(ann, ["board pi"])
+
+    refusal = set_password(kim, "ann", "short")
+    expect refusal.status() == 400 and refusal.contains("at least 8 characters")
+    expect ann.get("/contribute").contains("logged in as ann")
+
+    expect set_password(kim, "ann", "another long password").contains("ann has a new password")
+    for session in [ann, elsewhere] {
+      expect session.post("/boards/pi/remove", "", :form).status() == 401
+    }
+
+    expect try_log_in("ann", "ann password").status() == 401
+    expect accounts_on(kim).has("ann, 1, approved")
+    expect bob.get("/contribute").contains("logged in as bob")
+
+    publish(as_user("ann").with_login(try_log_in("ann", "another long password")), ["board pi #2"])
+    expect anonymous().get("/boards/pi/file").body == "board pi #2"
+    expect count_writes_containing("another long password") == 0
   })
 }
