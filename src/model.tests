@@ -1,9 +1,9 @@
 // Compares the site's pages with a plain model, which is written from SPEC.md and NOTES.md and
 // calls none of the site's code. Its names come from small sets, so that they often meet.
-import server/scenarios { TestClient, anonymous, kill, power_loss, start }
+import server/scenarios { TestClient, anonymous, as_user, kill, power_loss, start }
 import ./helpers {
-  accounts_on, between, cells_on, log_in, matrix_pages, press, publish, shown_on, sign_up,
-  upload_file, with_server,
+  accounts_on, between, cells_on, log_in, matrix_pages, press, publish, set_password, shown_on,
+  sign_up, try_log_in, upload_file, with_server,
 }
 
 with scenarios
@@ -123,6 +123,7 @@ fn check_entry(place: Place, owned: Owned?) {
 // What the site should have, and each person's session.
 type Site {
   clients: List<TestClient>,
+  passwords: List<Text> = ["ann password", "bo password"],
   catalog: Map<Place, Owned> = Map(),
   has_keeper: Bool = false,
   approved: Set<Person> = Set(),
@@ -191,8 +192,9 @@ test "after each step, every page is the model's" (first: [File; 3], steps: Step
   })
 }
 
-// A keeper approves an account or withdraws that, and then the contributors take a step or two.
-data Round { person: Person, steps: FewSteps }
+// A keeper does something to one account, and then the contributors take a step or two.
+data Round { action: Action, person: Person, steps: FewSteps }
+type Action = switch_approval | rescue
 type FewSteps = List<Step> where it.size <= 2
 type Rounds = List<Round> where it.size <= 5
 
@@ -202,9 +204,22 @@ fn Site.switch_approval(edit self, keeper: TestClient, person: Person) {
   if was_approved { _ = @approved.swap_remove(person) } else { @approved.add(person) }
 }
 
+// Whatever has happened so far, a person who has lost their password can get their account back.
+fn Site.rescue(edit self, keeper: TestClient, person: Person) {
+  (name, at) = (person.name, Int(person))
+  password = "{@passwords[at]} é&+%"
+  expect set_password(keeper, name, password).status() == 200
+  expect @clients[at].get("/contribute").contains("Sign up")
+  expect try_log_in(name, @passwords[at]).status() == 401
+
+  @clients[at] = as_user(name).with_login(try_log_in(name, password))
+  @passwords[at] = password
+}
+
 fn Site.check_accounts(self, keeper: TestClient) {
   rows = Person.all.map(person => {
     page = @clients[Int(person)].get("/contribute")
+    expect page.contains("logged in as {person}")
     expect page.contains("waiting for approval") != @may_upload(person)
     standing = if @approved.has(person) { "approved" } else { "not approved" }
     "{person}, {@catalog.count((_, owned) => owned.owner == person)}, {standing}"
@@ -223,7 +238,11 @@ test "with a keeper, every page is the model's" (first: [File; 3], rounds: Round
     site.has_keeper = true
     kim = log_in("kim")
     for round in rounds {
-      site.switch_approval(kim, round.person)
+      match round.action {
+        :switch_approval => site.switch_approval(kim, round.person)
+        :rescue => site.rescue(kim, round.person)
+      }
+
       site.check_catalog(stack)
       for step in round.steps {
         site.take_step(step)
@@ -232,6 +251,12 @@ test "with a keeper, every page is the model's" (first: [File; 3], rounds: Round
 
       site.check_accounts(kim)
     }
+
+    // No file is ever frozen: even if every password is lost, each can still be taken down.
+    for person in Person.all { site.rescue(kim, person) }
+    for place, owned in copy site.catalog { site.take_step(:remove(owned.owner, place)) }
+    expect anonymous().get("/").contains(">0 boards<")
+      and anonymous().get("/").contains(">0 overlays<")
   })
 }
 
