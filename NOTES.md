@@ -15,8 +15,6 @@
 - **Must a pin group be one that the board has?** The spec gives a board no list of them, so they're
   matched by name alone. Overlays that claim `gpio4` and `gpio_4`, or two groups that share a pin,
   are shown as compatible. The alternative is for a board to list its pin groups and their pins.
-- **What if a contributor forgets their password?** The site has no address to send a new one to, so
-  their files can never be corrected or removed. The alternative is a reset by mail or by staff.
 
 ## Rules that must always hold
 1. If the site says compatible, every reference resolves to a label on the board or on an overlay
@@ -26,11 +24,13 @@
    nothing that isn't one.
 4. A matrix cell and its pairing's page give the same verdict and the same reasons.
 5. An upload that doesn't parse changes nothing that any page shows.
-6. Nobody else can replace or remove my file.
+6. Nobody can replace or remove my file unless they're logged in as me. A keeper can only do that by
+   setting my password first.
 7. Once my upload is accepted, it isn't lost, and its pages describe the file that I sent.
 8. On a site with a keeper, an upload by an account that isn't approved changes nothing that any
    page shows. A keeper counts as approved, and a site that has had one has one for good.
-9. Only a keeper can approve an account or withdraw that, and neither changes any file or verdict.
+9. Only a keeper can approve an account, withdraw that, or set its password, and none of those
+   changes any file or verdict.
 
 ## Other rules
 - An overlay's reference doesn't resolve to its own label, since it isn't earlier than itself.
@@ -49,8 +49,8 @@
   U+2028, U+2029 and U+10FE80 to U+10FEFF count as control characters. A byte order mark at the
   start is skipped.
 - A contributor has at most 1,000 files. Removing one frees its name for anyone.
-- A contributor's name is shown with their files. An account can't be closed, and a password can't
-  be changed or reset.
+- A contributor's name is shown with their files. An account can't be closed, and only a keeper can
+  change its password. A keeper's own can't be changed.
 - A keeper's name ignores case too. If it's a keeper's already, `KEEPER_PASSWORD` isn't looked at.
   Otherwise the site refuses to start unless it can make that keeper, as when the password is
   missing or too short. It also refuses `KEEPER_PASSWORD` by itself. An empty setting is unset.

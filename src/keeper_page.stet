@@ -17,6 +17,7 @@ pub fn add_routes(edit router: http.Router<Text>) {
   router.read("GET /keeper", show)
   router.write("POST /keeper/:id/approve", approve)
   router.write("POST /keeper/:id/withdraw", withdraw)
+  router.with(members.slow, group => group.write("POST /keeper/:id/password", reset_password))
 }
 
 // Which page of the list a keeper is on. Each form has it too, so as to lead back there.
@@ -27,9 +28,11 @@ fn show(_: Staff<Text>, position: Position) -> Response {
   state = database.state()
   rows = page.items.map(member => row(state, member, position))
   var content: Html = """
-    <p>Only keepers and approved accounts can upload. The oldest account comes first.</p>
+    <p>Only keepers and approved accounts can upload. The oldest account comes first. A new password
+    logs an account out everywhere, and leaves its files and its approval as they are.</p>
     <table>
-    <thead><tr><th>Account</th><th>Files</th><th>Standing</th></tr></thead>
+    <thead><tr><th>Account</th><th>Files</th><th colspan="2">Standing</th>
+    <th>New password, of 8 characters or more</th></tr></thead>
     <tbody>{rows}</tbody>
     </table>
     """
@@ -45,19 +48,25 @@ fn row(state: State, member: Member, position: Position) -> Html {
   standing: Html = if member.role >= keeper_role {
     "<td>keeper</td>"
   } else if state.is_approved(member.id) {
-    "<td>approved</td><td>{button(member, "withdraw", "Withdraw approval", position)}</td>"
+    "<td>approved</td>{forms(member, "withdraw", "Withdraw approval", position)}"
   } else {
-    "<td>not approved</td><td>{button(member, "approve", "Approve", position)}</td>"
+    "<td>not approved</td>{forms(member, "approve", "Approve", position)}"
   }
 
   "<tr><th scope='row'>{member.name}</th><td>{state.count_owned_by(member.id)}</td>{standing}</tr>"
 }
 
-fn button(member: Member, action: Str, caption: Str, position: Position) -> Html {
+// The cells with the button that changes an account's approval, and the form for its password.
+fn forms(member: Member, action: Str, caption: Str, position: Position) -> Html {
   """
-    <form method="post" action="/keeper/{member.id}/{action}?after={position.after}">
+    <td><form method="post" action="/keeper/{member.id}/{action}?after={position.after}">
     <button aria-label="{caption}: {member.name}">{caption}</button>
-    </form>
+    </form></td>
+    <td><form method="post" action="/keeper/{member.id}/password?after={position.after}">
+    <input name="password" type="password" required autocomplete="new-password"
+    aria-label="New password for {member.name}">
+    <button>Set password</button>
+    </form></td>
     """
 }
 
@@ -80,6 +89,31 @@ fn set_approved(
     _ = ordinary_account(tx.members, id)
     state.set_approved(tx, id, is_approved)
     http.redirect(links.accounts(position.after))
+  })
+}
+
+// It's Text because `hash_password` doesn't take an `account.Password`.
+data NewPassword is http.Form { password: Text }
+
+fn reset_password(
+  keeper: Staff<Text>,
+  request: Request,
+  id: Str,
+  position: Position,
+  form: NewPassword,
+) -> Response {
+  hash = members.hash_password(form.password, database)
+  database.write(request, keeper, (state, tx) => {
+    claim identical(state, old state)
+
+    member = ordinary_account(tx.members, id)
+    members.set_password(edit tx, id, hash, members.as_staff(keeper), database)
+    content: Html = """
+      <p>{member.name} has a new password, and has been logged out everywhere.</p>
+      <p><a href="{links.accounts(position.after)}">Back to the accounts</a></p>
+      """
+
+    layout.respond("The password was set", content)
   })
 }
 

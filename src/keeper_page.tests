@@ -1,10 +1,15 @@
-import server/scenarios { anonymous, as_user, count_writes_containing, start, stored_rows }
+import tasks
+import server/scenarios {
+  anonymous, as_user, checkpoint, count_writes_containing, start, stored_rows,
+}
 import ./helpers {
   accounts_on, between, form_for, log_in, press, publish, set_password, sign_up, try_log_in,
-  with_keeper, with_server,
+  upload_file, with_keeper, with_server,
 }
 
 with scenarios
+
+const new_password = "password=another+long+password"
 
 test "an older account starts unapproved, and a keeper can approve it and withdraw that" {
   with_server(() => {
@@ -32,19 +37,30 @@ test "nobody but a keeper can see the page or send its forms" {
   with_keeper(() => {
     (kim, ann, bob) = (log_in("kim"), sign_up("ann"), sign_up("bob"))
     press(kim, "ann", "approve")
-    forms = [form_for(kim, "bob", "approve"), form_for(kim, "ann", "withdraw")]
+    forms = [
+      form_for(kim, "bob", "approve"),
+      form_for(kim, "ann", "withdraw"),
+      form_for(kim, "ann", "password"),
+    ]
     before = accounts_on(kim)
 
     expect kim.get("/contribute").body.contains("href='/keeper'")
     for (client, status) in [(ann, 403), (bob, 403), (anonymous(), 401)] {
       expect not client.get("/contribute").contains("/keeper")
       expect client.get("/keeper").status() == status
-      for form in forms { expect client.post(form, "", :form).status() == status }
+      for form in forms {
+        expect client.post(form, new_password, :form).status() == status
+      }
     }
 
     forged = kim.with_header("sec-fetch-site", "cross-site")
-    for form in forms { expect forged.post(form, "", :form).status() == 403 }
+    for form in forms {
+      expect forged.post(form, new_password, :form).status() == 403
+    }
+
     expect accounts_on(kim) == before
+    expect upload_file(bob, "board pi").status() == 403
+    expect try_log_in("ann", "ann password").status() == 303
   })
 }
 
@@ -57,15 +73,16 @@ test "the page's forms refuse a keeper's account, and one that doesn't exist" {
     // No page shows a keeper's id, so these come from the library's table of members.
     ids = stored_rows("kit_people").map(member => member.key)
     expect ids.size == 2
-    for action in ["approve", "withdraw"] {
+    for action in ["approve", "withdraw", "password"] {
       for id in ids {
-        expect kim.post("/keeper/{id}/{action}", "", :form).status() == 403
+        expect kim.post("/keeper/{id}/{action}", new_password, :form).status() == 403
       }
 
-      expect kim.post("/keeper/nobody/{action}", "", :form).status() == 404
+      expect kim.post("/keeper/nobody/{action}", new_password, :form).status() == 404
     }
 
     expect accounts_on(kim) == ["kim, 0, keeper", "lee, 0, keeper"]
+    for name in ["kim", "lee"] { expect try_log_in(name, "{name} password").status() == 303 }
   })
 }
 
@@ -94,6 +111,7 @@ test "a keeper gives an account a new password, which ends the old one and its s
     press(kim, "ann", "approve")
     publish(ann, ["board pi"])
 
+    since = checkpoint()
     refusal = set_password(kim, "ann", "short")
     expect refusal.status() == 400 and refusal.contains("at least 8 characters")
     expect ann.get("/contribute").contains("logged in as ann")
@@ -110,5 +128,58 @@ test "a keeper gives an account a new password, which ends the old one and its s
     publish(as_user("ann").with_login(try_log_in("ann", "another long password")), ["board pi #2"])
     expect anonymous().get("/boards/pi/file").body == "board pi #2"
     expect count_writes_containing("another long password") == 0
+    expect since.places_reached("another long password").is_empty()
+  })
+}
+
+test "a new password is held to the same rules as at sign-up" {
+  with_keeper(() => {
+    (kim, _) = (log_in("kim"), sign_up("ann"))
+    (password, is_good) = each(
+      ("", false),
+      ("7 chars", false),
+      ("8 chars.", true),
+      ("ééééééé", false),
+      ("password", false),
+      ("  spaces  ", true),
+      ("e\u{301} and \0 too", true),
+      ("xy".repeat(2_048), true),
+      ("xy".repeat(2_048) + "z", false),
+    )
+
+    joined = anonymous().post("/join", "name=bob&password={password.percent_encode()}", :form)
+    reply = set_password(kim, "ann", password)
+    if is_good {
+      expect joined.status() == 303 and reply.status() == 200
+    } else {
+      expect joined.status() == 400 and reply.status() == 400 and reply.body == joined.body
+    }
+
+    expect try_log_in("ann", if is_good { password } else { "ann password" }).status() == 303
+  })
+}
+
+test "a login or an upload that's under way doesn't outlast a new password" {
+  with_keeper(() => {
+    (kim, ann) = (log_in("kim"), sign_up("ann"))
+    press(kim, "ann", "approve")
+    form = form_for(kim, "ann", "password")
+
+    replies = simulate(only: [], () => tasks.map_index(3, task => {
+      if task == 0 { return try_log_in("ann", "ann password") }
+      if task == 1 { return upload_file(ann, "board pi") }
+      expect kim.post(form, new_password, :form).status() == 200
+      anonymous().get("/boards/pi")
+    }))
+
+    if replies[0].status() == 303 {
+      expect as_user("ann").with_login(replies[0]).get("/contribute").contains("Sign up")
+    } else {
+      expect replies[0].status() == 401
+    }
+
+    // The upload was saved before the password, or else never. One that's cut off gets a 403.
+    expect (replies[1].status(), replies[2].status()) is (303, 200) | (401, 404) | (403, 404)
+    expect anonymous().get("/boards/pi").status() == replies[2].status()
   })
 }

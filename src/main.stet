@@ -26,6 +26,9 @@ claim never uses State.save except [uploads.accept]
 // And an entry only leaves it when its contributor asks.
 claim never uses State.remove except [contribute_page.remove]
 
+// A password is only ever set on the keepers' page.
+claim never uses members.set_password except [keeper_page.reset_password]
+
 fn add_routes(edit router: http.Router<Text>) {
   accounts.add_routes(edit router)
   catalog_pages.add_routes(edit router)

@@ -4,7 +4,8 @@ import server/access_test { Customer }
 import server/request_search
 import server/scenarios { TestClient, anonymous, power_loss, start }
 import ./helpers {
-  cells_on, log_in, press, publish, shown_on, sign_up, upload_file, with_keeper, with_server,
+  cells_on, log_in, press, publish, set_password, shown_on, sign_up, upload_file, with_keeper,
+  with_server,
 }
 
 with scenarios
@@ -175,9 +176,10 @@ test "whatever fails, an accepted upload is kept, and each entry's pages match i
 fn set_up_customer(name: Str) -> Customer { publishing_customer(name, sign_up(name)) }
 
 fn set_up_approved_customer(name: Str) -> Customer {
-  (kim, owner) = (log_in("kim"), sign_up(name))
+  (kim, _) = (log_in("kim"), sign_up(name))
   for action in ["approve", "withdraw", "approve"] { press(kim, name, action) }
-  Customer { ..publishing_customer(name, owner), staff: [kim], staff_only: ["/keeper/*"] }
+  expect set_password(kim, name, "{name} password").status() == 200
+  Customer { ..publishing_customer(name, log_in(name)), staff: [kim], staff_only: ["/keeper/*"] }
 }
 
 fn publishing_customer(name: Str, owner: TestClient) -> Customer {
@@ -221,7 +223,11 @@ test "on a site with a keeper, each route does too, and only the keeper can use 
 
 // These send thousands of generated requests, and fail if one causes a panic or gets a 500.
 test "no sequence of requests breaks a rule" (seed: request_search.Seed) {
-  keeper_routes: List<Str> = ["POST /keeper/:id/approve", "POST /keeper/:id/withdraw"]
+  keeper_routes: List<Str> = [
+    "POST /keeper/:id/approve",
+    "POST /keeper/:id/withdraw",
+    "POST /keeper/:id/password",
+  ]
   request_search.run(with_server, seed, set_up_customer, except: keeper_routes)
 }
 
