@@ -26,6 +26,12 @@ claim never uses State.save except [uploads.accept]
 // And an entry only leaves it when its contributor asks.
 claim never uses State.remove except [contribute_page.remove]
 
+// Nobody signs up under a name with a space, a hidden character or a letter of another script, any
+// of which could make it look like someone else's.
+claim before members.sign_up_and_log_in(_, login, _, _) {
+  every byte in login.name.bytes { byte is 'a'..='z' | 'A'..='Z' | '0'..='9' | '.' | '-' | '_' }
+}
+
 // A password is only ever set on the keepers' page.
 claim never uses members.set_password except [keeper_page.reset_password]
 
