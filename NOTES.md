@@ -8,10 +8,6 @@
   one of the board's labels. A board with any other reference is accepted, and fails every pairing.
   Each of its cells repeats those reasons, so one with 2,000 cuts a page of the matrix from 100 rows
   to 10, and makes it 2 MB. The alternative is to refuse such a board.
-- **Who is a contributor?** Anyone who signs up. A name belongs to whoever uploaded it first. There
-  are no moderators, so nobody can take down someone else's file. A stranger can take a name once
-  it's removed, and sign up under a name that only looks like another's, such as "ann" with a
-  Cyrillic "а". The alternatives are to approve contributors, or to have moderators.
 - **Must a pin group be one that the board has?** The spec gives a board no list of them, so they're
   matched by name alone. Overlays that claim `gpio4` and `gpio_4`, or two groups that share a pin,
   are shown as compatible. The alternative is for a board to list its pin groups and their pins.
@@ -31,6 +27,8 @@
    page shows. A keeper counts as approved, and a site that has had one has one for good.
 9. Only a keeper can approve an account, withdraw that, or set its password, and none of those
    changes any file or verdict.
+10. A new account's name, a keeper's too, has only ASCII letters, digits, dots, dashes and
+    underscores.
 
 ## Other rules
 - An overlay's reference doesn't resolve to its own label, since it isn't earlier than itself.

@@ -1,9 +1,11 @@
 // Signing up, logging in and logging out. Only contributors need an account.
+import error
 import markup
 import server/account
 import server/http { Anyone, NoLimit, Request, Response, SignedIn }
 import server/members
 import server/verbs { Verbs }
+import ./description
 import ./state { database }
 
 pub fn add_routes(edit router: http.Router<Text>) {
@@ -18,8 +20,16 @@ pub fn add_routes(edit router: http.Router<Text>) {
 
 data Credentials is http.Form { name: Text, password: account.Password }
 
+pub const name_rule: Literal = "A name has up to 64 ASCII letters, digits, dots, dashes and underscores, and begins with a letter or a digit."
+
+// Whether a new account may have this name. It's the rule for a file's name, in either case.
+// Logging in doesn't ask, since an older account may have any name.
+pub fn is_good_name(name: Str) -> Bool { description.is_name(name.lower_ascii()) }
+
 // server/members limits the rate of these two itself.
 fn join(_: Anyone<NoLimit>, request: Request, form: Credentials) -> Response {
+  if not is_good_name(form.name) { fail error.bad_request("{name_rule}") }
+
   login = members.Login(form.name, form.password)
   members.sign_up_and_log_in(request, login, database, (_, _) => http.redirect("/contribute"))
 }
@@ -44,6 +54,7 @@ pub fn login_forms() -> Html {
     <button>Log in</button>
     </form>
     <h2>Sign up</h2>
+    <p>{name_rule}</p>
     <form method="post" action="/join">
     <label>Name, which is shown with your files
     <input name="name" required autocomplete="username"></label>

@@ -1,6 +1,7 @@
 // Makes a keeper's account as the site starts. There's no other way to become a keeper.
 import settings
 import server/members
+import ./accounts
 import ./state { database, keeper_role }
 
 // Fails unless KEEPER_NAME is unset or ends up a keeper's name. The library would only warn, and a
@@ -14,6 +15,10 @@ pub fn add_from_settings() {
   if database.members().by_name(name) is some(member) {
     if member.role >= keeper_role { return }
     fail settings.invalid("KEEPER_NAME", "is an ordinary account's name, so choose another")
+  }
+
+  if not accounts.is_good_name(name) {
+    fail settings.invalid("KEEPER_NAME", "{accounts.name_rule}")
   }
 
   members.add_admin_from_env_with(

@@ -24,6 +24,7 @@ test "the site refuses to start if it can't make the keeper, and says why" {
     (given, reason) = each(
       ("KEEPER_NAME=bob KEEPER_PASSWORD=a-long-password", "an ordinary account's name"),
       ("KEEPER_NAME=BOB KEEPER_PASSWORD=a-long-password", "an ordinary account's name"),
+      ("KEEPER_NAME=b\u{43E}b KEEPER_PASSWORD=a-long-password", "up to 64 ASCII letters"),
       ("KEEPER_NAME=kim KEEPER_PASSWORD=short", "has to be 8 to"),
       ("KEEPER_NAME=kim", "KEEPER_PASSWORD: it isn't set"),
       ("KEEPER_PASSWORD=a-long-password", "needs KEEPER_NAME"),

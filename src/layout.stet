@@ -41,7 +41,6 @@ pub fn error_page(_: Request, failure: error.Error) -> Response {
 // The server library gives some of its refusals only a code, which means little to a visitor.
 fn explanation(failure: error.Error) -> Html {
   match (failure.status, failure.client_code()) {
-    (400, "bad_name") => "<p>That can't be a name. Try a shorter one, of letters and digits.</p>"
     (409, "taken") => "<p>Another contributor has signed up with that name.</p>"
     (401, "bad_password") => "<p>Wrong name or password. <a href='/contribute'>Try again</a>.</p>"
     (401, _) => "<p>You need to <a href='/contribute'>log in</a> first.</p>"

@@ -95,7 +95,7 @@ test "a refused sign-up or login is explained in words" {
     (path, form, message) = each(
       ("/join", "name=ann&password=another+password", "has signed up with that name"),
       ("/join", "name=bo&password=short", "at least 8 characters"),
-      ("/join", "name=a+b/c&password=another+password", "Try a shorter one"),
+      ("/join", "name=a+b/c&password=another+password", "A name has up to 64 ASCII letters"),
       ("/login", "name=ann&password=a+wrong+guess", "Wrong name or password"),
       ("/logout", "", "log in</a> first"),
     )
