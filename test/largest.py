@@ -1,41 +1,10 @@
 #!/usr/bin/env python3
-"""Runs the built server on the largest inputs that its limits allow, and then kills it.
-
-It needs the program's path in PROGRAM, a free port in PORT, and that port's address in URL.
-"""
-import os
-import subprocess
+"""Runs the built server on the largest inputs that its limits allow, and then kills it."""
 import time
-import urllib.error
-import urllib.request
+
+from client import call, form_for, post, start, upload
 
 MAX_FILE_BYTES = 256 * 1024
-opener = urllib.request.build_opener(
-    urllib.request.ProxyHandler({}), urllib.request.HTTPCookieProcessor()
-)
-
-
-def start():
-    server = subprocess.Popen([os.environ["PROGRAM"]], stdout=subprocess.PIPE)
-    assert server.stdout.readline().startswith(b"ready")
-    return server
-
-
-def call(path, body=None, headers={}):
-    try:
-        reply = opener.open(urllib.request.Request(os.environ["URL"] + path, body, headers), None, 60)
-    except urllib.error.HTTPError as refusal:
-        reply = refusal
-    return reply.status, reply.read().decode()
-
-
-def upload(text):
-    body = (
-        '--edge\r\nContent-Disposition: form-data; name="file"; filename="part.txt"\r\n\r\n'
-        f"{text}\r\n--edge--\r\n"
-    )
-    headers = {"Content-Type": "multipart/form-data; boundary=edge"}
-    return call("/upload", body.encode(), headers)[0]
 
 
 def view(what, path):
@@ -95,6 +64,23 @@ def check_most_files():
     assert upload("board one-more") == 200
 
 
+def check_most_accounts():
+    for number in range(200):
+        assert post("/join", name=name("user", number), password="a long password") == 200
+    assert upload("board stranger\n#".ljust(MAX_FILE_BYTES, "x")) == 403
+
+    assert post("/login", name="kim", password="kim password") == 200
+    page = view("a full page of accounts", "/keeper")
+    assert page.count("<th scope='row'>") == 200 and ">bo</th><td>1000</td>" in page
+
+    longest = "é!x" * 1024
+    assert post(form_for(page, "bo", "approve")) == 200
+    assert post(form_for(page, "bo", "password"), password=longest + "x") == 400
+    assert post(form_for(page, "bo", "password"), password=longest) == 200
+    assert post("/login", name="bo", password=longest) == 200
+    assert upload("board z2\n#".ljust(MAX_FILE_BYTES, "x")) == 200
+
+
 def main():
     server = start()
     try:
@@ -106,8 +92,9 @@ def main():
         before = call("/matrix")
         server.kill()
         server.wait()
-        server = start()
+        server = start(KEEPER_NAME="kim", KEEPER_PASSWORD="kim password")
         assert call("/matrix") == before
+        check_most_accounts()
 
         server.terminate()
         assert server.wait(15) == 0
