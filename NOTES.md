@@ -41,8 +41,8 @@
   first 1,000 names of each kind, and accepts any.
 - Uploading a file with the kind and name of one of your own replaces it, and no history is kept.
   If that name is another contributor's, the upload gets a 409. A board and an overlay may share one.
-- An account that's waiting for approval gets its 403 whatever file it sends, unless the request is
-  too large to be read, which gets a 413. Its Contribute page has no upload form.
+- An account that's waiting for approval gets its 403 whatever it sends, even a file that's too
+  large or doesn't parse. Its Contribute page has no upload form.
 - A file that doesn't parse gets a 422. A line ends with LF or CR LF, and the last may lack its LF.
   U+2028, U+2029 and U+10FE80 to U+10FEFF count as control characters. A byte order mark at the
   start is skipped.

@@ -45,6 +45,7 @@ test "an account that's waiting gets a 403 whatever it sends, and nothing is wri
     }
 
     expect ann.post("/upload", "not a form", :text).status() == 403
+    expect upload_file(ann, "x".repeat(300 * 1024)).status() == 403
     expect upload_file(anonymous(), "board new").status() == 401
     expect count_writes_containing("from-the-keeper") > 0
     expect count_writes_containing("from-a-stranger") == 0
