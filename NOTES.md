@@ -1,21 +1,18 @@
 # Notes
 
 ## Open questions about the spec
-- **Can an overlay claim a pin group that the board claims?** The spec's rule names only "two
-  overlays", but boards claim pin groups too, and the page of a pairing, which has one overlay,
-  names contested pin groups. We take the safer reading: the pin group is contested.
-- **What can a board's own reference resolve to?** No overlay is earlier than the board, so only to
-  one of the board's labels. A board with any other reference is accepted, and fails every pairing.
-  Each of its cells repeats those reasons, so one with 2,000 cuts a page of the matrix from 100 rows
-  to 10, and makes it 2 MB. The alternative is to refuse such a board.
-- **Must a pin group be one that the board has?** The spec gives a board no list of them, so they're
-  matched by name alone. Overlays that claim `gpio4` and `gpio_4`, or two groups that share a pin,
-  are shown as compatible. The alternative is for a board to list its pin groups and their pins.
+- **Who rescues a keeper?** No keeper's password can be changed, and no keeper can be removed. A
+  keeper who forgets theirs can be followed by a new one, but their own files stay frozen, and a
+  stolen keeper's account can't be shut. The alternative is a setting that resets or retires one.
+- **How many accounts may strangers make?** Anyone may sign up, at 600 an hour from one address, and
+  no account can be closed. Each is small, but a flood would bury real newcomers in /keeper. The
+  alternative is to let a keeper remove an account that has no files.
 
 ## Rules that must always hold
 1. If the site says compatible, every reference resolves to a label on the board or on an overlay
    earlier in the stack.
-2. If the site says compatible, no pin group is claimed twice.
+2. If the site says compatible, no pin group is claimed twice. One that both the board and an
+   overlay claim is contested.
 3. If it says incompatible, it names every unresolved reference and every contested pin group, and
    nothing that isn't one.
 4. A matrix cell and its pairing's page give the same verdict and the same reasons.
@@ -31,6 +28,11 @@
     underscores.
 
 ## Other rules
+- A board's references resolve only to its own labels. A board with any other reference is accepted,
+  and fails every pairing.
+- Pin groups match by name alone, so `gpio4` and `gpio_4` are different groups.
+- A file's name belongs to its first uploader until it's removed, and then anyone who may upload can
+  take it.
 - An overlay's reference doesn't resolve to its own label, since it isn't earlier than itself.
 - Two files in a stack may declare the same label. A name that's repeated in one file counts once.
 - Pages show a name in lower case, however a file or an address spells it.
@@ -46,7 +48,7 @@
 - A file that doesn't parse gets a 422. A line ends with LF or CR LF, and the last may lack its LF.
   U+2028, U+2029 and U+10FE80 to U+10FEFF count as control characters. A byte order mark at the
   start is skipped.
-- A contributor has at most 1,000 files. Removing one frees its name for anyone.
+- A contributor has at most 1,000 files.
 - A contributor's name is shown with their files. An account can't be closed, and only a keeper can
   change its password. A keeper's own can't be changed.
 - A keeper's name ignores case too. If it's a keeper's already, `KEEPER_PASSWORD` isn't looked at.

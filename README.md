@@ -59,6 +59,9 @@ ignores case. Keywords are in lower case. Not even a comment may have a control 
 a tab, or a mark that changes the direction of text. Anything else refuses the whole file, with the
 number of its first bad line.
 
+Pin groups match by name alone: `gpio4` and `gpio_4` are different groups, and so are two groups
+that share a pin. Overlays that claim them are shown as compatible.
+
 ## What's proved, and what's tested
 
 **Proved,** for every input, trusting the libraries for text, the store and uploaded files. A claim

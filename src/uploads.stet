@@ -113,5 +113,7 @@ pub fn upload_form() -> Html {
     <code>label</code>, <code>claim</code> and <code>ref</code>. If you already have a file with
     the same first line, this one replaces it.</p>
     <pre>{example}</pre>
+    <p>Pin groups match by name alone: <code>gpio4</code> and <code>gpio_4</code> are different
+    groups. So spell yours as the board and the other overlays do.</p>
     """
 }

@@ -35,6 +35,21 @@ test "an upload needs an account, a file, and a form on this site" {
   })
 }
 
+test "pin groups match by name alone, as the upload form says" {
+  with_server(() => {
+    ann = sign_up("ann")
+    expect ann.get("/contribute").body
+      .contains("<code>gpio4</code> and <code>gpio_4</code> are different")
+    publish(ann, [
+      "board pi\nclaim gpio4",
+      "overlay same\nclaim GPIO4",
+      "overlay other\nclaim gpio_4",
+    ])
+    expect shown_on("/pairings/pi/same")[0] == "incompatible"
+    expect shown_on("/pairings/pi/other") == ["compatible"]
+  })
+}
+
 test "a file can be 256 KiB" {
   with_server(() => {
     ann = sign_up("ann")
