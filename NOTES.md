@@ -56,6 +56,6 @@
   missing or too short. It also refuses `KEEPER_PASSWORD` by itself. An empty setting is unset.
 - /keeper lists the accounts in the order that they joined. It and its forms give a 401 to a visitor
   who's logged out, and a 403 to anyone else who isn't a keeper. Its forms give a 403 for a keeper's
-  account.
+  account. Setting a password gets a 503 while the server's memory is full.
 - Other lists are in order of name, 200 to a page. A page of the matrix has up to 25 boards and 100
   overlays, and links to the rest. It ends early, after the row that brings it to 20,000 reasons.

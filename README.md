@@ -15,7 +15,7 @@ pin group is claimed twice, counting the board's claims.
 Then open http://127.0.0.1:8080. `HOST` and `PORT` change that address, and `DATA` is the folder for
 its data, which is data/ by default. In public, put it behind an HTTPS proxy, and set
 `STET_BEHIND_PROXY=https` and `HOSTS` to the site's name. The catalog is kept in memory, and one
-contributor can use up to about 250 MB.
+contributor can use up to about 250 MB, so give a public site a keeper.
 
 | Page | Shows |
 |-|-|
@@ -25,6 +25,7 @@ contributor can use up to about 250 MB.
 | /pairings/BOARD/OVERLAY | One verdict, with its unresolved references and contested pin groups |
 | /stack?board=B&overlay=X&overlay=Y | The same for a stack, with a form to change it |
 | /contribute | Forms to sign up, log in, upload a file and remove your own |
+| /keeper | For a keeper, the accounts, with forms to approve one, withdraw that and set its password |
 
 The forms work from a shell too:
 
@@ -34,6 +35,29 @@ The forms work from a shell too:
     curl -b cookies 127.0.0.1:8080/upload -F file=@pi.txt
     curl -b cookies 127.0.0.1:8080/upload -F file=@logger.txt
     curl 127.0.0.1:8080/pairings/pi/logger
+
+## Accounts and keepers
+
+Anyone may sign up. A new account's name has up to 64 ASCII letters, digits, dots, dashes and
+underscores, and begins with a letter or a digit. That doesn't stop every look-alike: "ann1" and
+"annl" still look alike. Older accounts keep their names, in any script, and can log in.
+
+On a site that has never had a keeper, every account can upload. To make a keeper:
+
+    KEEPER_NAME=kim KEEPER_PASSWORD='a long password' tmp/main
+
+Starting with that name again changes nothing, and a new name adds another keeper. If the name is an
+ordinary account's, the site refuses to start. From then on, with or without those settings, only
+keepers and the accounts that they approve on /keeper can upload or replace a file. Every account
+starts unapproved, older ones too. Its files stay on show, and it can still remove them.
+
+On /keeper, a keeper can also give an account a new password, which ends the old one and all of its
+sessions. Its files and its approval stay. No keeper's account can be changed there.
+
+**A keeper can take over an account by setting its password,** so choose keepers whom you trust. That
+is how a bad file is taken down: set its owner's password, log in as them, and remove it. Logged in
+as themselves, keepers can't replace or remove another's file. If the server's memory is already
+full, setting a password gets a 503, so first restart it with more, as by raising `STET_MEMORY`.
 
 ## The file format
 
@@ -78,8 +102,19 @@ about a result says nothing of a request that panics or runs out of time.
   no other. These proofs are about the two methods in src/state.stet that change entries, so a third
   would need its own, and they don't look again at entries that are already stored.
 - **Owners.** No route replaces or removes another contributor's entry. The method that saves
-  refuses only a name that's someone else's, and the one that removes always lets the owner. Telling
-  which contributor sent a request is the server library's job, and is only tested.
+  refuses only an account that's waiting for approval or a name that's someone else's, and the one
+  that removes always lets the owner. Telling which contributor sent a request, and whether they're
+  a keeper, is the server library's job, and is only tested.
+- **Approval.** Once the site has recorded that it has a keeper, that's never undone, and no route
+  adds or replaces an entry for an account that's neither approved nor a keeper's. Only a keeper's
+  request changes who is approved, and such a change leaves every entry alone. That starting with a
+  keeper makes that record, and that each button acts on its own row's account, are only tested.
+- **Passwords.** Only /keeper's form calls the library to set an account's password, and its change
+  leaves every entry and approval alone. Its route is for staff only. That staff means keepers, that a
+  keeper's account is refused, and that the old password and sessions end are only tested.
+- **Accounts' names.** Nobody signs up under a name with anything but ASCII letters, digits, dots,
+  dashes and underscores. The rest of the rule, that a good name is accepted, and that a keeper's
+  name follows it too are only tested.
 - **Verdicts.** A stack is judged compatible exactly when every reference resolves and no pin group
   is claimed twice. A verdict has every unresolved reference and every contested pin group, each
   once, and no false ones. A contested pin group is reported against its first claimant.
@@ -94,17 +129,20 @@ about a result says nothing of a request that panics or runs out of time.
   whose files have the same SHA-256 have the same description. That the library returns what was
   put in under that key is only tested.
 
-**Checked on every change:** the rule about owners again, and the limit on a contributor's files.
+**Checked on every change:** the rules about owners and approval again, and the limit on a contributor's files.
 
 **Only tested:**
 - That pages put their verdicts and reasons into the right words, rows and columns, that the matrix
   has every pairing, and that an entry's page and its download show what's stored. Two contributors'
   generated uploads and removals, with crashes and power failures in between, are compared with a
-  plain model after each step. So is every page of a large matrix, as its files change.
+  plain model after each step, both without a keeper and with one who changes their approvals and
+  passwords. So is every page of a large matrix, as its files change.
 - Splitting a stack's address into its fields, and that every kind of address ignores a name's case.
 - That a page is made from the latest version of the catalog.
 - That a good upload is accepted, that every page is the same after a refused one, and that an
   accepted one survives crashes, power failures and disk faults.
-- Uploads, removals, downloads and views of the matrix that happen at the same time.
-- Accounts, paging, and the largest files, stacks, matrix pages and number of files, which
-  test/largest.py sends to the built server.
+- Uploads, removals, downloads and views of the matrix that happen at the same time, and uploads
+  and logins that race with a keeper's withdrawal or new password.
+- Accounts, the keeper's settings, paging, and the largest files, stacks, matrix pages, number of
+  files and page of accounts. test/largest.py sends the largest to the built server.
+- That data from before there were keepers still opens, which test/upgrade.py tries.
