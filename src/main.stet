@@ -3,6 +3,7 @@
 import cores
 import settings
 import system
+import server/account
 import server/auth
 import server/config
 import server/http
@@ -31,6 +32,9 @@ claim never uses State.remove except [contribute_page.remove]
 claim before members.sign_up_and_log_in(_, login, _, _) {
   every byte in login.name.bytes { byte is 'a'..='z' | 'A'..='Z' | '0'..='9' | '.' | '-' | '_' }
 }
+
+// And there's no other way to sign up.
+claim never uses account.sign_up_with_rules except [members.sign_up_and_log_in]
 
 // A password is only ever set on the keepers' page.
 claim never uses members.set_password except [keeper_page.reset_password]
