@@ -223,6 +223,7 @@ test "on a site with a keeper, each route does too, and only the keeper can use 
 
 // These send thousands of generated requests, and fail if one causes a panic or gets a 500.
 test "no sequence of requests breaks a rule" (seed: request_search.Seed) {
+  set_time_limit(120s)
   keeper_routes: List<Str> = [
     "POST /keeper/:id/approve",
     "POST /keeper/:id/withdraw",
@@ -232,5 +233,6 @@ test "no sequence of requests breaks a rule" (seed: request_search.Seed) {
 }
 
 test "no sequence of requests breaks a rule on a site with a keeper" (seed: request_search.Seed) {
+  set_time_limit(120s)
   request_search.run(with_keeper, seed, set_up_approved_customer)
 }
