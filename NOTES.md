@@ -1,12 +1,7 @@
 # Notes
 
 ## Open questions about the spec
-- **Who rescues a keeper?** No keeper's password can be changed, and no keeper can be removed. A
-  keeper who forgets theirs can be followed by a new one, but their own files stay frozen, and a
-  stolen keeper's account can't be shut. The alternative is a setting that resets or retires one.
-- **How many accounts may strangers make?** Anyone may sign up, at 600 an hour from one address, and
-  no account can be closed. Each is small, but a flood would bury real newcomers in /keeper. The
-  alternative is to let a keeper remove an account that has no files.
+None.
 
 ## Rules that must always hold
 1. If the site says compatible, every reference resolves to a label on the board or on an overlay
@@ -22,10 +17,17 @@
 7. Once my upload is accepted, it isn't lost, and its pages describe the file that I sent.
 8. On a site with a keeper, an upload by an account that isn't approved changes nothing that any
    page shows. A keeper counts as approved, and a site that has had one has one for good.
-9. Only a keeper can approve an account, withdraw that, or set its password, and none of those
-   changes any file or verdict.
+9. Only a keeper can approve an account, withdraw that, or set its password. A keeper's own password
+   is only set by starting the site with `KEEPER_RESET=yes`. None of those changes any file or
+   verdict.
 10. A new account's name, a keeper's too, has only ASCII letters, digits, dots, dashes and
     underscores.
+11. A plan has every overlay that I chose, and /stack calls it compatible.
+12. The site never says "no plan" where there is one, and never gives a plan with more helpers than
+    are needed.
+13. A board's row and its own plan page give the same answer.
+14. A search never gives up where no helper is needed, and one catalog always gives one answer.
+15. A page of plans answers within five seconds, whatever has been uploaded.
 
 ## Other rules
 - A board's references resolve only to its own labels. A board with any other reference is accepted,
@@ -41,6 +43,18 @@
 - If several files claim a pin group, each later one is reported against the first.
 - A stack with a name that isn't in the catalog gets a 404 and no verdict. Its form suggests the
   first 1,000 names of each kind, and accepts any.
+- /plan treats its form as /stack does. A repeated overlay counts once, where it's first typed, even
+  toward the limit of 32. An unknown overlay gets its 404 with or without a board.
+- A plan has the chosen overlays and up to three helpers, each once, and 32 overlays at most. Of the
+  sets with the fewest helpers, each sorted by name, it takes the one with the earlier name where
+  they first differ. A search that can't finish says "gave up", even if it has seen some plan.
+- A plan's order comes from lining up the chosen overlays as typed, and then the helpers by name,
+  and repeatedly taking the first whose references resolve. "No plan" comes with /stack's reasons
+  for the chosen overlays in that order, as far as it goes, and then the rest as typed.
+- A plan's page marks a helper with each of its labels that a later overlay refers to, even one that
+  another file declares too. A board's row only marks it as added. There are 25 rows to a page.
+- /labels/NAME lists boards and then overlays, and gets a 200 even if nothing declares the label.
+  Labels link there on every page that shows one, except the matrix. Pin groups aren't links.
 - Uploading a file with the kind and name of one of your own replaces it, and no history is kept.
   If that name is another contributor's, the upload gets a 409. A board and an overlay may share one.
 - An account that's waiting for approval gets its 403 whatever it sends, even a file that's too
@@ -49,11 +63,16 @@
   U+2028, U+2029 and U+10FE80 to U+10FEFF count as control characters. A byte order mark at the
   start is skipped.
 - A contributor has at most 1,000 files.
-- A contributor's name is shown with their files. An account can't be closed, and only a keeper can
-  change its password. A keeper's own can't be changed.
-- A keeper's name ignores case too. If it's a keeper's already, `KEEPER_PASSWORD` isn't looked at.
-  Otherwise the site refuses to start unless it can make that keeper, as when the password is
-  missing or too short. It also refuses `KEEPER_PASSWORD` by itself. An empty setting is unset.
+- A contributor's name is shown with their files. Anyone may sign up, and an account can't be
+  closed.
+- A keeper's name ignores case too. Without `KEEPER_RESET`, if it's a keeper's already,
+  `KEEPER_PASSWORD` isn't looked at. Otherwise the site refuses to start unless it can make that
+  keeper, as when the password is missing or too short. It also refuses `KEEPER_PASSWORD` by itself.
+  An empty setting is unset, and that goes for `KEEPER_RESET` too.
+- Each start with `KEEPER_RESET=yes` gives the keeper `KEEPER_NAME` the password `KEEPER_PASSWORD`,
+  and ends their sessions. It never makes a keeper. With any other value, even `YES`, a name that
+  isn't a keeper's, or a password that's missing or would fail at sign-up, the site changes nothing
+  and refuses to start.
 - /keeper lists the accounts in the order that they joined. It and its forms give a 401 to a visitor
   who's logged out, and a 403 to anyone else who isn't a keeper. Its forms give a 403 for a keeper's
   account. Setting a password gets a 503 while the server's memory is full.
