@@ -42,6 +42,9 @@ Anyone may sign up. A new account's name has up to 64 ASCII letters, digits, dot
 underscores, and begins with a letter or a digit. That doesn't stop every look-alike: "ann1" and
 "annl" still look alike. Older accounts keep their names, in any script, and can log in.
 
+Sign-up is always open, and no account can be closed. So strangers can make accounts, at about 600
+an hour from one address, and each stays on /keeper for good.
+
 On a site that has never had a keeper, every account can upload. To make a keeper:
 
     KEEPER_NAME=kim KEEPER_PASSWORD='a long password' tmp/main
@@ -53,6 +56,14 @@ starts unapproved, older ones too. Its files stay on show, and it can still remo
 
 On /keeper, a keeper can also give an account a new password, which ends the old one and all of its
 sessions. Its files and its approval stay. No keeper's account can be changed there.
+
+If a keeper's own password is forgotten or stolen, restart the site with a new one:
+
+    KEEPER_RESET=yes KEEPER_NAME=kim KEEPER_PASSWORD='another long password' tmp/main
+
+That ends their old password and their sessions. It does so at each start, so unset `KEEPER_RESET`
+afterward. If it has another value, the name isn't a keeper's, or the password is missing or would
+fail at sign-up, the site changes nothing, says why, and doesn't start.
 
 **A keeper can take over an account by setting its password,** so choose keepers whom you trust. That
 is how a bad file is taken down: set its owner's password, log in as them, and remove it. Logged in
@@ -109,9 +120,11 @@ about a result says nothing of a request that panics or runs out of time.
   adds or replaces an entry for an account that's neither approved nor a keeper's. Only a keeper's
   request changes who is approved, and such a change leaves every entry alone. That starting with a
   keeper makes that record, and that each button acts on its own row's account, are only tested.
-- **Passwords.** Only /keeper's form calls the library to set an account's password, and its change
-  leaves every entry and approval alone. Its route is for staff only. That staff means keepers, that a
-  keeper's account is refused, and that the old password and sessions end are only tested.
+- **Passwords.** Only /keeper's form and the reset at startup call the library to set an account's
+  password, and both leave every entry and approval alone. The form's route is for staff only. No
+  route can run the reset, and it only sets the password of an account that has a keeper's role.
+  That staff means keepers, that the form refuses a keeper's account, that the reset follows its
+  settings, and that the old password and sessions end are only tested.
 - **Accounts' names.** Nobody signs up under a name with anything but ASCII letters, digits, dots,
   dashes and underscores. The rest of the rule, that a good name is accepted, and that a keeper's
   name follows it too are only tested.

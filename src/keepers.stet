@@ -1,6 +1,8 @@
-// Makes a keeper's account as the site starts. There's no other way to become a keeper.
+// Makes a keeper's account, or resets their password, as the site starts. There's no other way to
+// do either.
 import settings
 import server/members
+import server/rules
 import ./accounts
 import ./state { database, keeper_role }
 
@@ -35,4 +37,58 @@ pub fn add_from_settings() {
       "can't be made a keeper, so the site won't start after all",
     )
   }
+}
+
+// A keeper's name, and the password that they're to have.
+pub type Reset { name: Text, password: settings.Secret }
+
+// Returns none if KEEPER_RESET is unset. It doesn't need the site's data to be open.
+pub fn reset_in_settings() -> Reset? {
+  value = try settings.text("KEEPER_RESET")
+  if value != "yes" {
+    fail settings.invalid("KEEPER_RESET", "has to be yes, or else unset")
+  }
+
+  name =
+    settings.text("KEEPER_NAME") else fail settings.invalid("KEEPER_RESET", "needs KEEPER_NAME too")
+
+  password = settings.secret("KEEPER_PASSWORD")
+    else fail settings.invalid("KEEPER_RESET", "needs KEEPER_PASSWORD too")
+
+  // Sign-up refuses these two, and `hash_password` doesn't.
+  typed = password.expose().exact_bytes().into_text()
+    else fail settings.invalid("KEEPER_PASSWORD", "has to be UTF-8")
+
+  if typed.equals_no_case_ascii(name) {
+    fail settings.invalid("KEEPER_PASSWORD", "can't be the keeper's name")
+  }
+
+  Reset { name: copy Str(name), password }
+}
+
+// Gives a keeper a new password, which also ends their sessions.
+pub fn reset_password(reset: Reset) {
+  hash = members.hash_password(reset.password.expose(), database) catch refusal {
+    if refusal.status != 400 { fail refusal }
+    fail settings.invalid("KEEPER_PASSWORD", "{refusal.public_message()}")
+  }
+
+  database.change(rules.no_caller(), (state, tx) => {
+    claim identical(state, old state)
+
+    // The harm: a mistyped name locks a contributor out, or hands their files to someone else.
+    claim before members.set_password(_, id, _, _, _) {
+      last keeper_named(_, _) returned keeper and keeper.id == id and keeper.role >= keeper_role
+    }
+
+    keeper = keeper_named(tx.members, reset.name)
+    members.set_password(edit tx, keeper.id, hash, members.allowed_by_app(), database)
+  })
+
+  Log.line("The keeper has a new password. Unset KEEPER_RESET, or each start will set it again.")
+}
+
+fn keeper_named(all: members.Members, name: Str) -> members.Member {
+  if all.by_name(name) is some(member) and member.role >= keeper_role { return member }
+  fail settings.invalid("KEEPER_NAME", "isn't a keeper's name, so nothing was reset")
 }

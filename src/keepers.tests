@@ -1,5 +1,5 @@
-import server/scenarios { kill, run_command, start }
-import ./helpers { log_in, sign_up, try_log_in, with_keeper, with_server }
+import server/scenarios { anonymous, as_user, kill, power_loss, run_command, start }
+import ./helpers { log_in, publish, sign_up, try_log_in, upload_file, with_keeper, with_server }
 
 with scenarios
 
@@ -36,5 +36,68 @@ test "the site refuses to start if it can't make the keeper, and says why" {
     start([])
     expect try_log_in(each("bob", "kim"), "a-long-password").status() == 401
     expect log_in("bob").get("/contribute").contains("Upload a board")
+  })
+}
+
+test "a reset gives a keeper a new password, and ends the old one and their sessions" {
+  with_keeper(() => {
+    (kim, ann) = (log_in("kim"), sign_up("ann"))
+    publish(kim, ["board pi"])
+    name = each("kim", "KIM")
+    start(["KEEPER_RESET=yes", "KEEPER_NAME={name}", "KEEPER_PASSWORD=another long password"])
+    if each(false, true) {
+      power_loss()
+      start(["KEEPER_RESET=", "KEEPER_PASSWORD=kim password"])
+    }
+
+    expect kim.get("/keeper").status() == 401 and upload_file(kim, "board pi").status() == 401
+    expect try_log_in("kim", "kim password").status() == 401
+    expect ann.get("/contribute").contains("logged in as ann")
+
+    rescued = as_user("kim").with_login(try_log_in("kim", "another long password"))
+    expect rescued.get("/keeper").status() == 200
+    publish(rescued, ["board pi\nlabel i2c1"])
+    expect anonymous().get("/boards/pi/file").body == "board pi\nlabel i2c1"
+  })
+}
+
+test "a reset that's refused changes nothing, and says why" {
+  with_keeper(() => {
+    (kim, ann) = (log_in("kim"), sign_up("ann"))
+    kill()
+    (reset, name, password, reason) = each(
+      ("yes", "ann", "a-long-password", "isn't a keeper's name"),
+      ("yes", "lee", "a-long-password", "isn't a keeper's name"),
+      ("yes", "", "a-long-password", "needs KEEPER_NAME"),
+      ("yes", "kim", "", "needs KEEPER_PASSWORD"),
+      ("yes", "kim", "short", "at least 8 characters"),
+      ("no", "kim", "a-long-password", "has to be yes"),
+      ("YES", "kim", "a-long-password", "has to be yes"),
+      ("true", "lee", "a-long-password", "has to be yes"),
+    )
+
+    refused = run_command("KEEPER_RESET={reset} KEEPER_NAME={name} KEEPER_PASSWORD={password}")
+    expect refused.exit_code == 2 and refused.stderr.contains(reason)
+
+    start([])
+    expect kim.get("/keeper").status() == 200 and ann.get("/keeper").status() == 403
+    for known in ["kim", "ann"] { expect try_log_in(known, "{known} password").status() == 303 }
+    for tried in ["kim", "ann", "lee"] { expect try_log_in(tried, password).status() == 401 }
+  })
+}
+
+test "a reset refuses each kind of password that sign-up does" {
+  with_server(() => {
+    password = each("1234567", "éééééé", "iloveyou", "x".repeat(4_097), "kimberley", "KimBerley")
+    form = "name=kimberley&password={password.percent_encode()}"
+    expect anonymous().post("/join", form, :form).status() == 400
+
+    start(["KEEPER_NAME=kimberley", "KEEPER_PASSWORD=kimberley password"])
+    kill()
+    refused = run_command("KEEPER_RESET=yes KEEPER_PASSWORD={password}")
+    expect refused.exit_code == 2 and refused.stderr.contains("KEEPER_PASSWORD: ")
+
+    start([])
+    expect log_in("kimberley").get("/keeper").status() == 200
   })
 }

@@ -36,10 +36,13 @@ claim before members.sign_up_and_log_in(_, login, _, _) {
 // And there's no other way to sign up.
 claim never uses account.sign_up_with_rules except [members.sign_up_and_log_in]
 
-// A password is only ever set on the keepers' page.
-claim never uses members.set_password except [keeper_page.reset_password]
+// A password is only ever set on the keepers' page, or by a reset as the site starts.
+claim never uses members.set_password except [keeper_page.reset_password, keepers.reset_password]
 
 fn add_routes(edit router: http.Router<Text>) {
+  // No request can reset a keeper's password.
+  claim never uses keepers.reset_password
+
   accounts.add_routes(edit router)
   catalog_pages.add_routes(edit router)
   contribute_page.add_routes(edit router)
@@ -62,8 +65,9 @@ pub fn main() {
 
   // Check the settings first, since opening the data may upgrade it, and that can't be undone.
   http_config.validate(host)
+  reset = keepers.reset_in_settings()
   with saved_state.Store = database.open(store_options) {
-    keepers.add_from_settings()
+    if reset is some(asked) { keepers.reset_password(asked) } else { keepers.add_from_settings() }
     cores.each(config.core_count(port), _ => {
       http.serve(
         host,
