@@ -15,12 +15,13 @@ pin group is claimed twice, counting the board's claims.
 Then open http://127.0.0.1:8080. `HOST` and `PORT` change that address, and `DATA` is the folder for
 its data, which is data/ by default. In public, put it behind an HTTPS proxy, and set
 `STET_BEHIND_PROXY=https` and `HOSTS` to the site's name. The catalog is kept in memory, and one
-contributor can use up to about 250 MB, so give a public site a keeper.
+contributor can use up to about 650 MB, so give a public site a keeper.
 
 | Page | Shows |
 |-|-|
 | /boards, /overlays | What's in the catalog |
 | /boards/NAME, /overlays/NAME | What a file declares. Add /file to download it |
+| /labels/NAME | The boards and overlays that declare a label |
 | /matrix | Every board against every overlay, with the reasons in each failed cell |
 | /pairings/BOARD/OVERLAY | One verdict, with its unresolved references and contested pin groups |
 | /stack?board=B&overlay=X&overlay=Y | The same for a stack, with a form to change it |

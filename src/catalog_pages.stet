@@ -7,7 +7,7 @@ import server/verbs { Verbs }
 import ./description { Kind, Name }
 import ./layout
 import ./links
-import ./state { database }
+import ./state { database, State }
 
 const list_page_size = 200
 
@@ -17,6 +17,7 @@ pub fn add_routes(edit router: http.Router<Text>) {
   router.read("GET /overlays", (_: Anyone, start: Start) => list(:overlay, start))
   router.read("GET /boards/:name", (_: Anyone, name: Str) => show(:board, name))
   router.read("GET /overlays/:name", (_: Anyone, name: Str) => show(:overlay, name))
+  router.read("GET /labels/:name", show_label)
   router.stream("GET /boards/:name/file", download_board)
   router.stream("GET /overlays/:name/file", download_overlay)
 }
@@ -44,9 +45,7 @@ fn list(kind: Kind, start: Start) -> Response {
     return layout.respond(kind.heading, "<p>There are none here.</p>")
   }
 
-  items =
-    listing.names.map(name => list_item(kind, name, state.entry(kind, name).description.title))
-  var content: Html = "<ul>{items}</ul>"
+  var content = titled_list(state, kind, listing.names)
   if listing.next is some(next) {
     content.add("<p><a rel='next' href='/{kind.plural}?from={next}'>More {kind.plural}</a></p>")
   }
@@ -54,8 +53,47 @@ fn list(kind: Kind, start: Start) -> Response {
   layout.respond(kind.heading, content)
 }
 
+fn titled_list(state: State, kind: Kind, names: [Text]) -> Html {
+  items = names.map(name => list_item(kind, name, state.entry(kind, name).description.title))
+  "<ul>{items}</ul>"
+}
+
 fn list_item(kind: Kind, name: Str, title: Str) -> Html {
   "<li>{links.named(kind, name)} {title}</li>"
+}
+
+// Where a page of a label's list starts.
+data LabelStart is http.Query { kind: Kind = :board, from: Text = "" }
+
+fn show_label(_: Anyone, name: Str, start: LabelStart) -> Response {
+  label = name.lower_ascii()
+  title = "The label {label}"
+  state = database.state()
+  if state.count_declaring(label) == 0 {
+    return layout.respond(title, "<p>Nothing declares this label.</p>")
+  }
+
+  var found = state.declaring(label, start.kind, start.from, list_page_size + 1)
+  if found.is_empty() {
+    return layout.respond(title, "<p>There are no more here.</p>")
+  }
+
+  next = if found.size > list_page_size { found.pop() } else { none }
+  var content: Html = ""
+  for kind in Kind.all {
+    names = found.filter(entry => entry.0 == kind).map(entry => entry.1)
+    if names.is_empty() { continue }
+
+    content.add("<h2>{kind.heading} that declare it</h2>{titled_list(state, kind, names)}")
+  }
+
+  if next is some((kind, from)) {
+    content.add(
+      "<p><a rel='next' href='/labels/{label}?kind={kind.name}&amp;from={from}'>More</a></p>"
+    )
+  }
+
+  layout.respond(title, content)
 }
 
 fn show(kind: Kind, typed: Str) -> Response {

@@ -1,6 +1,8 @@
 import tasks
 import server/scenarios { anonymous }
-import ./helpers { publish, sign_up, upload_file, with_server }
+import ./helpers {
+  declarers_on, link_on, publish, relay_catalog, sign_up, upload_file, with_server,
+}
 
 with scenarios
 
@@ -57,5 +59,47 @@ test "a long list goes on to a second page" {
     expect second.count("<li>") == 1 and second.contains("/boards/b200")
     expect not second.contains("rel='next'")
     expect anonymous().get("/overlays").body.count("<li>") == 1
+  })
+}
+
+test "a label's page lists the boards and then the overlays that declare it, in any case" {
+  with_server(() => {
+    publish(
+      sign_up("ann"),
+      relay_catalog + ["board zero\nlabel mux0 mux00", "overlay a\nlabel MUX0"],
+    )
+    expect declarers_on("/labels/xgpio") == ["/overlays/expander"]
+    expect declarers_on("/labels/MUX0")
+      == ["/boards/carrier", "/boards/zero", "/overlays/a", "/overlays/mux-a", "/overlays/mux-b"]
+    expect not anonymous().get("/labels/mux0").body.contains("Nothing declares")
+  })
+}
+
+test "a label that nothing declares gets a page that says so" {
+  with_server(() => {
+    publish(sign_up("ann"), relay_catalog)
+    reply =
+      anonymous().get("/labels/{each("gpio4", "mux", "%3Cb%3E", "%C3%A9", "x".repeat(2_000))}")
+    expect reply.status() == 200 and reply.body.contains("Nothing declares this label.")
+    expect not reply.body.contains(each("<li>", "<b>"))
+  })
+}
+
+test "a label's list goes on to a second page, from either kind" {
+  with_server(() => {
+    board_count = each(1, 200, 201)
+    boards = List.filled_by(board_count, i => "z{i.zero_pad(3)}")
+    overlays = List.filled_by(202 - board_count, i => "a{i.zero_pad(3)}")
+    ann = sign_up("ann")
+    publish(ann, overlays.map(name => "overlay {name}\nlabel bus"))
+    publish(ann, boards.map(name => "board {name}\nlabel bus"))
+
+    listed = boards.map(name => "/boards/{name}") + overlays.map(name => "/overlays/{name}")
+    expect declarers_on("/labels/bus") == listed[..200]
+    second = link_on("/labels/bus", "More") else panic("there's a second page")
+    expect declarers_on(second) == listed[200..] and link_on(second, "More") is none
+
+    past_the_end = anonymous().get("/labels/bus?kind=overlay&from={"x".repeat(20_000)}")
+    expect past_the_end.body.contains("There are no more here.")
   })
 }

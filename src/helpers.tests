@@ -10,6 +10,19 @@ pub fn with_keeper(scene: fn()) {
   scenarios.run(main.main, settings: ["KEEPER_NAME=kim", "KEEPER_PASSWORD=kim password"], scene)
 }
 
+// Overlays that need each other, and boards that they fit more or less well.
+pub const relay_catalog: List<Text> = [
+  "board carrier\nlabel i2c1 mux0",
+  "board pi\nlabel i2c1",
+  "board pico\nlabel i2c0",
+  "overlay expander\nref mux0\nlabel xgpio",
+  "overlay fan\nclaim gpio4",
+  "overlay mux-a\nref i2c1\nlabel mux0\nclaim gpio4",
+  "overlay mux-b\nref i2c1\nlabel mux0\nclaim gpio5",
+  "overlay relay\nref xgpio",
+  "overlay rtc\nref i2c1\nclaim gpio4",
+]
+
 pub fn sign_up(name: Str) -> TestClient {
   as_user(name).with_login(anonymous().post("/join", "name={name}&password={name}+password", :form))
 }
@@ -91,7 +104,14 @@ pub fn cells_on(path: Str) -> Cells {
   cells
 }
 
-fn link_on(path: Str, caption: Str) -> Text? {
+// The addresses of the boards and overlays that a label's page lists.
+pub fn declarers_on(path: Str) -> List<Text> {
+  reply = anonymous().get(path)
+  expect reply.status() == 200
+  reply.body.split_text("<li><a href='")[1..].map(item => "{item.cut('\'').0}")
+}
+
+pub fn link_on(path: Str, caption: Str) -> Text? {
   (before, after) = anonymous().get(path).body.cut_text("'>{caption}</a>")
   _ = try after
   address = try before.cut_last('\'').1

@@ -125,6 +125,7 @@ fn every_page() -> List<Text> {
   paths = [
     "/", "/boards", "/overlays", "/boards/pi", "/boards/pi/file", "/overlays/rtc",
     "/overlays/rtc/file", "/matrix", "/pairings/pi/rtc", "/stack?board=pi&overlay=rtc&overlay=rtc",
+    "/labels/i2c1",
   ]
 
   paths.map(path => anonymous().get(path).body)
@@ -190,6 +191,7 @@ fn publishing_customer(name: Str, owner: TestClient) -> Customer {
     "/boards/{name}/file",
     "/overlays/{name}",
     "/overlays/{name}/file",
+    "/labels/i2c1",
     "/pairings/{name}/{name}",
     "/stack?board={name}&overlay={name}",
   ] {
@@ -205,6 +207,7 @@ const public_routes: List<access_test.Exception> = [
   :shared("GET /boards/*"),
   :shared("GET /overlays/*"),
   :shared("GET /pairings/*"),
+  :shared("GET /labels/*"),
   :shared("GET /matrix"),
   :shared("GET /stack"),
 ]

@@ -2,8 +2,8 @@
 // calls none of the site's code. Its names come from small sets, so that they often meet.
 import server/scenarios { TestClient, anonymous, as_user, kill, power_loss, start }
 import ./helpers {
-  accounts_on, between, cells_on, log_in, matrix_pages, press, publish, set_password, shown_on,
-  sign_up, try_log_in, upload_file, with_server,
+  accounts_on, between, cells_on, declarers_on, log_in, matrix_pages, press, publish, set_password,
+  shown_on, sign_up, try_log_in, upload_file, with_server,
 }
 
 with scenarios
@@ -101,6 +101,20 @@ fn check_verdicts(catalog: Map<Place, Owned>, stack: [Slot]) {
   }
 }
 
+fn check_label(catalog: Map<Place, Owned>, word: Word) {
+  var expected = List<Text>()
+  for is_board in [true, false] {
+    for slot in Slot.all {
+      place = Place { is_board, slot }
+      if catalog.get(place) is some(owned) and owned.file.labels.has(word) {
+        expected.push(place.path().lower_ascii())
+      }
+    }
+  }
+
+  expect declarers_on("/labels/{word.name.upper_ascii()}") == expected
+}
+
 fn check_entry(place: Place, owned: Owned?) {
   (page, download) = (anonymous().get(place.path()), anonymous().get("{place.path()}/file"))
   if owned is some(Owned { owner, file }) {
@@ -174,6 +188,7 @@ fn Site.take_step(edit self, step: Step) {
 
 fn Site.check_catalog(self, stack: [Slot]) {
   check_verdicts(@catalog, stack)
+  for word in Word.all { check_label(@catalog, word) }
   for slot in Slot.all {
     for place in [Place { is_board: true, slot }, Place { is_board: false, slot }] {
       check_entry(place, copy @catalog.get(place))

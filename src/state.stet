@@ -22,10 +22,13 @@ pub type Key = (Text, Text)
 // Every lookup makes its key here, so a name ignores case wherever it comes from.
 fn key_of(kind: Kind, name: Str) -> Key { (kind.name, name.lower_ascii()) }
 
-pub data EntryIndexes { owner: store.Index<Text> }
+pub data EntryIndexes { owner: store.Index<Text>, label: store.Index<Text> }
 
 pub EntryIndexes is store.Indexes<Key, Entry> {
-  fn add_keys(edit self, _key: Key, entry: Entry) { @owner.add(entry.owner) }
+  fn add_keys(edit self, _key: Key, entry: Entry) {
+    @owner.add(entry.owner)
+    for label in entry.description.labels { @label.add(label) }
+  }
 }
 
 // A keeper is a member who has this role.
@@ -93,6 +96,16 @@ pub fn State.listing(self, kind: Kind, from: Str, limit: Size) -> Listing {
   next = if names.size > limit { names.pop() } else { none }
   Listing { names, next }
 }
+
+// The first few entries that declare a label, starting from this kind and name. Boards come first.
+pub fn State.declaring(self, label: Str, kind: Kind, from: Str, limit: Size) -> List<(Kind, Text)> {
+  rows = @entries.all_with_key(it => it.label, label).from(key_of(kind, from)).limit(limit)
+  rows.keys().map(((its_kind, name)) => {
+    (Kind.from_name(its_kind) else panic("a key begins with a kind"), name)
+  })
+}
+
+pub fn State.count_declaring(self, label: Str) -> Int { @entries.count_by(it => it.label, label) }
 
 pub fn State.names_owned_by(self, owner: Str, kind: Kind) -> List<Text> {
   @entries.all_with_key(it => it.owner, owner).under(kind.name).keys().map(((_, name)) => name)

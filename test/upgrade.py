@@ -22,6 +22,7 @@ def main():
         page = call("/boards/pi")[1]
         assert "Uploaded by José on 2027-01-07." in page and "<code>i2c1</code>" in page
         assert call("/boards/pi/file") == (200, "board pi\nlabel i2c1\n")
+        assert "/boards/pi" in call("/labels/i2c1")[1]
         log_in("José", "a long password")
         assert upload("board pi") == 403
         assert call("/boards/pi")[1] == page
