@@ -4,7 +4,7 @@ import time
 import server/attachments
 import server/http { Anyone, Request, Response }
 import server/verbs { Verbs }
-import ./description { Kind, Name }
+import ./description { Kind }
 import ./layout
 import ./links
 import ./state { database, State }
@@ -112,17 +112,17 @@ fn show(kind: Kind, typed: Str) -> Response {
     <a href="{links.file(kind, name)}">Download the file</a>, or
     <a href="{in_matrix}">see what it works with</a>.</p>
     <h2>Labels that it declares</h2>
-    {name_list(description.labels)}
+    {name_list(description.labels.map(label => links.label(label)))}
     <h2>Pin groups that it claims</h2>
-    {name_list(description.pin_groups)}
+    {name_list(description.pin_groups.map<Html>(group => "{group}"))}
     <h2>Labels that it refers to</h2>
-    {name_list(description.references)}
+    {name_list(description.references.map(label => links.label(label)))}
     """
 
   layout.respond("The {kind.name} {name}", content)
 }
 
-fn name_list(names: Set<Name>) -> Html {
+fn name_list(names: [Html]) -> Html {
   if names.is_empty() { return "<p>None.</p>" }
 
   items = names.map<Html>(name => "<li><code>{name}</code></li>")

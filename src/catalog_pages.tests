@@ -13,9 +13,12 @@ test "an upload leads to a page that shows what the file declares" {
 
     page = anonymous().get("/overlays/rtc").body
     expect page.contains("&lt;Clock&gt;") and page.contains("Uploaded by ann on 2027-03-01.")
-    expect page.contains("declares</h2>\n<ul class='names'><li><code>rtc0</code></li></ul>")
+    for (heading, label) in [("declares", "rtc0"), ("refers to", "i2c1")] {
+      link = "<a href='/labels/{label}'>{label}</a>"
+      expect page.contains("{heading}</h2>\n<ul class='names'><li><code>{link}</code></li></ul>")
+    }
+
     expect page.contains("claims</h2>\n<p>None.</p>")
-    expect page.contains("refers to</h2>\n<ul class='names'><li><code>i2c1</code></li></ul>")
     expect anonymous().get(each("/boards/rtc", "/boards/rtc/file", "/overlays/x")).status() == 404
   })
 }

@@ -16,3 +16,6 @@ pub fn accounts(after: Str) -> Href { "/keeper?after={after}" }
 
 // An entry's name, as a link to its page.
 pub fn named(kind: Kind, name: Str) -> Html { "<a href='{entry(kind, name)}'>{name}</a>" }
+
+// A label, as a link to the list of what declares it.
+pub fn label(name: Str) -> Html { "<a href='/labels/{name}'>{name}</a>" }

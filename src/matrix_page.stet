@@ -146,7 +146,10 @@ fn table_of(boards: [Text], overlays: [Text], rows: [Row]) -> Html {
 
 fn cell(board: Str, overlay: Str, verdict: Verdict) -> Html {
   claim before verdict_view.word(shown) { shown == verdict }
-  claim before verdict_view.reasons(shown, names) { shown == verdict and names == [board, overlay] }
+  claim before verdict_view.reasons(shown, names, _) {
+    shown == verdict and names == [board, overlay]
+  }
+
   claim verdict_view.word called
   claim if not verdict.is_compatible() { verdict_view.reasons called }
 
@@ -154,7 +157,7 @@ fn cell(board: Str, overlay: Str, verdict: Verdict) -> Html {
   link: Html = "<a href='{links.pairing(board, overlay)}'>{word}</a>"
   if verdict.is_compatible() { return "<td class='{word}'>{link}</td>" }
 
-  reasons = verdict_view.reasons(verdict, [board, overlay])
+  reasons = verdict_view.reasons(verdict, [board, overlay], links_labels: false)
   "<td class='{word}'>{link}<details><summary>Why</summary>{reasons}</details></td>"
 }
 

@@ -126,8 +126,10 @@ fn check_entry(place: Place, owned: Owned?) {
       ("refers to", file.refs),
     ] {
       list = between(page.body, "{heading}</h2>\n", "\n")
-      listed = list.split_text("<code>")[1..].map(item => "{item.cut('<').0}")
-      expect listed == Set.of(words).map(word => "{word}")
+      listed = list.split_text("<code>")[1..].map(item => "{item.cut_text("</code>").0}")
+      expect listed == Set.of(words).map(word => {
+        if heading == "claims" { "{word}" } else { "<a href='/labels/{word}'>{word}</a>" }
+      })
     }
   } else {
     expect page.status() == 404 and download.status() == 404

@@ -112,7 +112,7 @@ fn suggestions(state: State, kind: Kind) -> List<Html> {
 // Fails with 404 if the board or one of the overlays isn't in the catalog.
 fn report(state: State, board: Str, overlays: [Text]) -> Html {
   claim before verdict_view.word(verdict) { state.gives_verdict([board] + overlays, verdict) }
-  claim before verdict_view.reasons(verdict, names) {
+  claim before verdict_view.reasons(verdict, names, _) {
     names == [board] + overlays and state.gives_verdict(names, verdict)
   }
 

@@ -104,3 +104,13 @@ test "a stack has at most 32 overlays" {
     expect anonymous().get("/stack?board=pi{"&overlay=mux".repeat(33)}").status() == 400
   })
 }
+
+test "an unresolved label is a link, except in the matrix, and a pin group isn't" {
+  with_server(() => {
+    publish(sign_up("ann"), catalog)
+    page = anonymous().get(each("/pairings/pi/logger", "/stack?board=pi&overlay=logger")).body
+    expect page.contains("<code><a href='/labels/spi0'>spi0</a></code>, needed by")
+    expect page.contains("<code>sd</code>, claimed by")
+    expect anonymous().get("/matrix").body.contains("<li><code>spi0</code>, needed by")
+  })
+}

@@ -1,6 +1,7 @@
 // Puts a verdict into words, in the same way for every page that shows one.
 import markup
 import ./compatibility { Verdict }
+import ./links
 
 pub fn word(verdict: Verdict) -> Str {
   claim (result == "compatible") == (verdict.unresolved == [] and verdict.contested == [])
@@ -9,9 +10,10 @@ pub fn word(verdict: Verdict) -> Str {
 }
 
 // Lists all of a verdict's reasons. `names` are the names of the layers that were judged.
-pub fn reasons(verdict: Verdict, names: [Text]) -> Html {
+pub fn reasons(verdict: Verdict, names: [Text], links_labels: Bool = true) -> Html {
   unresolved = verdict.unresolved.map<Html>(reason => {
-    "<li><code>{reason.label}</code>, needed by {layer(names, reason.position)}</li>"
+    label: Html = if links_labels { links.label(reason.label) } else { "{reason.label}" }
+    "<li><code>{label}</code>, needed by {layer(names, reason.position)}</li>"
   })
 
   contested = verdict.contested.map<Html>(reason => {

@@ -20,7 +20,8 @@ def main():
     server = start(KEEPER_NAME="kim", KEEPER_PASSWORD="kim password")
     try:
         page = call("/boards/pi")[1]
-        assert "Uploaded by José on 2027-01-07." in page and "<code>i2c1</code>" in page
+        assert "Uploaded by José on 2027-01-07." in page
+        assert "<code><a href='/labels/i2c1'>i2c1</a></code>" in page
         assert call("/boards/pi/file") == (200, "board pi\nlabel i2c1\n")
         assert "/boards/pi" in call("/labels/i2c1")[1]
         log_in("José", "a long password")
