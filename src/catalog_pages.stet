@@ -69,11 +69,17 @@ fn show_label(_: Anyone, name: Str, start: LabelStart) -> Response {
   label = name.lower_ascii()
   title = "The label {label}"
   state = database.state()
-  if state.count_declaring(label) == 0 {
+  if Kind.all.all(kind => state.count_declaring(kind, label) == 0) {
     return layout.respond(title, "<p>Nothing declares this label.</p>")
   }
 
-  var found = state.declaring(label, start.kind, start.from, list_page_size + 1)
+  var found = List<(Kind, Text)>()
+  for kind in Kind.all[Int(start.kind)..] {
+    from = if kind == start.kind { start.from[..] } else { "" }
+    names = state.listing_by_label(kind, label, from, list_page_size + 1 - found.size)
+    for listed in names { found.push((kind, listed)) }
+  }
+
   if found.is_empty() {
     return layout.respond(title, "<p>There are no more here.</p>")
   }

@@ -5,6 +5,8 @@
 import json { Json }
 import ./description { Description, Name }
 
+pub const max_overlays = 32
+
 // It's frozen so that many stacks can share it without a copy.
 pub type Layer = Frozen<Description>
 

@@ -3,14 +3,13 @@ import error
 import markup
 import server/http { Anyone, Request, Response }
 import server/verbs { Verbs }
-import ./compatibility
+import ./compatibility { max_overlays }
 import ./description { Kind }
 import ./layout
 import ./links
 import ./state { database, State }
 import ./verdict_view
 
-const max_overlays = 32
 const max_suggestions = 1_000
 
 pub fn add_routes(edit router: http.Router<Text>) {

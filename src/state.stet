@@ -22,12 +22,13 @@ pub type Key = (Text, Text)
 // Every lookup makes its key here, so a name ignores case wherever it comes from.
 fn key_of(kind: Kind, name: Str) -> Key { (kind.name, name.lower_ascii()) }
 
-pub data EntryIndexes { owner: store.Index<Text>, label: store.Index<Text> }
+// A key of `label` is an entry's kind, and then a label that it declares.
+pub data EntryIndexes { owner: store.Index<Text>, label: store.Index<(Text, Text)> }
 
 pub EntryIndexes is store.Indexes<Key, Entry> {
-  fn add_keys(edit self, _key: Key, entry: Entry) {
+  fn add_keys(edit self, key: Key, entry: Entry) {
     @owner.add(entry.owner)
-    for label in entry.description.labels { @label.add(label) }
+    for label in entry.description.labels { @label.add((key.0, label)) }
   }
 }
 
@@ -97,15 +98,20 @@ pub fn State.listing(self, kind: Kind, from: Str, limit: Size) -> Listing {
   Listing { names, next }
 }
 
-// The first few entries that declare a label, starting from this kind and name. Boards come first.
-pub fn State.declaring(self, label: Str, kind: Kind, from: Str, limit: Size) -> List<(Kind, Text)> {
-  rows = @entries.all_with_key(it => it.label, label).from(key_of(kind, from)).limit(limit)
-  rows.keys().map(((its_kind, name)) => {
-    (Kind.from_name(its_kind) else panic("a key begins with a kind"), name)
-  })
+// The names of the first few entries of a kind that declare a label, in alphabetical order.
+pub fn State.listing_by_label(self, kind: Kind, label: Str, from: Str, limit: Size) -> List<Text> {
+  rows = @entries.all_with_key(it => it.label, (kind.name, label)).from(key_of(kind, from))
+  rows.limit(limit).keys().map(((_, name)) => name)
 }
 
-pub fn State.count_declaring(self, label: Str) -> Int { @entries.count_by(it => it.label, label) }
+// All of those names, in the same order.
+pub fn State.declaring(self, kind: Kind, label: Str) -> List<Text> {
+  @entries.all_with_key(it => it.label, (kind.name, label)).keys().map(((_, name)) => name)
+}
+
+pub fn State.count_declaring(self, kind: Kind, label: Str) -> Int {
+  @entries.count_by(it => it.label, (kind.name, label))
+}
 
 pub fn State.names_owned_by(self, owner: Str, kind: Kind) -> List<Text> {
   @entries.all_with_key(it => it.owner, owner).under(kind.name).keys().map(((_, name)) => name)

@@ -1,5 +1,15 @@
 // These tests break each rule in `State.rules` on purpose, which the routes never do.
 
+import ./parser
+
+// A catalog of these files, for the tests that need no server.
+pub fn catalog_of(files: [Text]) -> State {
+  var state = State {}
+  tx = saved_state.fake_tx("ann", Moment.epoch())
+  for file in files { state.save(tx, parser.parse(file), attachments.fake_file()) }
+  state
+}
+
 // Whether the rules let `user_id` make this edit, in a catalog where Ann has the board "0".
 // Kim is a keeper.
 fn is_allowed(

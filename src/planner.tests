@@ -1,0 +1,107 @@
+import ./helpers { relay_catalog }
+import ./state { catalog_of }
+
+// Returns the names in a plan, with a space between them, or else "no plan" or "gave up".
+pub fn planned(state: State, board: Str, chosen: [Text], limit: Size = max_steps) -> Text {
+  match plan(state, board, chosen, limit) {
+    :plan(stack) => stack.map(overlay => overlay.name).join(" ")
+    :no_plan => "no plan"
+    :gave_up => "gave up"
+  }
+}
+
+fn on_pi(files: [Text], chosen: [Text]) -> Text {
+  planned(catalog_of(relay_catalog + files), "pi", chosen)
+}
+
+test "a plan has the helpers that are needed, and avoids one whose pin group is taken" {
+  expect on_pi([], ["relay", "rtc", "expander", "mux-b"]) == "rtc mux-b expander relay"
+  expect on_pi([], ["relay"]) == "mux-a expander relay"
+  expect on_pi([], ["relay", "rtc"]) == "rtc mux-b expander relay"
+}
+
+test "fewer helpers beat earlier names" {
+  expect on_pi(["overlay zcombo\nref i2c1\nlabel xgpio"], ["relay"]) == "zcombo relay"
+}
+
+test "a tie goes by the helpers' sorted names, and not by the order in which they're found" {
+  files: List<Text> = [
+    "overlay want\nref p",
+    "overlay b\nlabel p\nref for-b",
+    "overlay c\nlabel for-b",
+    "overlay z\nlabel p\nref for-z",
+    "overlay a\nlabel for-z",
+  ]
+
+  expect on_pi(files, ["want"]) == "a z want"
+}
+
+test "no helper mends a contested pin group or a board's own reference" {
+  expect on_pi([], ["rtc", "fan"]) == "no plan"
+  expect on_pi(["board pi\nclaim gpio4"], ["fan"]) == "no plan"
+  expect on_pi(["board pi\nlabel i2c1\nref mux0"], [each("fan", "mux-b")]) == "no plan"
+}
+
+test "a helper can break a cycle, even with a label that's already in the stack" {
+  cycle: List<Text> = ["overlay yin\nlabel y\nref z", "overlay yang\nlabel z\nref y"]
+  expect on_pi(cycle, ["yang", "yin"]) == "no plan"
+  expect on_pi(cycle + ["overlay seed\nlabel z"], ["yang", "yin"]) == "seed yin yang"
+  expect on_pi(["overlay own\nlabel x\nref x", "overlay seed\nlabel x"], ["own"]) == "seed own"
+}
+
+test "a plan has three helpers at most" {
+  chain = ["overlay c1\nlabel l1"]
+    + List.filled_by(4, i => "overlay c{i + 2}\nlabel l{i + 2}\nref l{i + 1}")
+  expect on_pi(chain, ["c4"]) == "c1 c2 c3 c4"
+  expect on_pi(chain, ["c5"]) == "no plan"
+  expect on_pi(chain, ["c5", "c1"]) == "c1 c2 c3 c4 c5"
+}
+
+test "a plan has 32 overlays at most" {
+  (count, last, rest) = each(
+    (29, "relay", "mux-a expander relay"),
+    (30, "relay", ""),
+    (30, "expander", "mux-a expander"),
+    (31, "expander", ""),
+    (31, "rtc", "rtc"),
+  )
+
+  idle = List.filled_by(count, i => "idle{i}")
+  expected = if rest.is_empty() { "no plan" } else { "{idle.join(" ")} {rest}" }
+  expect on_pi(idle.map(name => "overlay {name}"), idle + [last]) == expected
+}
+
+test "a search with no steps to spend only gives up if it needs a helper" {
+  state = catalog_of(relay_catalog)
+  expect planned(state, "pi", ["relay", "expander", "mux-a"], limit: 0) == "mux-a expander relay"
+  expect planned(state, "pi", ["relay"], limit: 0) == "gave up"
+}
+
+// `want` needs the labels p, q and r, and `count` overlays declare each.
+fn crowd(count: Size, is_busy: fn(Str) -> Bool) -> List<Text> {
+  var files: List<Text> = ["overlay want\nref p q r"]
+  for letter in ["p", "q", "r"] {
+    for number in 1..=count {
+      name = "{letter}{number.zero_pad(2)}"
+      files.push("overlay {name}\nlabel {letter}\n{if is_busy(name) { "claim busy" } else { "" }}")
+    }
+  }
+
+  files
+}
+
+test "overlays that nothing refers to don't make a search give up" {
+  idle = List.filled_by(2_000, i => "overlay idle{i}\nlabel unused{i}")
+  files = crowd(20, name => name != "q20" and name != "r20")
+  expect on_pi(files + idle, ["want"]) == "p01 q20 r20 want"
+}
+
+test "a hundred choices for each of three helpers aren't too many, but 600 that clash are" {
+  expect on_pi(crowd(100, _ => false), ["want"]) == "p01 q01 r01 want"
+  expect on_pi(crowd(600, _ => true), ["want"]) == "gave up"
+}
+
+test "a label that only boards declare settles it at once, however many others are missing" {
+  files = crowd(600, _ => false) + ["overlay want\nref p q r i2c0"]
+  expect planned(catalog_of(relay_catalog + files), "pi", ["want"], limit: 1_000) == "no plan"
+}
