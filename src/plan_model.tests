@@ -1,0 +1,101 @@
+// Compares the planner with a plain model, which is written from the rules in NOTES.md and calls
+// none of the site's code. It tries every set of helpers, so its catalogs are small.
+import random
+import ./planner { planned }
+import ./state { catalog_of }
+
+pub data File { name: Text, labels: List<Text>, claims: List<Text>, refs: List<Text> }
+
+fn File.written_as(self, kind: Str) -> Text {
+  lines =
+    @labels.map(it => "label {it}") + @claims.map(it => "claim {it}") + @refs.map(it => "ref {it}")
+  "{kind} {@name}\n{lines.join("\n")}"
+}
+
+// Returns none unless the overlays that are lined up make a compatible stack.
+fn ordered(board: File, line: [File]) -> List<Text>? {
+  if not board.refs.all(label => board.labels.has(label)) { return none }
+
+  claims = Set.of(board.claims).keys() + line.flat_map(file => Set.of(file.claims).keys())
+  if Set.of(claims).size < claims.size { return none }
+
+  var left = copy line, labels = copy board.labels, names = List<Text>()
+  while not left.is_empty() {
+    next = left.remove(try left.find_where(file => file.refs.all(label => labels.has(label))))
+    labels.extend(next.labels)
+    names.push(next.name)
+  }
+
+  names
+}
+
+// Every set of this many files, in the order that decides a tie. `files` is in order of name.
+fn sets_of(files: [File], size: Int) -> List<List<File>> {
+  var sets = List<List<File>>()
+  if size == 0 { sets.push([]) }
+  if size == 0 { return sets }
+
+  for at, first in files {
+    for rest in sets_of(files[at + 1..], size - 1) { sets.push([first] + rest) }
+  }
+
+  sets
+}
+
+// The names in the plan, in order, or none if there's no plan. `chosen` has no file twice.
+pub fn expected_plan(board: File, overlays: [File], chosen: [File]) -> List<Text>? {
+  others = overlays.filter(file => not chosen.has(file)).sorted_by(file => file.name[..])
+  for count in 0..=3 {
+    for helpers in sets_of(others, count) {
+      if ordered(board, chosen + helpers) is some(names) and names.size <= 32 { return names }
+    }
+  }
+
+  none
+}
+
+fn draw_names(edit rng: random.Rng, prefix: Str, least: Int, most: Int, out_of: Int) -> List<Text> {
+  List.filled_by(least + rng.below(most - least + 1), _ => "{prefix}{rng.below(out_of)}")
+}
+
+fn draw_file(edit rng: random.Rng, name: Str, label_count: Int) -> File {
+  labels = draw_names(edit rng, "l", 1, 2, label_count)
+  claims = draw_names(edit rng, "g", 0, 1, 6)
+  File { name, labels, claims, refs: draw_names(edit rng, "l", 0, 2, label_count) }
+}
+
+// Draws a catalog and some chosen overlays, checks their plan, and returns its number of helpers.
+fn check_drawn_catalog(edit rng: random.Rng) -> Int? {
+  label_count = 4 + rng.below(6)
+  var board = draw_file(edit rng, "o1", label_count)
+  if rng.below(8) > 0 { board.refs = [] }
+
+  var overlays = List.filled_by(12, i => draw_file(edit rng, "o{i}", label_count))
+  rng.shuffle(edit overlays)
+  chosen = overlays[..1 + rng.below(3)]
+  names = chosen.map(file => file.name)
+
+  state = catalog_of([board.written_as("board")] + overlays.map(file => file.written_as("overlay")))
+  expected = expected_plan(board, overlays, chosen)
+  answer = planned(state, board.name, names)
+  expect answer == (expected.map(plan => plan.join(" ")) else "no plan")
+
+  // A search that's cut short anywhere gives up, and never gives a worse answer.
+  cut_short = planned(state, board.name, names, limit: rng.below(2_000))
+  expect cut_short == answer or (cut_short == "gave up" and expected?.size != chosen.size)
+
+  expected.map(plan => plan.size - chosen.size)
+}
+
+test "the planner agrees with the model, on catalogs that need each number of helpers" {
+  set_time_limit(120s)
+  var rng = random.new(1)
+  counts = List.filled_by(6_000, _ => check_drawn_catalog(edit rng))
+  for helpers in 0..=3 { expect counts.count(count => count == helpers) >= 100 }
+  expect counts.count(count => count is none) >= 100
+}
+
+test "the planner agrees with the model, on any drawn catalog" (seed: u64) {
+  var rng = random.new(seed)
+  _ = check_drawn_catalog(edit rng)
+}
