@@ -81,7 +81,17 @@ pub fn shown_on(path: Str) -> List<Text> {
   [verdict] + reasons_in(reply.body)
 }
 
-// The same for each cell on a page of the matrix, under "board/overlay".
+// What a plan's page says: its overlays in order, "no plan" or "gave up".
+pub fn plan_on(path: Str) -> Text {
+  reply = anonymous().get(path)
+  expect reply.status() == 200
+  if reply.body.contains(`<p class="answer">`) { return between(reply.body, `"answer">`, "<") }
+
+  items = between(reply.body, `<ol class="plan">`, "</ol>").split_text("<li>")[1..]
+  items.map(item => without_tags(item)).join(", ")
+}
+
+// What `shown_on` gives, for each cell on a page of the matrix, under "board/overlay".
 pub type Cells = Map<Text, List<Text>>
 
 // A cell is named by the headings of its column and its row, as a visitor reads it.

@@ -20,6 +20,7 @@ pub fn respond(title: Str, content: Html, status: u16 = 200) -> Response {
     <a href="/overlays">Overlays</a>
     <a href="/matrix">Matrix</a>
     <a href="/stack">Check a stack</a>
+    <a href="/plan">Plan a stack</a>
     <a href="/contribute">Contribute</a>
     </nav></header>
     <main>

@@ -8,6 +8,16 @@ pub fn file(kind: Kind, name: Str) -> Href { "/{kind.plural}/{name}/file" }
 
 pub fn pairing(board: Str, overlay: Str) -> Href { "/pairings/{board}/{overlay}" }
 
+pub fn stack(board: Str, overlays: [Text]) -> Href {
+  with_overlays("/stack?board={board}", overlays)
+}
+
+// Adds a field to an address's query for each overlay.
+fn with_overlays(start: Href, overlays: [Text]) -> Href {
+  fields = overlays.map(name => "&overlay={name.percent_encode()}").join("")
+  Href.on_this_site("{start}{fields}") else panic("it starts on this site")
+}
+
 // The page of the matrix that starts from these names.
 pub fn matrix(board: Str, overlay: Str) -> Href { "/matrix?board={board}&overlay={overlay}" }
 

@@ -16,6 +16,7 @@ import ./keeper_page
 import ./keepers
 import ./layout
 import ./matrix_page
+import ./plan_pages
 import ./stack_pages
 import ./state { database, keeper_role, State }
 import ./uploads
@@ -48,6 +49,7 @@ fn add_routes(edit router: http.Router<Text>) {
   contribute_page.add_routes(edit router)
   keeper_page.add_routes(edit router)
   matrix_page.add_routes(edit router)
+  plan_pages.add_routes(edit router)
   stack_pages.add_routes(edit router)
   uploads.add_routes(edit router)
 }

@@ -125,7 +125,7 @@ fn every_page() -> List<Text> {
   paths = [
     "/", "/boards", "/overlays", "/boards/pi", "/boards/pi/file", "/overlays/rtc",
     "/overlays/rtc/file", "/matrix", "/pairings/pi/rtc", "/stack?board=pi&overlay=rtc&overlay=rtc",
-    "/labels/i2c1",
+    "/labels/i2c1", "/plan?board=pi&overlay=rtc",
   ]
 
   paths.map(path => anonymous().get(path).body)
@@ -193,6 +193,7 @@ fn publishing_customer(name: Str, owner: TestClient) -> Customer {
     "/overlays/{name}/file",
     "/labels/i2c1",
     "/pairings/{name}/{name}",
+    "/plan?board={name}&overlay={name}",
     "/stack?board={name}&overlay={name}",
   ] {
     expect owner.get(path).status() == 200
@@ -209,6 +210,7 @@ const public_routes: List<access_test.Exception> = [
   :shared("GET /pairings/*"),
   :shared("GET /labels/*"),
   :shared("GET /matrix"),
+  :shared("GET /plan"),
   :shared("GET /stack"),
 ]
 

@@ -76,7 +76,7 @@ fn form_of(state: State, board: Str, overlays: [Text]) -> Html {
 }
 
 // Fails with 404 if the board or one of the overlays isn't in the catalog.
-fn report(state: State, board: Str, overlays: [Text]) -> Html {
+pub fn report(state: State, board: Str, overlays: [Text]) -> Html {
   claim before verdict_view.word(verdict) { state.gives_verdict([board] + overlays, verdict) }
   claim before verdict_view.reasons(verdict, names, _) {
     names == [board] + overlays and state.gives_verdict(names, verdict)

@@ -15,7 +15,8 @@
   .names li { background: #edf1ee; border-radius: 4px; padding: 0 0.5rem; }
   .compatible { background: #d9f2df; color: #0f4d24; }
   .incompatible { background: #fbe3e0; color: #7d1a10; }
-  .verdict { display: inline-block; font-size: 1.3rem; padding: 0.3rem 1rem; border-radius: 6px; }
+  .answer { background: #edf1ee; font-weight: 700; }
+  .verdict, .answer { display: inline-block; font-size: 1.3rem; padding: 0.3rem 1rem; border-radius: 6px; }
   .reasons ul { margin: 0.2rem 0 0.6rem; padding-left: 1.2rem; }
   .pages a { display: inline-block; margin: 0 1.25rem 0.75rem 0; }
   table { border-spacing: 3px; overflow-wrap: normal; }

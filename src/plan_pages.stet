@@ -1,0 +1,112 @@
+// The pages that plan a stack for a visitor.
+import markup
+import server/http { Anyone, Request, Response }
+import server/verbs { Verbs }
+import ./compatibility { max_overlays }
+import ./description { Name }
+import ./layout
+import ./lineup { Overlay }
+import ./links
+import ./planner
+import ./stack_form
+import ./stack_pages
+import ./state { database, State }
+
+pub fn add_routes(edit router: http.Router<Text>) { router.read("GET /plan", show) }
+
+data PlanForm is http.Query { board: Text = "", overlay: List<Text> = [] }
+
+fn show(_: Anyone, request: Request, form: PlanForm) -> Response {
+  board = stack_form.as_name(form.board)
+  chosen = Set.of(stack_form.names_in(form.overlay)).keys()
+  stack_form.check_count(chosen)
+
+  (status, content) = database.read(request, state => {
+    (status, outcome) = outcome_of(state, board, chosen)
+    (status, Html.join([outcome, form_of(state, board, chosen)]))
+  })
+
+  layout.respond("Plan a stack", content, status)
+}
+
+// Returns a status, and what to show above the form. A mistyped name gets no answer.
+fn outcome_of(state: State, board: Str, chosen: [Text]) -> (u16, Html) {
+  if stack_form.unknown_name(state, board, chosen) is some(notice) { return (404, notice) }
+  if chosen.is_empty() or board.is_empty() {
+    return (200, "<p>Choose the overlays that you want.</p>")
+  }
+
+  (200, answer_on(state, board, chosen))
+}
+
+fn form_of(state: State, board: Str, chosen: [Text]) -> Html {
+  """
+    <form action="/plan">
+    <label>Board <input name="board" list="boards" value="{board}"></label>
+    {stack_form.overlay_fields(chosen)}
+    <button>Plan</button>
+    </form>
+    <p>The overlays can be in any order. Clear a field to take its overlay out.</p>
+    {stack_form.datalists(state)}
+    """
+}
+
+fn answer_on(state: State, board: Str, chosen: [Text]) -> Html {
+  match planner.plan(state, board, chosen) {
+    :plan(stack) => plan_of(board, chosen, stack)
+    :no_plan => """
+      <p class="answer">no plan</p>
+      <p>A plan allows three helpers at most, and {max_overlays} overlays in all. By themselves, your
+      overlays are:</p>
+      {report_on_chosen(state, board, chosen)}
+      """
+    :gave_up => """
+      <p class="answer">gave up</p>
+      <p>There were too many helpers to try on the board {links.named(:board, board)}. Try naming some
+      helpers yourself. A label's page lists the overlays that declare it. By themselves, your
+      overlays are:</p>
+      {report_on_chosen(state, board, chosen)}
+      """
+  }
+}
+
+// What /stack says of the chosen overlays, once they're in order as far as they go.
+fn report_on_chosen(state: State, board: Str, chosen: [Text]) -> Html {
+  stack_pages.report(state, board, names_of(planner.line_up(state, board, chosen).in_order()))
+}
+
+fn plan_of(board: Str, chosen: [Text], stack: [Overlay]) -> Html {
+  var items = List<Html>()
+  for at, overlay in stack {
+    var item = links.named(:overlay, overlay.name)
+    if not chosen.has(overlay.name) {
+      labels = labels_used(overlay, stack[at + 1..]).map(label => links.label(label))
+      item.add(" (added, for {with_commas(labels)})")
+    }
+
+    items.push("<li>{item}</li>")
+  }
+
+  """
+    <p>On the board {links.named(:board, board)}, use these in this order:</p>
+    <ol class="plan">{items}</ol>
+    <p><a href='{links.stack(board, names_of(stack))}'>Check this stack</a></p>
+    """
+}
+
+// A helper's labels that the overlays after it refer to.
+fn labels_used(helper: Overlay, later: [Overlay]) -> List<Name> {
+  helper.layer.labels.keys().filter(label => later.any(it => it.layer.references.has(label)))
+}
+
+fn names_of(stack: [Overlay]) -> List<Text> { stack.map(overlay => overlay.name) }
+
+fn with_commas(items: [Html]) -> Html {
+  var joined: Html = ""
+  for at, item in items {
+    if at > 0 { joined.add(", ") }
+    joined.add(item)
+  }
+
+  joined
+}

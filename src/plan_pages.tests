@@ -1,0 +1,131 @@
+import server/scenarios { anonymous }
+import ./helpers {
+  between, link_on, plan_on, publish, relay_catalog, shown_on, sign_up, with_server,
+}
+
+with scenarios
+
+// The address of the plan for these overlays, which have spaces between them.
+fn plan_for(board: Str, overlays: Str) -> Text {
+  "/plan?board={board}{overlays.words().map(name => "&overlay={name}").join("")}"
+}
+
+const relay_on_pi = "mux-a (added, for mux0), expander (added, for xgpio), relay"
+
+test "a plan puts the chosen overlays in order, and links to them on /stack" {
+  with_server(() => {
+    publish(sign_up("ann"), relay_catalog)
+    path = plan_for("pi", "relay rtc expander mux-b RELAY")
+    expect plan_on(path) == "rtc, mux-b, expander, relay"
+
+    stack = link_on(path, "Check this stack") else panic("a plan has that link")
+    expect stack == "/stack?board=pi&overlay=rtc&overlay=mux-b&overlay=expander&overlay=relay"
+    expect shown_on(stack) == ["compatible"]
+  })
+}
+
+test "a plan marks each helper, with links to its labels that later overlays refer to" {
+  with_server(() => {
+    ann = sign_up("ann")
+    publish(ann, relay_catalog)
+    expect plan_on(plan_for("pi", "relay")) == relay_on_pi
+    expect plan_on(plan_for("pi", "relay rtc"))
+      == "rtc, mux-b (added, for mux0), expander (added, for xgpio), relay"
+    expect link_on(plan_for("pi", "relay"), "mux0") == "/labels/mux0"
+
+    // The board has i2c1 too. Only the overlay before the helper refers to `early`.
+    publish(ann, [
+      "overlay first\nlabel early",
+      "overlay second\nref early",
+      "overlay hub\nlabel spare usb early i2c1",
+      "overlay disk\nref i2c1 usb",
+    ])
+    expect plan_on(plan_for("pi", "disk first second"))
+      == "first, second, hub (added, for usb, i2c1), disk"
+  })
+}
+
+test "no plan comes with the limit, and the reasons for the chosen overlays as far as they go" {
+  with_server(() => {
+    publish(sign_up("ann"), relay_catalog)
+    path = plan_for("pico", "rtc fan")
+    expect plan_on(path) == "no plan" and anonymous().get(path).contains("three helpers at most")
+    expect shown_on(path) == [
+      "incompatible",
+      "Unresolved references",
+      "i2c1, needed by rtc (overlay 2)",
+      "Contested pin groups",
+      "gpio4, claimed by fan (overlay 1) and rtc (overlay 2)",
+    ]
+    expect link_on(path, "i2c1") == "/labels/i2c1"
+  })
+}
+
+test "a plan breaks a cycle, and follows a chain for three helpers" {
+  with_server(() => {
+    ann = sign_up("ann")
+    publish(ann, relay_catalog + ["overlay yin\nlabel y\nref z", "overlay yang\nlabel z\nref y"])
+    expect plan_on(plan_for("pi", "yang yin")) == "no plan"
+    publish(ann, ["overlay seed\nlabel z"])
+    expect plan_on(plan_for("pi", "yang yin")) == "seed (added, for z), yin, yang"
+
+    publish(ann, ["overlay c1\nlabel l1"])
+    for n in 2..=5 { publish(ann, ["overlay c{n}\nlabel l{n}\nref l{n - 1}"]) }
+    middle = "c2 (added, for l2), c3 (added, for l3)"
+    expect plan_on(plan_for("pi", "c4")) == "c1 (added, for l1), {middle}, c4"
+    expect plan_on(plan_for("pi", "c5")) == "no plan"
+    expect plan_on(plan_for("pi", "c5 c1")) == "c1, {middle}, c4 (added, for l4), c5"
+  })
+}
+
+test "a search that's too large gives up, and naming a helper gets past that" {
+  with_server(() => {
+    ann = sign_up("ann")
+    publish(ann, ["board pi", "overlay want\nref p q r"])
+    for letter in ["p", "q", "r"] {
+      publish(ann, List.filled_by(250, i => "overlay {letter}{i}\nlabel {letter}"))
+    }
+
+    path = plan_for("pi", "want")
+    expect plan_on(path) == "gave up" and anonymous().get(path).contains("Try naming some")
+    expect link_on(path, "q") == "/labels/q"
+    expect plan_on(plan_for("pi", "want q7")) == "q7, p0 (added, for p), r0 (added, for r), want"
+  })
+}
+
+test "the plan's form ignores case, spaces, blank fields and repeats" {
+  with_server(() => {
+    publish(sign_up("ann"), relay_catalog)
+    typed = anonymous().get("/plan?board=+Pi&overlay=&overlay=+RELAY+&overlay=rtc&overlay=relay")
+    expect typed.body == anonymous().get(plan_for("pi", "relay rtc")).body
+  })
+}
+
+test "a plan that's unfinished or mistyped gets the form, and no answer" {
+  with_server(() => {
+    publish(sign_up("ann"), relay_catalog)
+    (query, status, message) = each(
+      ("", 200, "Choose the overlays"),
+      ("board=pi&overlay=", 200, "Choose the overlays"),
+      ("board=po", 404, "no board “po”"),
+      ("board=po&overlay=relay", 404, "no board “po”"),
+      ("board=pi&overlay=relay&overlay=nosuch", 404, "no overlay “nosuch”"),
+      ("overlay=%3Cb%3E", 404, "no overlay “&lt;b&gt;”"),
+      ("overlay={"x".repeat(9_000)}", 404, "no overlay “xx"),
+    )
+
+    reply = anonymous().get("/plan?{query}")
+    expect reply.status() == status and reply.body.contains(message)
+    expect reply.body.contains(`<form action="/plan">`) and reply.body.contains("<option>relay<")
+    expect not between(reply.body, "<main>", "<form").contains("class=")
+  })
+}
+
+test "up to 32 different overlays can be chosen" {
+  with_server(() => {
+    names = List.filled_by(33, i => "o{i}")
+    publish(sign_up("ann"), ["board pi"] + names.map(name => "overlay {name}"))
+    expect plan_on(plan_for("pi", "{names[..32].join(" ")} O1")) == names[..32].join(", ")
+    expect anonymous().get(plan_for("pi", names.join(" "))).status() == 400
+  })
+}
