@@ -91,6 +91,26 @@ pub fn plan_on(path: Str) -> Text {
   items.map(item => without_tags(item)).join(", ")
 }
 
+// Each row of a page of boards' plans, as "board: plan". It checks that the page which a row links
+// to gives the same answer.
+pub fn plans_on(path: Str) -> List<Text> {
+  reply = anonymous().get(path)
+  expect reply.status() == 200
+  reply.body.split_text("<th scope='row'>")[1..].map(row => {
+    (board, answer) = (between(row, ">", "<"), without_tags(between(row, "<td>", "</td>")))
+    own_page = "/plan?{between(row, "href='/plan?", "'").replace("&amp;", "&")}"
+    expect own_page.starts_with("/plan?board={board}&")
+
+    expect without_labels(plan_on(own_page)) == answer
+    "{board}: {answer}"
+  })
+}
+
+// Turns each "(added, for a, b)" into "(added)".
+fn without_labels(plan: Str) -> Text {
+  plan.split_text(", for ").map(part => "{part.cut(')').1 else part}").join(")")
+}
+
 // What `shown_on` gives, for each cell on a page of the matrix, under "board/overlay".
 pub type Cells = Map<Text, List<Text>>
 

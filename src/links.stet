@@ -12,6 +12,11 @@ pub fn stack(board: Str, overlays: [Text]) -> Href {
   with_overlays("/stack?board={board}", overlays)
 }
 
+pub fn plan(board: Str, overlays: [Text]) -> Href { with_overlays("/plan?board={board}", overlays) }
+
+// The page of each board's plan that starts from this name.
+pub fn plans(from: Str, overlays: [Text]) -> Href { with_overlays("/plan?from={from}", overlays) }
+
 // Adds a field to an address's query for each overlay.
 fn with_overlays(start: Href, overlays: [Text]) -> Href {
   fields = overlays.map(name => "&overlay={name.percent_encode()}").join("")

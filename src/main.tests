@@ -52,6 +52,7 @@ test "a name in an address ignores case" {
       "/overlays?from=RTC",
       "/matrix?board=PI4&overlay=RTC",
       "/stack?board=PI4&overlay=RTC",
+      "/plan?from=PI4&overlay=RTC",
     ] {
       (reply, usual) = (anonymous().get(path), anonymous().get(path.lower_ascii()))
       expect reply.status() == 200 and reply.body == usual.body
@@ -125,7 +126,7 @@ fn every_page() -> List<Text> {
   paths = [
     "/", "/boards", "/overlays", "/boards/pi", "/boards/pi/file", "/overlays/rtc",
     "/overlays/rtc/file", "/matrix", "/pairings/pi/rtc", "/stack?board=pi&overlay=rtc&overlay=rtc",
-    "/labels/i2c1", "/plan?board=pi&overlay=rtc",
+    "/labels/i2c1", "/plan?board=pi&overlay=rtc", "/plan?overlay=rtc",
   ]
 
   paths.map(path => anonymous().get(path).body)

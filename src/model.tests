@@ -2,9 +2,10 @@
 // calls none of the site's code. Its names come from small sets, so that they often meet.
 import server/scenarios { TestClient, anonymous, as_user, kill, power_loss, start }
 import ./helpers {
-  accounts_on, between, cells_on, declarers_on, log_in, matrix_pages, press, publish, set_password,
-  shown_on, sign_up, try_log_in, upload_file, with_server,
+  accounts_on, between, cells_on, declarers_on, log_in, matrix_pages, plans_on, press, publish,
+  set_password, shown_on, sign_up, try_log_in, upload_file, with_server,
 }
+import ./plan_model
 
 with scenarios
 
@@ -101,6 +102,33 @@ fn check_verdicts(catalog: Map<Place, Owned>, stack: [Slot]) {
   }
 }
 
+fn plan_files(catalog: Map<Place, Owned>, is_board: Bool, slots: [Slot]) -> List<plan_model.File> {
+  slots
+    .filter_map(slot => layer_at(catalog, is_board, slot))
+    .map(((name, file)) => plan_model.File {
+      name,
+      labels: file.labels.map(word => "{word}"),
+      claims: file.claims.map(word => "{word}"),
+      refs: file.refs.map(word => "{word}"),
+    })
+}
+
+// Reading the rows also checks each against its own page.
+fn check_plans(catalog: Map<Place, Owned>, typed: [Slot]) {
+  (boards, overlays) = (plan_files(catalog, true, Slot.all), plan_files(catalog, false, Slot.all))
+  chosen = plan_files(catalog, false, Set.of(typed).keys())
+  if chosen.is_empty() { return }
+
+  rows = boards.map(board => {
+    names = plan_model.expected_plan(board, overlays, chosen) else return "{board.name}: no plan"
+    marked =
+      names.map(name => if chosen.any(it => it.name == name) { name } else { "{name} (added)" })
+    "{board.name}: {marked.join(", ")}"
+  })
+
+  expect plans_on("/plan?{chosen.map(file => "overlay={file.name}").join("&")}") == rows
+}
+
 fn check_label(catalog: Map<Place, Owned>, word: Word) {
   var expected = List<Text>()
   for is_board in [true, false] {
@@ -190,6 +218,7 @@ fn Site.take_step(edit self, step: Step) {
 
 fn Site.check_catalog(self, stack: [Slot]) {
   check_verdicts(@catalog, stack)
+  check_plans(@catalog, stack)
   for word in Word.all { check_label(@catalog, word) }
   for slot in Slot.all {
     for place in [Place { is_board: true, slot }, Place { is_board: false, slot }] {

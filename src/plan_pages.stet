@@ -12,9 +12,12 @@ import ./stack_form
 import ./stack_pages
 import ./state { database, State }
 
+const page_size = 25
+
 pub fn add_routes(edit router: http.Router<Text>) { router.read("GET /plan", show) }
 
-data PlanForm is http.Query { board: Text = "", overlay: List<Text> = [] }
+// Without a board, the page lists the boards, starting with the name `from`.
+data PlanForm is http.Query { board: Text = "", overlay: List<Text> = [], from: Text = "" }
 
 fn show(_: Anyone, request: Request, form: PlanForm) -> Response {
   board = stack_form.as_name(form.board)
@@ -22,7 +25,7 @@ fn show(_: Anyone, request: Request, form: PlanForm) -> Response {
   stack_form.check_count(chosen)
 
   (status, content) = database.read(request, state => {
-    (status, outcome) = outcome_of(state, board, chosen)
+    (status, outcome) = outcome_of(state, board, chosen, form.from)
     (status, Html.join([outcome, form_of(state, board, chosen)]))
   })
 
@@ -30,19 +33,17 @@ fn show(_: Anyone, request: Request, form: PlanForm) -> Response {
 }
 
 // Returns a status, and what to show above the form. A mistyped name gets no answer.
-fn outcome_of(state: State, board: Str, chosen: [Text]) -> (u16, Html) {
+fn outcome_of(state: State, board: Str, chosen: [Text], from: Str) -> (u16, Html) {
   if stack_form.unknown_name(state, board, chosen) is some(notice) { return (404, notice) }
-  if chosen.is_empty() or board.is_empty() {
-    return (200, "<p>Choose the overlays that you want.</p>")
-  }
-
+  if chosen.is_empty() { return (200, "<p>Choose the overlays that you want.</p>") }
+  if board.is_empty() { return (200, board_list(state, chosen, from)) }
   (200, answer_on(state, board, chosen))
 }
 
 fn form_of(state: State, board: Str, chosen: [Text]) -> Html {
   """
     <form action="/plan">
-    <label>Board <input name="board" list="boards" value="{board}"></label>
+    <label>Board, or blank for all of them <input name="board" list="boards" value="{board}"></label>
     {stack_form.overlay_fields(chosen)}
     <button>Plan</button>
     </form>
@@ -97,6 +98,42 @@ fn plan_of(board: Str, chosen: [Text], stack: [Overlay]) -> Html {
 // A helper's labels that the overlays after it refer to.
 fn labels_used(helper: Overlay, later: [Overlay]) -> List<Name> {
   helper.layer.labels.keys().filter(label => later.any(it => it.layer.references.has(label)))
+}
+
+fn board_list(state: State, chosen: [Text], from: Str) -> Html {
+  boards = state.listing(:board, from, page_size)
+  if boards.names.is_empty() { return "<p>There are no boards here.</p>" }
+
+  rows = boards.names.map(board => row(state, board, chosen))
+  var content: Html = """
+    <table class="plans">
+    <thead><tr><th>Board</th><th colspan="2">Plan</th></tr></thead>
+    <tbody>{rows}</tbody>
+    </table>
+    """
+
+  if boards.next is some(next) {
+    content.add("<p><a rel='next' href='{links.plans(next, chosen)}'>More boards</a></p>")
+  }
+
+  content
+}
+
+// Each board gets a search of its own, with the same limit as on its page, so the two agree.
+fn row(state: State, board: Str, chosen: [Text]) -> Html {
+  answer: Html = match planner.plan(state, board, chosen) {
+    :plan(stack) => with_commas(stack.map<Html>(overlay => {
+      mark = if chosen.has(overlay.name) { "" } else { " (added)" }
+      "{links.named(:overlay, overlay.name)}{mark}"
+    }))
+    :no_plan => "no plan"
+    :gave_up => "gave up"
+  }
+
+  """
+    <tr><th scope='row'>{links.named(:board, board)}</th><td>{answer}</td>
+    <td><a href='{links.plan(board, chosen)}'>Details</a></td></tr>
+    """
 }
 
 fn names_of(stack: [Overlay]) -> List<Text> { stack.map(overlay => overlay.name) }

@@ -1,6 +1,7 @@
+import tasks
 import server/scenarios { anonymous }
 import ./helpers {
-  between, link_on, plan_on, publish, relay_catalog, shown_on, sign_up, with_server,
+  between, link_on, plan_on, plans_on, publish, relay_catalog, shown_on, sign_up, with_server,
 }
 
 with scenarios
@@ -88,6 +89,7 @@ test "a search that's too large gives up, and naming a helper gets past that" {
 
     path = plan_for("pi", "want")
     expect plan_on(path) == "gave up" and anonymous().get(path).contains("Try naming some")
+    expect plans_on("/plan?overlay=want") == ["pi: gave up"]
     expect link_on(path, "q") == "/labels/q"
     expect plan_on(plan_for("pi", "want q7")) == "q7, p0 (added, for p), r0 (added, for r), want"
   })
@@ -127,5 +129,75 @@ test "up to 32 different overlays can be chosen" {
     publish(sign_up("ann"), ["board pi"] + names.map(name => "overlay {name}"))
     expect plan_on(plan_for("pi", "{names[..32].join(" ")} O1")) == names[..32].join(", ")
     expect anonymous().get(plan_for("pi", names.join(" "))).status() == 400
+  })
+}
+
+test "without a board, each board has a row with its plan" {
+  with_server(() => {
+    publish(sign_up("ann"), relay_catalog)
+    expect plans_on(each("/plan?overlay=relay", "/plan?board=+&overlay=RELAY&overlay=relay")) == [
+      "carrier: expander (added), relay",
+      "pi: mux-a (added), expander (added), relay",
+      "pico: no plan",
+    ]
+  })
+}
+
+test "the boards' plans come 25 to a page" {
+  with_server(() => {
+    ann = sign_up("ann")
+    publish(ann, ["overlay rtc", "overlay fan"])
+    first = "/plan?overlay=rtc&overlay=fan"
+    expect anonymous().get(first).contains("There are no boards here.")
+
+    boards = List.filled_by(26, i => "b{i.zero_pad(2)}")
+    publish(ann, boards.reversed().map(name => "board {name}"))
+    rows = boards.map(name => "{name}: rtc, fan")
+    second = link_on(first, "More boards") else panic("there's a second page")
+    expect plans_on(first) == rows[..25] and plans_on(second) == rows[25..]
+    expect link_on(second, "More boards") is none
+  })
+}
+
+test "a plan that has been viewed shows each later upload or removal at once" {
+  with_server(() => {
+    ann = sign_up("ann")
+    publish(ann, relay_catalog)
+    before = plans_on("/plan?overlay=relay")
+
+    publish(ann, ["overlay zcombo\nref i2c1\nlabel xgpio"])
+    expect plan_on(plan_for("pi", "relay")) == "zcombo (added, for xgpio), relay"
+    expect plans_on("/plan?overlay=relay")[1] == "pi: zcombo (added), relay"
+
+    if each(false, true) {
+      expect ann.post("/overlays/zcombo/remove", "", :form).status() == 303
+    } else {
+      publish(ann, ["overlay zcombo\nref spi0\nlabel xgpio"])
+    }
+
+    expect plan_on(plan_for("pi", "relay")) == relay_on_pi
+    expect plans_on("/plan?overlay=relay") == before
+  })
+}
+
+test "a plan that's made while helpers come and go is from one version of the catalog" {
+  with_server(() => {
+    ann = sign_up("ann")
+    publish(ann, relay_catalog)
+    plans: List<Text> = [relay_on_pi, "zcombo (added, for xgpio), relay"]
+    _ = simulate(only: [], () => tasks.map_index(3, task => {
+      for _ in 0..3 {
+        if task == 1 {
+          publish(ann, ["overlay zcombo\nref i2c1\nlabel xgpio"])
+          expect ann.post("/overlays/zcombo/remove", "", :form).status() == 303
+        } else {
+          expect plans.has(plan_on(plan_for("pi", "relay")))
+        }
+      }
+
+      task
+    }))
+
+    expect plan_on(plan_for("pi", "relay")) == relay_on_pi
   })
 }

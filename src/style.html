@@ -25,6 +25,7 @@
   thead th { top: 0; }
   tbody th { left: 0; }
   td a { color: inherit; }
+  .plans td a { color: #0b5cad; }
   details { font-size: 0.85rem; }
   details .reasons { min-width: 14rem; }
   summary { cursor: pointer; }
