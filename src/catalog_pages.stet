@@ -112,11 +112,16 @@ fn show(kind: Kind, typed: Str) -> Response {
     :overlay => links.matrix("", name)
   }
 
+  plans: Html = match kind {
+    :board => ""
+    :overlay => "<p><a href='/plan?overlay={name}'>See its plans on all boards</a></p>"
+  }
+
   content: Html = """
     <p class="title">{description.title}</p>
     <p>Uploaded by {contributor.name} on {time.format(entry.uploaded).first_bytes(10)}.
     <a href="{links.file(kind, name)}">Download the file</a>, or
-    <a href="{in_matrix}">see what it works with</a>.</p>
+    <a href="{in_matrix}">see what it works with</a>.</p>{plans}
     <h2>Labels that it declares</h2>
     {name_list(description.labels.map(label => links.label(label)))}
     <h2>Pin groups that it claims</h2>

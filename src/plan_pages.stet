@@ -73,7 +73,8 @@ fn answer_on(state: State, board: Str, chosen: [Text]) -> Html {
 
 // What /stack says of the chosen overlays, once they're in order as far as they go.
 fn report_on_chosen(state: State, board: Str, chosen: [Text]) -> Html {
-  stack_pages.report(state, board, names_of(planner.line_up(state, board, chosen).in_order()))
+  names = names_of(planner.line_up(state, board, chosen).in_order())
+  stack_pages.report(state, board, names, offers_plan: false)
 }
 
 fn plan_of(board: Str, chosen: [Text], stack: [Overlay]) -> Html {

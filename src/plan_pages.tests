@@ -11,6 +11,7 @@ fn plan_for(board: Str, overlays: Str) -> Text {
   "/plan?board={board}{overlays.words().map(name => "&overlay={name}").join("")}"
 }
 
+const offer = "Look for a plan that works"
 const relay_on_pi = "mux-a (added, for mux0), expander (added, for xgpio), relay"
 
 test "a plan puts the chosen overlays in order, and links to them on /stack" {
@@ -58,7 +59,7 @@ test "no plan comes with the limit, and the reasons for the chosen overlays as f
       "Contested pin groups",
       "gpio4, claimed by fan (overlay 1) and rtc (overlay 2)",
     ]
-    expect link_on(path, "i2c1") == "/labels/i2c1"
+    expect link_on(path, "i2c1") == "/labels/i2c1" and link_on(path, offer) is none
   })
 }
 
@@ -199,5 +200,26 @@ test "a plan that's made while helpers come and go is from one version of the ca
     }))
 
     expect plan_on(plan_for("pi", "relay")) == relay_on_pi
+  })
+}
+
+test "a pairing or a stack links to its plan if it's incompatible" {
+  with_server(() => {
+    publish(sign_up("ann"), relay_catalog)
+    expect shown_on("/pairings/pi/relay")[0] == "incompatible"
+    expect link_on("/pairings/pi/relay", "xgpio") == "/labels/xgpio"
+    expect link_on("/pairings/PI/relay", offer) == plan_for("pi", "relay")
+    expect link_on("/stack?board=pi&overlay=relay&overlay=&overlay=RTC", offer)
+      == plan_for("pi", "relay rtc")
+    expect link_on(each("/pairings/pi/rtc", "/stack?board=pi&overlay=rtc"), offer) is none
+  })
+}
+
+test "an overlay's page links to its plans on all boards, and the menu links to /plan" {
+  with_server(() => {
+    publish(sign_up("ann"), relay_catalog)
+    expect link_on("/overlays/RELAY", "See its plans on all boards") == "/plan?overlay=relay"
+    expect link_on("/boards/pi", "See its plans on all boards") is none
+    expect between(anonymous().get("/").body, "<nav>", "</nav>").contains(`href="/plan"`)
   })
 }

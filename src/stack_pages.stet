@@ -15,7 +15,7 @@ pub fn add_routes(edit router: http.Router<Text>) {
 }
 
 fn pairing(_: Anyone, request: Request, board: Str, overlay: Str) -> Response {
-  claim before report(_, its_board, its_overlays) {
+  claim before report(_, its_board, its_overlays, _) {
     its_board == board.lower_ascii() and its_overlays == [overlay.lower_ascii()]
   }
 
@@ -36,7 +36,7 @@ data StackForm is http.Query { board: Text = "", overlay: List<Text> = [] }
 
 fn stack(_: Anyone, request: Request, form: StackForm) -> Response {
   // The harm: an overlay is left out or moved, and a stack that can't work is shown as compatible.
-  claim before report(_, its_board, its_overlays) {
+  claim before report(_, its_board, its_overlays, _) {
     its_board == form.board.trim().lower_ascii() and its_overlays == filled_in(form.overlay)
   }
 
@@ -76,7 +76,7 @@ fn form_of(state: State, board: Str, overlays: [Text]) -> Html {
 }
 
 // Fails with 404 if the board or one of the overlays isn't in the catalog.
-pub fn report(state: State, board: Str, overlays: [Text]) -> Html {
+pub fn report(state: State, board: Str, overlays: [Text], offers_plan: Bool = true) -> Html {
   claim before verdict_view.word(verdict) { state.gives_verdict([board] + overlays, verdict) }
   claim before verdict_view.reasons(verdict, names, _) {
     names == [board] + overlays and state.gives_verdict(names, verdict)
@@ -94,10 +94,16 @@ pub fn report(state: State, board: Str, overlays: [Text]) -> Html {
   verdict = compatibility.judge(layers)
   word = verdict_view.word(verdict)
   items = overlays.map<Html>(name => "<li>{links.named(:overlay, name)}</li>")
-  """
+  var content: Html = """
     <p class="verdict {word}">{word}</p>
     {verdict_view.reasons(verdict, names)}
     <p>Checked on the board {links.named(:board, board)}, with:</p>
     <ol>{items}</ol>
     """
+
+  if offers_plan and not verdict.is_compatible() {
+    content.add("<p><a href='{links.plan(board, overlays)}'>Look for a plan that works</a></p>")
+  }
+
+  content
 }
