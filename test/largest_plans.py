@@ -1,0 +1,113 @@
+#!/usr/bin/env python3
+"""Times the built server's plans on the catalogs that make them slowest."""
+import time
+
+from client import call, post, start, upload
+
+BOARDS = 25
+uploads = 0
+
+
+def name(prefix, number):
+    return f"{prefix}-{number:04}".ljust(64, "x")
+
+
+def names(prefix, count):
+    return " ".join(name(prefix, number) for number in range(count))
+
+
+def publish(text):
+    global uploads
+    if uploads % 1000 == 0:
+        assert post("/join", name=f"user{uploads}", password="a long password") == 200
+    uploads += 1
+    assert upload(text) == 200, text[:200]
+
+
+def view(what, path):
+    began = time.monotonic()
+    status, page = call(path)
+    seconds = time.monotonic() - began
+    print(f"{what}: {len(page):,} characters in {seconds:.3f} s")
+    assert status == 200 and seconds < 5, (what, status)
+    return page
+
+
+def check(what, chosen, answer=None, helpers=0):
+    """Views a full page of boards, and one board's page. `answer` is none if there's a plan."""
+    query = "&".join(f"overlay={overlay}" for overlay in chosen)
+    rows = view(f"{what}, on {BOARDS} boards", f"/plan?{query}")
+    page = view(f"{what}, on one", f"/plan?board={name('board', 0)}&{query}")
+    if answer:
+        assert rows.count(f"<td>{answer}</td>") == BOARDS and f">{answer}</p>" in page
+    else:
+        assert rows.count("href='/overlays/") == BOARDS * (len(chosen) + helpers)
+        assert page.count("href='/overlays/") == len(chosen) + helpers
+        assert rows.count("(added)") == BOARDS * helpers and page.count("(added, ") == helpers
+
+
+def publish_many(prefix, count, body):
+    """`body` gives the lines of the overlay with each number. Returns their names."""
+    for number in range(count):
+        publish(f"overlay {name(prefix, number)}\n{body(number)}")
+    return names(prefix, count).split()
+
+
+def check_largest_choices():
+    """The limit on steps doesn't cover ordering the chosen overlays. These are the worst cases."""
+    pins = publish_many("pins", 32, lambda n: f"claim {names(f'g{n}', 2000)}")
+    check("32 with many pin groups", pins)
+
+    links = [names(f"c{number}", 1000) for number in range(33)]
+    chain = publish_many("chain", 32, lambda n: f"label {links[n + 1]}\nref {links[n]}")
+    check("a chain of 32, backward", chain[::-1])
+
+    idle = publish_many("idle", 16, lambda n: f"label {names(f'i{n}', 2000)}")
+    late = publish_many("late", 16, lambda _: f"ref {names('i15', 2000)}")
+    check("16 that wait for the last of 16 others", late + idle)
+    check("those 16 with a helper", late, helpers=1)
+
+    needy = publish_many("needy", 32, lambda n: f"ref {names(f'absent{n}', 2000)}")
+    check("32 with the most reasons", needy, "no plan")
+    check("31 with the most reasons", needy[:31], "gave up")
+    check("20 whose labels are all looked up", needy[:20], "gave up")
+
+
+def check_longest_searches():
+    """Each of these spends all of its steps on one kind of work."""
+    publish("overlay want\nref p q r")
+    for letter in "pqr":
+        publish_many(letter, 600, lambda _: f"label {letter}\nclaim {name('busy', 0)}")
+    check("600 helpers for each label, which clash", ["want"], "gave up")
+
+    free = [name(letter, 0) for letter in "stu"]
+    publish(f"overlay want-free\nref {' '.join(free)}")
+    for letter, label in zip("stu", free):
+        publish_many(letter, 600, lambda _: f"label {label}")
+    check("600 helpers for each label, which don't", ["want-free"], "gave up")
+    check("the same, with 16 large overlays", ["want-free"] + names("idle", 16).split(), "gave up")
+
+    publish("overlay want-pins\nref v w")
+    for letter in "vw":
+        publish_many(letter, 40, lambda n: f"label {letter}\nclaim {names(f'{letter}{n}', 1998)} z")
+    check("helpers with many pin groups", ["want-pins"] + names("pins", 28).split(), "gave up")
+
+    publish("overlay want-refs\nref x")
+    publish_many("x", 100, lambda n: f"label x\nref {names(f'i{n % 16}', 1998)} absent")
+    check("helpers with many references", ["want-refs"], "gave up")
+
+
+def main():
+    server = start()
+    try:
+        body = f"label {names('c0', 1000)}\nclaim {names('own', 1000)}"
+        for number in range(BOARDS):
+            publish(f"board {name('board', number)}\n{body}")
+        check_largest_choices()
+        check_longest_searches()
+        assert view("a full page of a label", "/labels/p").count("<li>") == 200
+    finally:
+        server.kill()
+
+
+main()
