@@ -40,6 +40,11 @@ spec fn no_pin_group_is_shared(layers: [Layer]) -> Bool {
   }
 }
 
+// `judge` calls exactly these stacks compatible.
+pub spec fn works(layers: [Layer]) -> Bool {
+  all_references_resolve(layers) and no_pin_group_is_shared(layers)
+}
+
 // Every one of these references is unresolved, and no unresolved one is left out.
 spec fn are_the_unresolved(reasons: [Unresolved], layers: [Layer]) -> Bool {
   are_true = every reason in reasons {

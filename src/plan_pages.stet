@@ -7,8 +7,8 @@ import ./description { Name }
 import ./layout
 import ./lineup { Overlay }
 import ./links
-import ./planner
-import ./stack_form
+import ./planner { Answer, is_choice }
+import ./stack_form { filled_in }
 import ./stack_pages
 import ./state { database, State }
 
@@ -20,6 +20,13 @@ pub fn add_routes(edit router: http.Router<Text>) { router.read("GET /plan", sho
 data PlanForm is http.Query { board: Text = "", overlay: List<Text> = [], from: Text = "" }
 
 fn show(_: Anyone, request: Request, form: PlanForm) -> Response {
+  // The harm: an overlay that was typed is left out of the plan.
+  claim before outcome_of(_, its_board, its_chosen, _) {
+    its_board == form.board.trim().lower_ascii()
+      and (every name in filled_in(form.overlay) { its_chosen.has(name) })
+      and every name in its_chosen { filled_in(form.overlay).has(name) }
+  }
+
   board = stack_form.as_name(form.board)
   chosen = Set.of(stack_form.names_in(form.overlay)).keys()
   stack_form.check_count(chosen)
@@ -34,10 +41,28 @@ fn show(_: Anyone, request: Request, form: PlanForm) -> Response {
 
 // Returns a status, and what to show above the form. A mistyped name gets no answer.
 fn outcome_of(state: State, board: Str, chosen: [Text], from: Str) -> (u16, Html) {
+  proved require is_choice(chosen)
+
+  // A board's row and its own page put the same answer into words: the planner's, at its usual
+  // limit.
+  claim before answer_in_full(_, its_board, its_chosen, answer) {
+    its_board == board and its_chosen == chosen and is_the_answer(state, board, chosen, answer)
+  }
+
+  claim before row(its_board, its_chosen, answer) {
+    its_chosen == chosen and is_the_answer(state, its_board, chosen, answer)
+  }
+
   if stack_form.unknown_name(state, board, chosen) is some(notice) { return (404, notice) }
   if chosen.is_empty() { return (200, "<p>Choose the overlays that you want.</p>") }
   if board.is_empty() { return (200, board_list(state, chosen, from)) }
-  (200, answer_on(state, board, chosen))
+  (200, answer_in_full(state, board, chosen, planner.plan(state, board, chosen)))
+}
+
+spec fn is_the_answer(state: State, board: Str, chosen: [Text], answer: Answer) -> Bool {
+  is_choice(chosen)
+    and planner.plan(state, board, chosen) returns given
+    and identical(given, answer)
 }
 
 fn form_of(state: State, board: Str, chosen: [Text]) -> Html {
@@ -52,8 +77,8 @@ fn form_of(state: State, board: Str, chosen: [Text]) -> Html {
     """
 }
 
-fn answer_on(state: State, board: Str, chosen: [Text]) -> Html {
-  match planner.plan(state, board, chosen) {
+fn answer_in_full(state: State, board: Str, chosen: [Text], answer: Answer) -> Html {
+  match answer {
     :plan(stack) => plan_of(board, chosen, stack)
     :no_plan => """
       <p class="answer">no plan</p>
@@ -102,10 +127,13 @@ fn labels_used(helper: Overlay, later: [Overlay]) -> List<Name> {
 }
 
 fn board_list(state: State, chosen: [Text], from: Str) -> Html {
+  proved require is_choice(chosen)
+
   boards = state.listing(:board, from, page_size)
   if boards.names.is_empty() { return "<p>There are no boards here.</p>" }
 
-  rows = boards.names.map(board => row(state, board, chosen))
+  // Each board gets the whole limit on steps, as it does on its own page.
+  rows = boards.names.map(board => row(board, chosen, planner.plan(state, board, chosen)))
   var content: Html = """
     <table class="plans">
     <thead><tr><th>Board</th><th colspan="2">Plan</th></tr></thead>
@@ -120,9 +148,8 @@ fn board_list(state: State, chosen: [Text], from: Str) -> Html {
   content
 }
 
-// Each board gets a search of its own, with the same limit as on its page, so the two agree.
-fn row(state: State, board: Str, chosen: [Text]) -> Html {
-  answer: Html = match planner.plan(state, board, chosen) {
+fn row(board: Str, chosen: [Text], answer: Answer) -> Html {
+  words: Html = match answer {
     :plan(stack) => with_commas(stack.map<Html>(overlay => {
       mark = if chosen.has(overlay.name) { "" } else { " (added)" }
       "{links.named(:overlay, overlay.name)}{mark}"
@@ -132,7 +159,7 @@ fn row(state: State, board: Str, chosen: [Text]) -> Html {
   }
 
   """
-    <tr><th scope='row'>{links.named(:board, board)}</th><td>{answer}</td>
+    <tr><th scope='row'>{links.named(:board, board)}</th><td>{words}</td>
     <td><a href='{links.plan(board, chosen)}'>Details</a></td></tr>
     """
 }

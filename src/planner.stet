@@ -2,9 +2,14 @@
 //
 // While an overlay is left waiting, any plan has a helper with a label that's missing. So the
 // search only tries the overlays that declare one, and the rest of the catalog costs it nothing.
-import ./compatibility { Layer, max_overlays }
+part proofs/planner
+
+import ./compatibility { Layer, max_overlays, Verdict }
 import ./description { Name }
-import ./lineup { Lineup, Overlay }
+import ./lineup {
+  are_among, is_among, is_in_order, Lineup, Overlay, an_undeclared_label_needs_help,
+  any_line_of_them_is_placed, someone_needs_help,
+}
 import ./state { State }
 
 pub const max_helpers = 3
@@ -19,36 +24,150 @@ const copy_steps = 4
 
 pub type Answer = plan(List<Overlay>) | no_plan | gave_up
 
-// Fails with 404 if the board or an overlay isn't in the catalog. No name is in `chosen` twice.
+// A compatible stack from the catalog, with every chosen overlay and up to three others, each once.
+// Its limits are written out, so that they don't come from the code that it judges.
+pub spec fn is_plan(state: State, board: Str, chosen: [Text], stack: [Overlay]) -> Bool {
+  state.stored(:board, board) is some(entry)
+    and are_stored(state, stack)
+    and stack.all_distinct(overlay => overlay.name)
+    and (every name in chosen {
+      any overlay in stack { overlay.name == name }
+    })
+    and stack.size <= min(chosen.size + 3, 32)
+    and compatibility.works([entry.description] + stack.map(overlay => overlay.layer))
+}
+
+spec fn are_stored(state: State, overlays: [Overlay]) -> Bool {
+  every overlay in overlays {
+    overlay.name == overlay.name.lower_ascii()
+      and state.stored(:overlay, overlay.name) is some(entry)
+      and identical(entry.description, overlay.layer)
+  }
+}
+
+// So /stack, whose verdict is proved to be this one, calls a plan compatible.
+pub proof fn a_plan_is_compatible(
+  state: State,
+  board: Str,
+  chosen: [Text],
+  stack: [Overlay],
+  verdict: Verdict,
+) {
+  require is_plan(state, board, chosen, stack)
+  require state.gives_verdict([board] + stack.map(overlay => overlay.name), verdict)
+  claim verdict.is_compatible()
+
+  if state.stored(:board, board) is some(entry) {
+    prove every layers: List<Layer> {
+      if state.has_stack([board] + stack.map(overlay => overlay.name), layers) {
+        identical(layers, [entry.description] + stack.map(overlay => overlay.layer))
+      }
+    }
+  }
+}
+
+// Every plan has at least this many helpers.
+pub spec fn needs_helpers(state: State, board: Str, chosen: [Text], count: Int) -> Bool {
+  every stack: List<Overlay> {
+    if is_plan(state, board, chosen, stack) { stack.size >= chosen.size + count }
+  }
+}
+
+// Some different names, in lower case, and no more than a stack can have.
+pub spec fn is_choice(names: [Text]) -> Bool {
+  names.size <= 32
+    and names.all_distinct(name => name)
+    and every name in names { name == name.lower_ascii() }
+}
+
+// Fails with 404 if the board or an overlay isn't in the catalog.
 pub fn plan(state: State, board: Str, chosen: [Text], limit: Size = max_steps) -> Answer {
+  proved require is_choice(chosen)
+
+  // The harm: someone solders a plan that doesn't work, or that lacks an overlay that they wanted.
+  claim if succeeds and result is :plan(stack) { is_plan(state, board, chosen, stack) }
+
+  // Or they buy a helper that they don't need, or drop a project that could have worked.
+  claim if succeeds and result is :plan(stack) {
+    needs_helpers(state, board, chosen, stack.size - chosen.size)
+  }
+
+  claim if succeeds and result is :no_plan {
+    every stack: List<Overlay> { not is_plan(state, board, chosen, stack) }
+  }
+
+  // Whatever the limit, it only gives up if the chosen overlays can't work by themselves.
+  claim if succeeds and result is :gave_up { needs_helpers(state, board, chosen, 1) }
+
   start = line_up(state, board, chosen)
+  prove every stack: List<Overlay> {
+    if is_plan(state, board, chosen, stack) {
+      completes(state, start, stack)
+        and stack.size >= chosen.size
+        and is_self_contained(start.board)
+        and share_no_pin_group(start.board, start.line)
+    }
+  } by {
+    a_plan_completes_the_start(state, board, chosen, start, stack)
+  }
+
   if is_hopeless(start) { return :no_plan }
 
   // The smallest searches come first, so whatever is found has the fewest helpers.
   var search = Search { chosen_count: chosen.size, steps_left: limit }
   for room in 0..min(max_helpers, max_overlays - chosen.size) + 1 {
-    found = search.complete(state, start, room) catch GaveUp { return :gave_up }
-    helpers = search.helpers_in(found else continue)
+    invariant search.knows_providers(state) and search.chosen_count == chosen.size
+    invariant needs_helpers(state, board, chosen, room)
 
-    var lineup = start
-    for helper in helpers { lineup.add(helper) }
-    return :plan(lineup.in_order())
+    found = search.complete(state, start, room) catch GaveUp { return :gave_up }
+    full = found else continue
+    stack = in_final_order(start, full)
+    proof a_full_lineup_gives_a_plan(state, board, chosen, start, full, stack)
+    return :plan(stack)
   }
 
   :no_plan
 }
 
+// The search lines up helpers as it finds them, and a plan has them lined up by name.
+fn in_final_order(start: Lineup, full: Lineup) -> List<Overlay> {
+  proved require extends(full, start) and full.is_all_placed() and has_distinct_names(full.line)
+  claim is_ordering_of(full, result)
+
+  var lineup = copy start
+  helpers = helpers_in(full, start.line.size)
+  for at, helper in helpers {
+    invariant identical(lineup.board, start.board)
+    invariant identical(lineup.line, start.line + helpers[..at])
+
+    lineup.add(helper)
+  }
+
+  prove is_permutation(lineup.line, full.line)
+  proof any_line_of_them_is_placed(full, lineup)
+  lineup.in_order()
+}
+
 // The chosen overlays alone.
 pub fn line_up(state: State, board: Str, chosen: [Text]) -> Lineup {
+  claim if succeeds and is_choice(chosen) { is_start(result, state, board, chosen) }
+
   Lineup(state.entry(:board, board).description, chosen.map(name => overlay_named(state, name)))
 }
 
 fn overlay_named(state: State, name: Str) -> Overlay {
-  Overlay { name, layer: state.entry(:overlay, name).description }
+  claim if succeeds {
+    are_stored(state, [result]) and result.name == name.lower_ascii()
+  }
+
+  Overlay { name: name.lower_ascii(), layer: state.entry(:overlay, name).description }
 }
 
 // No helper can resolve a board's own reference, or free a pin group.
 fn is_hopeless(lineup: Lineup) -> Bool {
+  claim result
+    == not (is_self_contained(lineup.board) and share_no_pin_group(lineup.board, lineup.line))
+
   if not lineup.board.labels.has_all(lineup.board.references) { return true }
 
   for at, overlay in lineup.line {
@@ -59,6 +178,10 @@ fn is_hopeless(lineup: Lineup) -> Bool {
 }
 
 fn contests(overlay: Overlay, board: Layer, others: [Overlay]) -> Bool {
+  claim result
+    == not (are_apart(board, overlay.layer)
+      and every other in others { are_apart(other.layer, overlay.layer) })
+
   board.pin_groups.has_any(overlay.layer.pin_groups)
     or others.any(other => other.layer.pin_groups.has_any(overlay.layer.pin_groups))
 }
@@ -78,7 +201,25 @@ fn Search.spend(edit self, steps: Int) {
 // Adds up to `room` helpers so that everything is placed, or returns none if that can't be done.
 // Provided that fewer wouldn't do, it takes the set of helpers that's first by name.
 fn Search.complete(edit self, state: State, lineup: Lineup, room: Size) -> Lineup? {
+  proved require @knows_providers(state) and fit_together(state, lineup.board, lineup.line)
+  decreases room
+  claim @knows_providers(state) and @chosen_count == old @chosen_count
+  claim if room == 0 { succeeds }
+  claim if succeeds and result is some(full) { is_within(full, room, state, lineup) }
+  claim if succeeds and result is none {
+    every stack: List<Overlay> {
+      if completes(state, lineup, stack) { stack.size > lineup.line.size + room }
+    }
+  }
+
   if lineup.is_all_placed() { return lineup }
+
+  prove every stack: List<Overlay> {
+    if completes(state, lineup, stack) { stack.size > lineup.line.size }
+  } by {
+    a_waiting_lineup_needs_more(state, lineup, stack)
+  }
+
   if room == 0 { return none }
 
   files = lineup.line.size + 1
@@ -86,15 +227,37 @@ fn Search.complete(edit self, state: State, lineup: Lineup, room: Size) -> Lineu
   @spend(missing * (files + store_steps))
 
   var best: Lineup? = none
-  for label in wanted_labels(state, lineup) {
-    for helper in @providers_of(state, label).value {
+  wanted = wanted_labels(state, lineup)
+  for at, label in wanted {
+    invariant @knows_providers(state) and @chosen_count == old @chosen_count
+    invariant if best is some(full) { is_within(full, room, state, lineup) }
+    invariant if best is none {
+      every stack: List<Overlay> {
+        if completes(state, lineup, stack) and stack.size <= lineup.line.size + room {
+          every tried in wanted[..at] { not lineup.gets_help_from(stack, tried) }
+        }
+      }
+    }
+
+    providers = @providers_of(state, label)
+    for turn, helper in providers.value {
+      invariant @knows_providers(state) and @chosen_count == old @chosen_count
+      invariant if best is some(full) { is_within(full, room, state, lineup) }
+      invariant if best is none {
+        every tried in providers.value[..turn] { is_ruled_out(tried, room, state, lineup) }
+      }
+
       @spend((1 + helper.layer.pin_groups.size) * files)
+      proof when_a_helper_can_join(helper, room, state, lineup)
       if lineup.line.any(other => other.name == helper.name) { continue }
       if contests(helper, lineup.board, lineup.line) { continue }
 
       @spend((copy_steps + missing + helper.layer.references.size) * (files + copy_steps))
       var longer = copy lineup
       longer.add(helper)
+      proof once_a_helper_has_joined(helper, room, state, lineup, longer)
+
+      // allow(deep-input): there's only room for three helpers.
       found = @complete(state, longer, room - 1) else continue
       if best is not some(earlier) or @names_of_helpers(found) < @names_of_helpers(earlier) {
         best = found
@@ -103,6 +266,16 @@ fn Search.complete(edit self, state: State, lineup: Lineup, room: Size) -> Lineu
       // The providers are in order of name, so no later one would be a better last helper.
       if room == 1 { break }
     }
+
+    prove if best is none {
+      every stack: List<Overlay> {
+        if completes(state, lineup, stack) and stack.size <= lineup.line.size + room {
+          not lineup.gets_help_from(stack, label)
+        }
+      }
+    } by {
+      a_label_is_ruled_out(label, providers.value, room, state, lineup)
+    }
   }
 
   best
@@ -110,6 +283,13 @@ fn Search.complete(edit self, state: State, lineup: Lineup, room: Size) -> Lineu
 
 // Every way to complete this lineup has a helper that declares one of these labels.
 fn wanted_labels(state: State, lineup: Lineup) -> List<Name> {
+  proved require not lineup.is_all_placed()
+  claim every stack: List<Overlay> {
+    if completes(state, lineup, stack) {
+      any label in result { lineup.gets_help_from(stack, label) }
+    }
+  }
+
   // A label that nothing in line declares has to come from a helper. The rarest has the fewest to
   // try.
   undeclared = lineup.missing.flat_map(labels => {
@@ -117,16 +297,35 @@ fn wanted_labels(state: State, lineup: Lineup) -> List<Name> {
   })
 
   if undeclared.min_by(label => state.count_declaring(:overlay, label)) is some(rarest) {
+    prove every stack: List<Overlay> {
+      if completes(state, lineup, stack) { lineup.gets_help_from(stack, rarest) }
+    } by {
+      an_undeclared_label_needs_help(lineup, stack, rarest)
+    }
+
     return [rarest]
   }
 
   // The overlays are waiting for each other. Whichever goes first needs a helper for all that it's
   // missing, so one label from each will do.
-  lineup.missing.filter_map(labels => labels.first())
+  firsts = lineup.missing.filter_map(labels => labels.first())
+  prove every stack: List<Overlay> {
+    if completes(state, lineup, stack) {
+      any label in firsts { lineup.gets_help_from(stack, label) }
+    }
+  } by {
+    someone_needs_help(lineup, stack)
+  }
+
+  firsts
 }
 
 // The overlays that declare a label, in order of name.
 fn Search.providers_of(edit self, state: State, label: Name) -> Frozen<List<Overlay>> {
+  proved require @knows_providers(state)
+  claim @knows_providers(state) and @chosen_count == old @chosen_count
+  claim if succeeds { are_providers(state, label, result.value) }
+
   if @providers.get(label) is some(known) { return known }
 
   @spend((1 + state.count_declaring(:overlay, label)) * 2 * store_steps)
@@ -135,10 +334,11 @@ fn Search.providers_of(edit self, state: State, label: Name) -> Frozen<List<Over
   found
 }
 
-fn Search.helpers_in(self, lineup: Lineup) -> List<Overlay> {
-  lineup.line[@chosen_count..].sorted_by(helper => helper.name[..])
+// The overlays that follow the chosen ones in line, in order of name.
+fn helpers_in(lineup: Lineup, chosen_count: Size) -> List<Overlay> {
+  lineup.line[chosen_count..].sorted_by(helper => helper.name[..])
 }
 
 fn Search.names_of_helpers(self, lineup: Lineup) -> List<Text> {
-  @helpers_in(lineup).map(helper => helper.name)
+  helpers_in(lineup, @chosen_count).map(helper => helper.name)
 }

@@ -4,7 +4,7 @@ import server/attachments
 import server/saved_state { Tx }
 import server/store
 import ./compatibility { Layer, Verdict }
-import ./description { Description, Kind }
+import ./description { Description, Kind, Name }
 import ./parser { Parsed }
 
 // A board or an overlay in the catalog. `description` is what was read from `file`, and `owner` is
@@ -27,6 +27,8 @@ pub data EntryIndexes { owner: store.Index<Text>, label: store.Index<(Text, Text
 
 pub EntryIndexes is store.Indexes<Key, Entry> {
   fn add_keys(edit self, key: Key, entry: Entry) {
+    claim every label in entry.description.labels { @label.has((key.0, label)) }
+
     @owner.add(entry.owner)
     for label in entry.description.labels { @label.add((key.0, label)) }
   }
@@ -105,7 +107,15 @@ pub fn State.listing_by_label(self, kind: Kind, label: Str, from: Str, limit: Si
 }
 
 // All of those names, in the same order.
-pub fn State.declaring(self, kind: Kind, label: Str) -> List<Text> {
+pub fn State.declaring(self, kind: Kind, label: Name) -> List<Text> {
+  claim every name: Text {
+    if name == name.lower_ascii()
+        and @stored(kind, name) is some(entry)
+        and entry.description.labels.has(label) {
+      result.has(name)
+    }
+  }
+
   @entries.all_with_key(it => it.label, (kind.name, label)).keys().map(((_, name)) => name)
 }
 

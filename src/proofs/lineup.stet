@@ -66,3 +66,15 @@ pub proof fn an_undeclared_label_needs_help(lineup: Lineup, stack: [Overlay], la
   require every overlay in lineup.line { not overlay.layer.labels.has(label) }
   claim lineup.gets_help_from(stack, label)
 }
+
+// Whether they can all be placed doesn't depend on how they're lined up.
+pub proof fn any_line_of_them_is_placed(full: Lineup, other: Lineup) {
+  require full.is_all_placed(), identical(full.board, other.board)
+  require are_among(full.line, other.line), are_among(other.line, full.line)
+  claim other.is_all_placed()
+
+  stack = full.placed.map(at => full.line[at])
+  prove is_in_order(full.board, stack)
+  prove are_among(full.line, stack) and are_among(stack, full.line)
+  if not other.is_all_placed() { someone_needs_help(other, stack) }
+}

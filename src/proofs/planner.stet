@@ -1,0 +1,215 @@
+// Why the search misses no plan, and why what it finds is one.
+part of planner
+
+spec fn is_self_contained(board: Layer) -> Bool {
+  every label in board.references { board.labels.has(label) }
+}
+
+spec fn are_apart(earlier: Layer, later: Layer) -> Bool {
+  opaque
+  (every group in later.pin_groups { not earlier.pin_groups.has(group) })
+    and every group in earlier.pin_groups { not later.pin_groups.has(group) }
+}
+
+spec fn share_no_pin_group(board: Layer, overlays: [Overlay]) -> Bool {
+  every at, overlay in overlays {
+    are_apart(board, overlay.layer)
+      and every earlier in 0..at { are_apart(overlays[earlier].layer, overlay.layer) }
+  }
+}
+
+spec fn has_distinct_names(overlays: [Overlay]) -> Bool {
+  overlays.all_distinct(overlay => overlay.name)
+}
+
+// They could be in one stack, if their references resolved.
+spec fn fit_together(state: State, board: Layer, overlays: [Overlay]) -> Bool {
+  opaque
+  are_stored(state, overlays)
+    and has_distinct_names(overlays)
+    and share_no_pin_group(board, overlays)
+}
+
+// The stack works on this board, and has everything that's in line.
+spec fn completes(state: State, lineup: Lineup, stack: [Overlay]) -> Bool {
+  opaque
+  is_self_contained(lineup.board)
+    and fit_together(state, lineup.board, stack)
+    and is_in_order(lineup.board, stack)
+    and are_among(lineup.line, stack)
+}
+
+spec fn is_start(lineup: Lineup, state: State, board: Str, chosen: [Text]) -> Bool {
+  state.stored(:board, board) is some(entry)
+    and identical(entry.description, lineup.board)
+    and are_stored(state, lineup.line)
+    and lineup.line.size == chosen.size
+    and every at, overlay in lineup.line { overlay.name == chosen[at] }
+}
+
+spec fn extends(lineup: Lineup, start: Lineup) -> Bool {
+  identical(lineup.board, start.board)
+    and start.line.size <= lineup.line.size
+    and identical(lineup.line[..start.line.size], start.line)
+}
+
+// It's `start` with up to `room` helpers, and nothing is left waiting.
+spec fn is_within(lineup: Lineup, room: Int, state: State, start: Lineup) -> Bool {
+  extends(lineup, start)
+    and lineup.line.size <= start.line.size + room
+    and lineup.is_all_placed()
+    and fit_together(state, lineup.board, lineup.line)
+}
+
+spec fn is_ordering_of(full: Lineup, stack: [Overlay]) -> Bool {
+  is_in_order(full.board, stack)
+    and has_distinct_names(stack)
+    and stack.size == full.line.size
+    and are_among(stack, full.line)
+    and are_among(full.line, stack)
+}
+
+// They're all in the catalog, and none that declares the label is left out.
+spec fn are_providers(state: State, label: Name, overlays: [Overlay]) -> Bool {
+  are_stored(state, overlays) and every name: Text {
+    if name == name.lower_ascii()
+        and state.stored(:overlay, name) is some(entry)
+        and entry.description.labels.has(label) {
+      any overlay in overlays { overlay.name == name }
+    }
+  }
+}
+
+spec fn Search.knows_providers(self, state: State) -> Bool {
+  opaque
+  every label, overlays in @providers { are_providers(state, label, overlays.value) }
+}
+
+// No stack completes the lineup with this as one of up to `room` helpers.
+spec fn is_ruled_out(helper: Overlay, room: Int, state: State, lineup: Lineup) -> Bool {
+  opaque
+  is_among(helper, lineup.line) or every stack: List<Overlay> {
+    if completes(state, lineup, stack) and is_among(helper, stack) {
+      stack.size > lineup.line.size + room
+    }
+  }
+}
+
+proof fn works_means(board: Layer, stack: [Overlay]) {
+  claim compatibility.works([board] + stack.map(overlay => overlay.layer))
+    == (is_self_contained(board) and is_in_order(board, stack) and share_no_pin_group(board, stack))
+}
+
+// Taking some of them, in any order, can't make two share a pin group.
+proof fn fewer_share_no_pin_group(board: Layer, fewer: [Overlay], all: [Overlay]) {
+  require share_no_pin_group(board, all), are_among(fewer, all), has_distinct_names(fewer)
+  claim share_no_pin_group(board, fewer)
+}
+
+proof fn fewer_are_no_more(fewer: [Overlay], all: [Overlay]) {
+  require are_among(fewer, all), has_distinct_names(fewer)
+  claim fewer.size <= all.size
+
+  pigeonhole(fewer, overlay => overlay.name, all.map(overlay => overlay.name))
+}
+
+proof fn a_plan_completes_the_start(
+  state: State,
+  board: Str,
+  chosen: [Text],
+  start: Lineup,
+  stack: [Overlay],
+) {
+  require is_choice(chosen),
+    is_start(start, state, board, chosen),
+    is_plan(state, board, chosen, stack)
+  claim completes(state, start, stack) and stack.size >= chosen.size
+  claim is_self_contained(start.board) and share_no_pin_group(start.board, start.line)
+
+  works_means(start.board, stack)
+  prove are_among(start.line, stack)
+  fewer_are_no_more(start.line, stack)
+  fewer_share_no_pin_group(start.board, start.line, stack)
+}
+
+proof fn a_full_lineup_gives_a_plan(
+  state: State,
+  board: Str,
+  chosen: [Text],
+  start: Lineup,
+  full: Lineup,
+  stack: [Overlay],
+) {
+  require is_start(start, state, board, chosen), is_self_contained(start.board)
+  require is_within(full, min(3, 32 - chosen.size), state, start), is_ordering_of(full, stack)
+  claim is_plan(state, board, chosen, stack)
+
+  fewer_share_no_pin_group(start.board, stack, full.line)
+  works_means(start.board, stack)
+  prove are_among(start.line, stack)
+}
+
+proof fn a_waiting_lineup_needs_more(state: State, lineup: Lineup, stack: [Overlay]) {
+  require fit_together(state, lineup.board, lineup.line), not lineup.is_all_placed()
+  require completes(state, lineup, stack)
+  claim stack.size > lineup.line.size
+
+  someone_needs_help(lineup, stack)
+  if stack.find_where(overlay => not is_among(overlay, lineup.line)) is some(at) {
+    fewer_are_no_more(lineup.line + [stack[at]], stack)
+  }
+}
+
+spec fn can_join(helper: Overlay, lineup: Lineup) -> Bool {
+  are_apart(lineup.board, helper.layer) and every other in lineup.line {
+    other.name != helper.name and are_apart(other.layer, helper.layer)
+  }
+}
+
+proof fn when_a_helper_can_join(helper: Overlay, room: Int, state: State, lineup: Lineup) {
+  require fit_together(state, lineup.board, lineup.line), are_stored(state, [helper])
+  claim can_join(helper, lineup) or is_ruled_out(helper, room, state, lineup)
+
+  prove every stack: List<Overlay> {
+    if completes(state, lineup, stack)
+        and is_among(helper, stack)
+        and not is_among(helper, lineup.line) {
+      can_join(helper, lineup)
+    }
+  } by {
+    fewer_share_no_pin_group(lineup.board, lineup.line + [helper], stack)
+  }
+}
+
+proof fn once_a_helper_has_joined(
+  helper: Overlay,
+  room: Int,
+  state: State,
+  lineup: Lineup,
+  longer: Lineup,
+) {
+  require fit_together(state, lineup.board, lineup.line),
+    are_stored(state, [helper]),
+    can_join(helper, lineup)
+  require identical(longer.board, lineup.board), identical(longer.line, lineup.line + [helper])
+  claim fit_together(state, longer.board, longer.line)
+  claim is_ruled_out(helper, room, state, lineup) or any stack: List<Overlay> {
+    completes(state, longer, stack) and stack.size <= lineup.line.size + room
+  }
+}
+
+proof fn a_label_is_ruled_out(
+  label: Name,
+  providers: [Overlay],
+  room: Int,
+  state: State,
+  lineup: Lineup,
+) {
+  require are_providers(state, label, providers)
+  require every helper in providers { is_ruled_out(helper, room, state, lineup) }
+  claim every stack: List<Overlay> {
+    if completes(state, lineup, stack) and stack.size <= lineup.line.size + room {
+      not lineup.gets_help_from(stack, label)
+    }
+  }
+}
