@@ -7,12 +7,12 @@ part proofs/planner
 import ./compatibility { Layer, max_overlays, Verdict }
 import ./description { Name }
 import ./lineup {
-  are_among, is_among, is_in_order, Lineup, Overlay, an_undeclared_label_needs_help,
-  any_line_of_them_is_placed, someone_needs_help,
+  an_undeclared_label_needs_help, any_line_of_them_is_placed, are_among, is_among, is_in_order,
+  Lineup, Overlay, someone_needs_help,
 }
 import ./state { State }
 
-pub const max_helpers = 3
+const max_helpers = 3
 
 // A step is about the work of looking for one name in one file. The limit is in steps and not in
 // time, so that one catalog always gives one answer. A page of 25 boards may use it 25 times.
@@ -56,14 +56,6 @@ pub proof fn a_plan_is_compatible(
   require is_plan(state, board, chosen, stack)
   require state.gives_verdict([board] + stack.map(overlay => overlay.name), verdict)
   claim verdict.is_compatible()
-
-  if state.stored(:board, board) is some(entry) {
-    prove every layers: List<Layer> {
-      if state.has_stack([board] + stack.map(overlay => overlay.name), layers) {
-        identical(layers, [entry.description] + stack.map(overlay => overlay.layer))
-      }
-    }
-  }
 }
 
 // Every plan has at least this many helpers.
@@ -116,7 +108,6 @@ pub fn plan(state: State, board: Str, chosen: [Text], limit: Size = max_steps) -
   // The smallest searches come first, so whatever is found has the fewest helpers.
   var search = Search { chosen_count: chosen.size, steps_left: limit }
   for room in 0..min(max_helpers, max_overlays - chosen.size) + 1 {
-    invariant search.knows_providers(state) and search.chosen_count == chosen.size
     invariant needs_helpers(state, board, chosen, room)
 
     found = search.complete(state, start, room) catch GaveUp { return :gave_up }
@@ -137,7 +128,6 @@ fn in_final_order(start: Lineup, full: Lineup) -> List<Overlay> {
   var lineup = copy start
   helpers = helpers_in(full, start.line.size)
   for at, helper in helpers {
-    invariant identical(lineup.board, start.board)
     invariant identical(lineup.line, start.line + helpers[..at])
 
     lineup.add(helper)
@@ -222,6 +212,7 @@ fn Search.complete(edit self, state: State, lineup: Lineup, room: Size) -> Lineu
 
   if room == 0 { return none }
 
+  // Each piece of work is paid for first, at the most that it could cost.
   files = lineup.line.size + 1
   missing = lineup.missing.sum(labels => labels.size)
   @spend(missing * (files + store_steps))
@@ -229,8 +220,7 @@ fn Search.complete(edit self, state: State, lineup: Lineup, room: Size) -> Lineu
   var best: Lineup? = none
   wanted = wanted_labels(state, lineup)
   for at, label in wanted {
-    invariant @knows_providers(state) and @chosen_count == old @chosen_count
-    invariant if best is some(full) { is_within(full, room, state, lineup) }
+    // Until something is found, no small enough stack has a helper with a label that's been tried.
     invariant if best is none {
       every stack: List<Overlay> {
         if completes(state, lineup, stack) and stack.size <= lineup.line.size + room {
@@ -241,7 +231,6 @@ fn Search.complete(edit self, state: State, lineup: Lineup, room: Size) -> Lineu
 
     providers = @providers_of(state, label)
     for turn, helper in providers.value {
-      invariant @knows_providers(state) and @chosen_count == old @chosen_count
       invariant if best is some(full) { is_within(full, room, state, lineup) }
       invariant if best is none {
         every tried in providers.value[..turn] { is_ruled_out(tried, room, state, lineup) }

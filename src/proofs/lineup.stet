@@ -74,7 +74,6 @@ pub proof fn any_line_of_them_is_placed(full: Lineup, other: Lineup) {
   claim other.is_all_placed()
 
   stack = full.placed.map(at => full.line[at])
-  prove is_in_order(full.board, stack)
   prove are_among(full.line, stack) and are_among(stack, full.line)
   if not other.is_all_placed() { someone_needs_help(other, stack) }
 }

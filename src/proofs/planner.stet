@@ -127,9 +127,7 @@ proof fn a_plan_completes_the_start(
   claim is_self_contained(start.board) and share_no_pin_group(start.board, start.line)
 
   works_means(start.board, stack)
-  prove are_among(start.line, stack)
   fewer_are_no_more(start.line, stack)
-  fewer_share_no_pin_group(start.board, start.line, stack)
 }
 
 proof fn a_full_lineup_gives_a_plan(
@@ -146,7 +144,6 @@ proof fn a_full_lineup_gives_a_plan(
 
   fewer_share_no_pin_group(start.board, stack, full.line)
   works_means(start.board, stack)
-  prove are_among(start.line, stack)
 }
 
 proof fn a_waiting_lineup_needs_more(state: State, lineup: Lineup, stack: [Overlay]) {
@@ -169,16 +166,6 @@ spec fn can_join(helper: Overlay, lineup: Lineup) -> Bool {
 proof fn when_a_helper_can_join(helper: Overlay, room: Int, state: State, lineup: Lineup) {
   require fit_together(state, lineup.board, lineup.line), are_stored(state, [helper])
   claim can_join(helper, lineup) or is_ruled_out(helper, room, state, lineup)
-
-  prove every stack: List<Overlay> {
-    if completes(state, lineup, stack)
-        and is_among(helper, stack)
-        and not is_among(helper, lineup.line) {
-      can_join(helper, lineup)
-    }
-  } by {
-    fewer_share_no_pin_group(lineup.board, lineup.line + [helper], stack)
-  }
 }
 
 proof fn once_a_helper_has_joined(
