@@ -82,15 +82,15 @@ fn answer_in_full(state: State, board: Str, chosen: [Text], answer: Answer) -> H
     :plan(stack) => plan_of(board, chosen, stack)
     :no_plan => """
       <p class="answer">no plan</p>
-      <p>A plan allows three helpers at most, and {max_overlays} overlays in all. By themselves, your
-      overlays are:</p>
+      <p>A plan allows three helpers at most, and {max_overlays} overlays in all.</p>
+      <p>By themselves, your overlays are:</p>
       {report_on_chosen(state, board, chosen)}
       """
     :gave_up => """
       <p class="answer">gave up</p>
-      <p>There were too many helpers to try on the board {links.named(:board, board)}. Try naming some
-      helpers yourself. A label's page lists the overlays that declare it. By themselves, your
-      overlays are:</p>
+      <p>The search was too large, so there may or may not be a plan.
+      Try naming some helpers yourself. A label's page lists the overlays that declare it.</p>
+      <p>By themselves, your overlays are:</p>
       {report_on_chosen(state, board, chosen)}
       """
   }

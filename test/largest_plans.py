@@ -87,6 +87,9 @@ def check_longest_searches():
     check("600 helpers for each label, which don't", ["want-free"], "gave up")
     check("the same, with 16 large overlays", ["want-free"] + names("idle", 16).split(), "gave up")
 
+    backward = names("chain", 28).split()[::-1]
+    check("the same, with a chain of 28", ["want-free"] + backward, "gave up")
+
     publish("overlay want-pins\nref v w")
     for letter in "vw":
         publish_many(letter, 40, lambda n: f"label {letter}\nclaim {names(f'{letter}{n}', 1998)} z")
