@@ -15,7 +15,8 @@ pin group is claimed twice, counting the board's claims.
 Then open http://127.0.0.1:8080. `HOST` and `PORT` change that address, and `DATA` is the folder for
 its data, which is data/ by default. In public, put it behind an HTTPS proxy, and set
 `STET_BEHIND_PROXY=https` and `HOSTS` to the site's name. The catalog is kept in memory, and one
-contributor can use up to about 650 MB, so give a public site a keeper.
+contributor can use up to about 650 MB, so give a public site a keeper. About 400 MB of that is the
+index of labels, so a site from before there were plans may need more memory than it did.
 
 | Page | Shows |
 |-|-|
@@ -25,6 +26,8 @@ contributor can use up to about 650 MB, so give a public site a keeper.
 | /matrix | Every board against every overlay, with the reasons in each failed cell |
 | /pairings/BOARD/OVERLAY | One verdict, with its unresolved references and contested pin groups |
 | /stack?board=B&overlay=X&overlay=Y | The same for a stack, with a form to change it |
+| /plan?board=B&overlay=X&overlay=Y | An order for those overlays that works, with any helpers that they need |
+| /plan?overlay=X&overlay=Y | The same for every board, 25 to a page |
 | /contribute | Forms to sign up, log in, upload a file and remove your own |
 | /keeper | For a keeper, the accounts, with forms to approve one, withdraw that and set its password |
 
@@ -36,6 +39,23 @@ The forms work from a shell too:
     curl -b cookies 127.0.0.1:8080/upload -F file=@pi.txt
     curl -b cookies 127.0.0.1:8080/upload -F file=@logger.txt
     curl 127.0.0.1:8080/pairings/pi/logger
+
+## Plans
+
+Give /plan your overlays in any order. A plan is a compatible stack with all of them and up to three
+helpers, which are other overlays from the catalog, and with 32 overlays at most. You get the one
+with the fewest helpers, and a tie goes to the helpers that come first by name. A stack that already
+works keeps its order. To use another helper, find one on its label's page and add it to the form.
+
+"No plan" means that there's none within those limits. "Gave up" means that the search on that board
+reached **its limit of 2,000,000 steps,** so there may or may not be one. Naming a helper yourself
+makes the search smaller. A step is about the work of looking for one name in one file, and only
+overlays that declare a missing label are tried. With small files, the limit is enough for three
+helpers with 100 candidates each, but not with 250. Large files use it up sooner. It isn't a limit
+on time, so one catalog always gives one answer, and it doesn't apply where no helper is needed.
+
+The slowest page of 25 boards that we could build takes about a second. If many that slow are asked
+for at once, they take longer, and some may get a 429.
 
 ## Accounts and keepers
 
@@ -138,6 +158,12 @@ about a result says nothing of a request that panics or runs out of time.
   catalog has only one verdict for a pairing, so the two agree, in their reasons too. The word is
   "compatible" exactly when there are no reasons. A stack's page has the same proof, for the board
   and all of the overlays in its form, in their order. These proofs stop where the HTML is made.
+- **Plans.** A plan has every overlay that was chosen and up to three others, each once and 32 at
+  most. All are in the catalog, and /stack's verdict on it is compatible. No plan has fewer helpers.
+  "No plan" is only said where there's none, and "gave up" only where the chosen overlays can't work
+  by themselves. A board's row and its own page are given the same answer, for the overlays in the
+  form. These proofs stop where the HTML is made. Which of several equally small plans is given, in
+  which of its working orders, and that a search of ordinary size doesn't give up are only tested.
 - **The cache.** What's put in it is right, and survives being written as JSON and read back. An
   answer that was right for a key is right whenever that key comes up again, provided that entries
   whose files have the same SHA-256 have the same description. That the library returns what was
@@ -151,12 +177,17 @@ about a result says nothing of a request that panics or runs out of time.
   generated uploads and removals, with crashes and power failures in between, are compared with a
   plain model after each step, both without a keeper and with one who changes their approvals and
   passwords. So is every page of a large matrix, as its files change.
+- A plan's ties and order, against a model that tries every set of helpers on thousands of generated
+  catalogs. That its page and its row put it into the right words, with the helpers' marks, the
+  reasons for "no plan" and the links. What a label's page lists.
+- That a page of plans takes under five seconds. test/largest_plans.py times the built server on the
+  catalogs that make each part of the search slowest.
 - Splitting a stack's address into its fields, and that every kind of address ignores a name's case.
 - That a page is made from the latest version of the catalog.
 - That a good upload is accepted, that every page is the same after a refused one, and that an
   accepted one survives crashes, power failures and disk faults.
-- Uploads, removals, downloads and views of the matrix that happen at the same time, and uploads
-  and logins that race with a keeper's withdrawal or new password.
+- Uploads, removals, downloads and views of the matrix or a plan that happen at the same time, and
+  uploads and logins that race with a keeper's withdrawal or new password.
 - Accounts, the keeper's settings, paging, and the largest files, stacks, matrix pages, number of
   files and page of accounts. test/largest.py sends the largest to the built server.
 - That data from before there were keepers still opens, which test/upgrade.py tries.
