@@ -1,7 +1,9 @@
 # Notes
 
 ## Open questions about the spec
-None.
+- What should happen when one overlay is both chosen and left out? The ticket doesn't say. A plan
+  with it would break rule 16, and one without it would break rule 11. So the answer is "no plan",
+  and the page names the overlay and says to clear one of its fields.
 
 ## Rules that must always hold
 1. If the site says compatible, every reference resolves to a label on the board or on an overlay
@@ -23,11 +25,13 @@ None.
 10. A new account's name, a keeper's too, has only ASCII letters, digits, dots, dashes and
     underscores.
 11. A plan has every overlay that I chose, and /stack calls it compatible.
-12. The site never says "no plan" where there is one, and never gives a plan with more helpers than
-    are needed.
+12. The site never says "no plan" where there is one without the overlays that I left out, and never
+    gives a plan with more helpers than such a plan needs.
 13. A board's row and its own plan page give the same answer.
 14. A search never gives up where no helper is needed, and one catalog always gives one answer.
 15. A page of plans answers within five seconds, whatever has been uploaded.
+16. A plan never has an overlay that I left out.
+17. What I leave out changes nothing that another visitor sees.
 
 ## Other rules
 - A board's references resolve only to its own labels. A board with any other reference is accepted,
@@ -53,6 +57,12 @@ None.
   for the chosen overlays in that order, as far as it goes, and then the rest as typed.
 - A plan's page marks a helper with each of its labels that a later overlay refers to, even one that
   another file declares too. A board's row only marks it as added. There are 25 rows to a page.
+- /plan reads `without` as it reads `overlay`, with a limit of 32 of its own. The search then goes
+  just as it would if those overlays weren't in the catalog, even in where it gives up.
+- "Left out:" lists those names above an answer, in the order first typed. A page with no answer has
+  them only in its form, which has one blank "Leave out" field until there are 32.
+- Until then, each helper on a plan's page has a "Leave out" link, which adds it to the end of that
+  list. A board's row has none, but its "Details" link and "More boards" keep what's left out.
 - /labels/NAME lists boards and then overlays, and gets a 200 even if nothing declares the label.
   Labels link there on every page that shows one, except the matrix. Pin groups aren't links.
 - Uploading a file with the kind and name of one of your own replaces it, and no history is kept.
