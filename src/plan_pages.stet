@@ -56,12 +56,12 @@ fn outcome_of(state: State, board: Str, chosen: [Text], from: Str) -> (u16, Html
   if stack_form.unknown_name(state, board, chosen) is some(notice) { return (404, notice) }
   if chosen.is_empty() { return (200, "<p>Choose the overlays that you want.</p>") }
   if board.is_empty() { return (200, board_list(state, chosen, from)) }
-  (200, answer_in_full(state, board, chosen, planner.plan(state, board, chosen)))
+  (200, answer_in_full(state, board, chosen, planner.plan(state, board, chosen, [])))
 }
 
 spec fn is_the_answer(state: State, board: Str, chosen: [Text], answer: Answer) -> Bool {
   is_choice(chosen)
-    and planner.plan(state, board, chosen) returns given
+    and planner.plan(state, board, chosen, []) returns given
     and identical(given, answer)
 }
 
@@ -133,7 +133,7 @@ fn board_list(state: State, chosen: [Text], from: Str) -> Html {
   if boards.names.is_empty() { return "<p>There are no boards here.</p>" }
 
   // Each board gets the whole limit on steps, as it does on its own page.
-  rows = boards.names.map(board => row(board, chosen, planner.plan(state, board, chosen)))
+  rows = boards.names.map(board => row(board, chosen, planner.plan(state, board, chosen, [])))
   var content: Html = """
     <table class="plans">
     <thead><tr><th>Board</th><th colspan="2">Plan</th></tr></thead>

@@ -24,17 +24,29 @@ const copy_steps = 4
 
 pub type Answer = plan(List<Overlay>) | no_plan | gave_up
 
-// A compatible stack from the catalog, with every chosen overlay and up to three others, each once.
-// Its limits are written out, so that they don't come from the code that it judges.
-pub spec fn is_plan(state: State, board: Str, chosen: [Text], stack: [Overlay]) -> Bool {
+// A compatible stack from the catalog, with every chosen overlay and up to three others, each once,
+// and none that's left out. Its limits are written out, so that they don't come from the code that
+// it judges.
+pub spec fn is_plan(
+  state: State,
+  board: Str,
+  chosen: [Text],
+  left_out: [Text],
+  stack: [Overlay],
+) -> Bool {
   state.stored(:board, board) is some(entry)
     and are_stored(state, stack)
     and stack.all_distinct(overlay => overlay.name)
     and (every name in chosen {
       any overlay in stack { overlay.name == name }
     })
+    and has_none_of(stack, left_out)
     and stack.size <= min(chosen.size + 3, 32)
     and compatibility.works([entry.description] + stack.map(overlay => overlay.layer))
+}
+
+spec fn has_none_of(overlays: [Overlay], names: [Text]) -> Bool {
+  every overlay in overlays { not names.has(overlay.name) }
 }
 
 spec fn are_stored(state: State, overlays: [Overlay]) -> Bool {
@@ -50,18 +62,25 @@ pub proof fn a_plan_is_compatible(
   state: State,
   board: Str,
   chosen: [Text],
+  left_out: [Text],
   stack: [Overlay],
   verdict: Verdict,
 ) {
-  require is_plan(state, board, chosen, stack)
+  require is_plan(state, board, chosen, left_out, stack)
   require state.gives_verdict([board] + stack.map(overlay => overlay.name), verdict)
   claim verdict.is_compatible()
 }
 
 // Every plan has at least this many helpers.
-pub spec fn needs_helpers(state: State, board: Str, chosen: [Text], count: Int) -> Bool {
+pub spec fn needs_helpers(
+  state: State,
+  board: Str,
+  chosen: [Text],
+  left_out: [Text],
+  count: Int,
+) -> Bool {
   every stack: List<Overlay> {
-    if is_plan(state, board, chosen, stack) { stack.size >= chosen.size + count }
+    if is_plan(state, board, chosen, left_out, stack) { stack.size >= chosen.size + count }
   }
 }
 
@@ -73,47 +92,63 @@ pub spec fn is_choice(names: [Text]) -> Bool {
 }
 
 // Fails with 404 if the board or an overlay isn't in the catalog.
-pub fn plan(state: State, board: Str, chosen: [Text], limit: Size = max_steps) -> Answer {
-  proved require is_choice(chosen)
+pub fn plan(
+  state: State,
+  board: Str,
+  chosen: [Text],
+  left_out: [Text],
+  limit: Size = max_steps,
+) -> Answer {
+  proved require is_choice(chosen) and is_choice(left_out)
 
   // The harm: someone solders a plan that doesn't work, or that lacks an overlay that they wanted.
-  claim if succeeds and result is :plan(stack) { is_plan(state, board, chosen, stack) }
+  claim if succeeds and result is :plan(stack) { is_plan(state, board, chosen, left_out, stack) }
+
+  // Or it has a part that they've said they can't get.
+  claim if succeeds and result is :plan(stack) {
+    every name in left_out {
+      every overlay in stack { overlay.name != name }
+    }
+  }
 
   // Or they buy a helper that they don't need, or drop a project that could have worked.
   claim if succeeds and result is :plan(stack) {
-    needs_helpers(state, board, chosen, stack.size - chosen.size)
+    needs_helpers(state, board, chosen, left_out, stack.size - chosen.size)
   }
 
   claim if succeeds and result is :no_plan {
-    every stack: List<Overlay> { not is_plan(state, board, chosen, stack) }
+    every stack: List<Overlay> { not is_plan(state, board, chosen, left_out, stack) }
   }
 
   // Whatever the limit, it only gives up if the chosen overlays can't work by themselves.
-  claim if succeeds and result is :gave_up { needs_helpers(state, board, chosen, 1) }
+  claim if succeeds and result is :gave_up { needs_helpers(state, board, chosen, left_out, 1) }
 
   start = line_up(state, board, chosen)
+  stock = Stock(state, left_out)
   prove every stack: List<Overlay> {
-    if is_plan(state, board, chosen, stack) {
-      completes(state, start, stack)
+    if is_plan(state, board, chosen, left_out, stack) {
+      completes(stock, start, stack)
         and stack.size >= chosen.size
         and is_self_contained(start.board)
         and share_no_pin_group(start.board, start.line)
     }
   } by {
-    a_plan_completes_the_start(state, board, chosen, start, stack)
+    a_plan_completes_the_start(stock, board, chosen, start, stack)
   }
 
+  // A plan can neither have nor lack an overlay that's both chosen and left out.
+  if chosen.any(name => left_out.has(name)) { return :no_plan }
   if is_hopeless(start) { return :no_plan }
 
   // The smallest searches come first, so whatever is found has the fewest helpers.
   var search = Search { chosen_count: chosen.size, steps_left: limit }
   for room in 0..min(max_helpers, max_overlays - chosen.size) + 1 {
-    invariant needs_helpers(state, board, chosen, room)
+    invariant needs_helpers(state, board, chosen, left_out, room)
 
-    found = search.complete(state, start, room) catch GaveUp { return :gave_up }
+    found = search.complete(stock, start, room) catch GaveUp { return :gave_up }
     full = found else continue
     stack = in_final_order(start, full)
-    proof a_full_lineup_gives_a_plan(state, board, chosen, start, full, stack)
+    proof a_full_lineup_gives_a_plan(stock, board, chosen, start, full, stack)
     return :plan(stack)
   }
 
@@ -176,6 +211,39 @@ fn contests(overlay: Overlay, board: Layer, others: [Overlay]) -> Bool {
     or others.any(other => other.layer.pin_groups.has_any(overlay.layer.pin_groups))
 }
 
+// The overlays that helpers come from: the catalog's, apart from those that are left out. The
+// search sees nothing else, so it takes the same steps as it would if they had never been uploaded.
+type Stock {
+  state: read State,
+  left_out: [Text],
+  left_out_counts: Map<Name, Int>,  // how many of those declare each label
+}
+
+fn Stock.new(state: State, left_out: [Text]) -> Stock {
+  claim if succeeds {
+    identical(result.state, state) and result.left_out == left_out
+  }
+
+  var left_out_counts = Map<Name, Int>()
+  for name in left_out {
+    for label in overlay_named(state, name).layer.labels { left_out_counts.increment(label) }
+  }
+
+  Stock { state, left_out, left_out_counts }
+}
+
+fn Stock.count_declaring(self, label: Name) -> Int {
+  @state.count_declaring(:overlay, label) - (@left_out_counts.get(label) else 0)
+}
+
+// In order of name.
+fn Stock.declaring(self, label: Name) -> List<Overlay> {
+  claim if succeeds { are_providers(self, label, result) }
+
+  names = @state.declaring(:overlay, label).filter(name => not @left_out.has(name))
+  names.map(name => overlay_named(@state, name))
+}
+
 type Search {
   chosen_count: Size,
   steps_left: Size,
@@ -190,24 +258,24 @@ fn Search.spend(edit self, steps: Int) {
 
 // Adds up to `room` helpers so that everything is placed, or returns none if that can't be done.
 // Provided that fewer wouldn't do, it takes the set of helpers that's first by name.
-fn Search.complete(edit self, state: State, lineup: Lineup, room: Size) -> Lineup? {
-  proved require @knows_providers(state) and fit_together(state, lineup.board, lineup.line)
+fn Search.complete(edit self, stock: Stock, lineup: Lineup, room: Size) -> Lineup? {
+  proved require @knows_providers(stock) and fit_together(stock, lineup.board, lineup.line)
   decreases room
-  claim @knows_providers(state) and @chosen_count == old @chosen_count
+  claim @knows_providers(stock) and @chosen_count == old @chosen_count
   claim if room == 0 { succeeds }
-  claim if succeeds and result is some(full) { is_within(full, room, state, lineup) }
+  claim if succeeds and result is some(full) { is_within(full, room, stock, lineup) }
   claim if succeeds and result is none {
     every stack: List<Overlay> {
-      if completes(state, lineup, stack) { stack.size > lineup.line.size + room }
+      if completes(stock, lineup, stack) { stack.size > lineup.line.size + room }
     }
   }
 
   if lineup.is_all_placed() { return lineup }
 
   prove every stack: List<Overlay> {
-    if completes(state, lineup, stack) { stack.size > lineup.line.size }
+    if completes(stock, lineup, stack) { stack.size > lineup.line.size }
   } by {
-    a_waiting_lineup_needs_more(state, lineup, stack)
+    a_waiting_lineup_needs_more(stock, lineup, stack)
   }
 
   if room == 0 { return none }
@@ -218,36 +286,36 @@ fn Search.complete(edit self, state: State, lineup: Lineup, room: Size) -> Lineu
   @spend(missing * (files + store_steps))
 
   var best: Lineup? = none
-  wanted = wanted_labels(state, lineup)
+  wanted = wanted_labels(stock, lineup)
   for at, label in wanted {
     // Until something is found, no small enough stack has a helper with a label that's been tried.
     invariant if best is none {
       every stack: List<Overlay> {
-        if completes(state, lineup, stack) and stack.size <= lineup.line.size + room {
+        if completes(stock, lineup, stack) and stack.size <= lineup.line.size + room {
           every tried in wanted[..at] { not lineup.gets_help_from(stack, tried) }
         }
       }
     }
 
-    providers = @providers_of(state, label)
+    providers = @providers_of(stock, label)
     for turn, helper in providers.value {
-      invariant if best is some(full) { is_within(full, room, state, lineup) }
+      invariant if best is some(full) { is_within(full, room, stock, lineup) }
       invariant if best is none {
-        every tried in providers.value[..turn] { is_ruled_out(tried, room, state, lineup) }
+        every tried in providers.value[..turn] { is_ruled_out(tried, room, stock, lineup) }
       }
 
       @spend((1 + helper.layer.pin_groups.size) * files)
-      proof when_a_helper_can_join(helper, room, state, lineup)
+      proof when_a_helper_can_join(helper, room, stock, lineup)
       if lineup.line.any(other => other.name == helper.name) { continue }
       if contests(helper, lineup.board, lineup.line) { continue }
 
       @spend((copy_steps + missing + helper.layer.references.size) * (files + copy_steps))
       var longer = copy lineup
       longer.add(helper)
-      proof once_a_helper_has_joined(helper, room, state, lineup, longer)
+      proof once_a_helper_has_joined(helper, room, stock, lineup, longer)
 
       // allow(deep-input): there's only room for three helpers.
-      found = @complete(state, longer, room - 1) else continue
+      found = @complete(stock, longer, room - 1) else continue
       if best is not some(earlier) or @names_of_helpers(found) < @names_of_helpers(earlier) {
         best = found
       }
@@ -258,12 +326,12 @@ fn Search.complete(edit self, state: State, lineup: Lineup, room: Size) -> Lineu
 
     prove if best is none {
       every stack: List<Overlay> {
-        if completes(state, lineup, stack) and stack.size <= lineup.line.size + room {
+        if completes(stock, lineup, stack) and stack.size <= lineup.line.size + room {
           not lineup.gets_help_from(stack, label)
         }
       }
     } by {
-      a_label_is_ruled_out(label, providers.value, room, state, lineup)
+      a_label_is_ruled_out(label, providers.value, room, stock, lineup)
     }
   }
 
@@ -271,10 +339,10 @@ fn Search.complete(edit self, state: State, lineup: Lineup, room: Size) -> Lineu
 }
 
 // Every way to complete this lineup has a helper that declares one of these labels.
-fn wanted_labels(state: State, lineup: Lineup) -> List<Name> {
+fn wanted_labels(stock: Stock, lineup: Lineup) -> List<Name> {
   proved require not lineup.is_all_placed()
   claim every stack: List<Overlay> {
-    if completes(state, lineup, stack) {
+    if completes(stock, lineup, stack) {
       any label in result { lineup.gets_help_from(stack, label) }
     }
   }
@@ -285,9 +353,9 @@ fn wanted_labels(state: State, lineup: Lineup) -> List<Name> {
     labels.filter(label => not lineup.line.any(overlay => overlay.layer.labels.has(label)))
   })
 
-  if undeclared.min_by(label => state.count_declaring(:overlay, label)) is some(rarest) {
+  if undeclared.min_by(label => stock.count_declaring(label)) is some(rarest) {
     prove every stack: List<Overlay> {
-      if completes(state, lineup, stack) { lineup.gets_help_from(stack, rarest) }
+      if completes(stock, lineup, stack) { lineup.gets_help_from(stack, rarest) }
     } by {
       an_undeclared_label_needs_help(lineup, stack, rarest)
     }
@@ -299,7 +367,7 @@ fn wanted_labels(state: State, lineup: Lineup) -> List<Name> {
   // missing, so one label from each will do.
   firsts = lineup.missing.filter_map(labels => labels.first())
   prove every stack: List<Overlay> {
-    if completes(state, lineup, stack) {
+    if completes(stock, lineup, stack) {
       any label in firsts { lineup.gets_help_from(stack, label) }
     }
   } by {
@@ -310,15 +378,15 @@ fn wanted_labels(state: State, lineup: Lineup) -> List<Name> {
 }
 
 // The overlays that declare a label, in order of name.
-fn Search.providers_of(edit self, state: State, label: Name) -> Frozen<List<Overlay>> {
-  proved require @knows_providers(state)
-  claim @knows_providers(state) and @chosen_count == old @chosen_count
-  claim if succeeds { are_providers(state, label, result.value) }
+fn Search.providers_of(edit self, stock: Stock, label: Name) -> Frozen<List<Overlay>> {
+  proved require @knows_providers(stock)
+  claim @knows_providers(stock) and @chosen_count == old @chosen_count
+  claim if succeeds { are_providers(stock, label, result.value) }
 
   if @providers.get(label) is some(known) { return known }
 
-  @spend((1 + state.count_declaring(:overlay, label)) * 2 * store_steps)
-  found = Frozen.of(state.declaring(:overlay, label).map(name => overlay_named(state, name)))
+  @spend((1 + stock.count_declaring(label)) * 2 * store_steps)
+  found = Frozen.of(stock.declaring(label))
   @providers[label] = found
   found
 }

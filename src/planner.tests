@@ -2,16 +2,22 @@ import ./helpers { relay_catalog }
 import ./state { catalog_of }
 
 // Returns the names in a plan, with a space between them, or else "no plan" or "gave up".
-pub fn planned(state: State, board: Str, chosen: [Text], limit: Size = max_steps) -> Text {
-  match plan(state, board, chosen, limit) {
+pub fn planned(
+  state: State,
+  board: Str,
+  chosen: [Text],
+  left_out: [Text] = [],
+  limit: Size = max_steps,
+) -> Text {
+  match plan(state, board, chosen, left_out, limit) {
     :plan(stack) => stack.map(overlay => overlay.name).join(" ")
     :no_plan => "no plan"
     :gave_up => "gave up"
   }
 }
 
-fn on_pi(files: [Text], chosen: [Text]) -> Text {
-  planned(catalog_of(relay_catalog + files), "pi", chosen)
+fn on_pi(files: [Text], chosen: [Text], left_out: [Text] = []) -> Text {
+  planned(catalog_of(relay_catalog + files), "pi", chosen, left_out)
 }
 
 test "a plan has the helpers that are needed, and avoids one whose pin group is taken" {
@@ -104,4 +110,25 @@ test "a hundred choices for each of three helpers aren't too many, but 600 that 
 test "a label that only boards declare settles it at once, however many others are missing" {
   files = crowd(600, _ => false) + ["overlay want\nref p q r i2c0"]
   expect planned(catalog_of(relay_catalog + files), "pi", ["want"], limit: 1_000) == "no plan"
+}
+
+test "helpers come from the overlays that aren't left out" {
+  expect on_pi([], ["relay"], left_out: ["mux-a"]) == "mux-b expander relay"
+  expect on_pi([], ["relay"], left_out: ["mux-a", "mux-b"]) == "no plan"
+  expect on_pi([], ["relay", "rtc"], left_out: ["mux-b"]) == "no plan"
+}
+
+test "leaving out an overlay leaves a board of that name alone" {
+  expect on_pi(["overlay pi\nlabel mux0"], ["relay"], left_out: ["pi"]) == "mux-a expander relay"
+}
+
+test "there's no plan if an overlay is both chosen and left out" {
+  expect on_pi([], ["relay"], left_out: ["relay"]) == "no plan"
+  expect on_pi([], ["rtc", "mux-b"], left_out: ["fan", "mux-b"]) == "no plan"
+}
+
+test "a label whose overlays are all left out settles it at once, even if it wasn't the rarest" {
+  state = catalog_of(relay_catalog + crowd(32, _ => false))
+  left_out = List.filled_by(32, i => "r{(i + 1).zero_pad(2)}")
+  expect planned(state, "pi", ["want"], left_out, limit: 1_000) == "no plan"
 }

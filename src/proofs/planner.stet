@@ -22,19 +22,23 @@ spec fn has_distinct_names(overlays: [Overlay]) -> Bool {
   overlays.all_distinct(overlay => overlay.name)
 }
 
+spec fn are_in_stock(stock: Stock, overlays: [Overlay]) -> Bool {
+  are_stored(stock.state, overlays) and has_none_of(overlays, stock.left_out)
+}
+
 // They could be in one stack, if their references resolved.
-spec fn fit_together(state: State, board: Layer, overlays: [Overlay]) -> Bool {
+spec fn fit_together(stock: Stock, board: Layer, overlays: [Overlay]) -> Bool {
   opaque
-  are_stored(state, overlays)
+  are_in_stock(stock, overlays)
     and has_distinct_names(overlays)
     and share_no_pin_group(board, overlays)
 }
 
 // The stack works on this board, and has everything that's in line.
-spec fn completes(state: State, lineup: Lineup, stack: [Overlay]) -> Bool {
+spec fn completes(stock: Stock, lineup: Lineup, stack: [Overlay]) -> Bool {
   opaque
   is_self_contained(lineup.board)
-    and fit_together(state, lineup.board, stack)
+    and fit_together(stock, lineup.board, stack)
     and is_in_order(lineup.board, stack)
     and are_among(lineup.line, stack)
 }
@@ -54,11 +58,11 @@ spec fn extends(lineup: Lineup, start: Lineup) -> Bool {
 }
 
 // It's `start` with up to `room` helpers, and nothing is left waiting.
-spec fn is_within(lineup: Lineup, room: Int, state: State, start: Lineup) -> Bool {
+spec fn is_within(lineup: Lineup, room: Int, stock: Stock, start: Lineup) -> Bool {
   extends(lineup, start)
     and lineup.line.size <= start.line.size + room
     and lineup.is_all_placed()
-    and fit_together(state, lineup.board, lineup.line)
+    and fit_together(stock, lineup.board, lineup.line)
 }
 
 spec fn is_ordering_of(full: Lineup, stack: [Overlay]) -> Bool {
@@ -69,27 +73,28 @@ spec fn is_ordering_of(full: Lineup, stack: [Overlay]) -> Bool {
     and are_among(full.line, stack)
 }
 
-// They're all in the catalog, and none that declares the label is left out.
-spec fn are_providers(state: State, label: Name, overlays: [Overlay]) -> Bool {
-  are_stored(state, overlays) and every name: Text {
+// They're all in stock, and no other overlay in stock declares the label.
+spec fn are_providers(stock: Stock, label: Name, overlays: [Overlay]) -> Bool {
+  are_in_stock(stock, overlays) and every name: Text {
     if name == name.lower_ascii()
-        and state.stored(:overlay, name) is some(entry)
+        and not stock.left_out.has(name)
+        and stock.state.stored(:overlay, name) is some(entry)
         and entry.description.labels.has(label) {
       any overlay in overlays { overlay.name == name }
     }
   }
 }
 
-spec fn Search.knows_providers(self, state: State) -> Bool {
+spec fn Search.knows_providers(self, stock: Stock) -> Bool {
   opaque
-  every label, overlays in @providers { are_providers(state, label, overlays.value) }
+  every label, overlays in @providers { are_providers(stock, label, overlays.value) }
 }
 
 // No stack completes the lineup with this as one of up to `room` helpers.
-spec fn is_ruled_out(helper: Overlay, room: Int, state: State, lineup: Lineup) -> Bool {
+spec fn is_ruled_out(helper: Overlay, room: Int, stock: Stock, lineup: Lineup) -> Bool {
   opaque
   is_among(helper, lineup.line) or every stack: List<Overlay> {
-    if completes(state, lineup, stack) and is_among(helper, stack) {
+    if completes(stock, lineup, stack) and is_among(helper, stack) {
       stack.size > lineup.line.size + room
     }
   }
@@ -114,16 +119,16 @@ proof fn fewer_are_no_more(fewer: [Overlay], all: [Overlay]) {
 }
 
 proof fn a_plan_completes_the_start(
-  state: State,
+  stock: Stock,
   board: Str,
   chosen: [Text],
   start: Lineup,
   stack: [Overlay],
 ) {
   require is_choice(chosen),
-    is_start(start, state, board, chosen),
-    is_plan(state, board, chosen, stack)
-  claim completes(state, start, stack) and stack.size >= chosen.size
+    is_start(start, stock.state, board, chosen),
+    is_plan(stock.state, board, chosen, stock.left_out, stack)
+  claim completes(stock, start, stack) and stack.size >= chosen.size
   claim is_self_contained(start.board) and share_no_pin_group(start.board, start.line)
 
   works_means(start.board, stack)
@@ -131,24 +136,24 @@ proof fn a_plan_completes_the_start(
 }
 
 proof fn a_full_lineup_gives_a_plan(
-  state: State,
+  stock: Stock,
   board: Str,
   chosen: [Text],
   start: Lineup,
   full: Lineup,
   stack: [Overlay],
 ) {
-  require is_start(start, state, board, chosen), is_self_contained(start.board)
-  require is_within(full, min(3, 32 - chosen.size), state, start), is_ordering_of(full, stack)
-  claim is_plan(state, board, chosen, stack)
+  require is_start(start, stock.state, board, chosen), is_self_contained(start.board)
+  require is_within(full, min(3, 32 - chosen.size), stock, start), is_ordering_of(full, stack)
+  claim is_plan(stock.state, board, chosen, stock.left_out, stack)
 
   fewer_share_no_pin_group(start.board, stack, full.line)
   works_means(start.board, stack)
 }
 
-proof fn a_waiting_lineup_needs_more(state: State, lineup: Lineup, stack: [Overlay]) {
-  require fit_together(state, lineup.board, lineup.line), not lineup.is_all_placed()
-  require completes(state, lineup, stack)
+proof fn a_waiting_lineup_needs_more(stock: Stock, lineup: Lineup, stack: [Overlay]) {
+  require fit_together(stock, lineup.board, lineup.line), not lineup.is_all_placed()
+  require completes(stock, lineup, stack)
   claim stack.size > lineup.line.size
 
   someone_needs_help(lineup, stack)
@@ -163,25 +168,25 @@ spec fn can_join(helper: Overlay, lineup: Lineup) -> Bool {
   }
 }
 
-proof fn when_a_helper_can_join(helper: Overlay, room: Int, state: State, lineup: Lineup) {
-  require fit_together(state, lineup.board, lineup.line), are_stored(state, [helper])
-  claim can_join(helper, lineup) or is_ruled_out(helper, room, state, lineup)
+proof fn when_a_helper_can_join(helper: Overlay, room: Int, stock: Stock, lineup: Lineup) {
+  require fit_together(stock, lineup.board, lineup.line), are_in_stock(stock, [helper])
+  claim can_join(helper, lineup) or is_ruled_out(helper, room, stock, lineup)
 }
 
 proof fn once_a_helper_has_joined(
   helper: Overlay,
   room: Int,
-  state: State,
+  stock: Stock,
   lineup: Lineup,
   longer: Lineup,
 ) {
-  require fit_together(state, lineup.board, lineup.line),
-    are_stored(state, [helper]),
+  require fit_together(stock, lineup.board, lineup.line),
+    are_in_stock(stock, [helper]),
     can_join(helper, lineup)
   require identical(longer.board, lineup.board), identical(longer.line, lineup.line + [helper])
-  claim fit_together(state, longer.board, longer.line)
-  claim is_ruled_out(helper, room, state, lineup) or any stack: List<Overlay> {
-    completes(state, longer, stack) and stack.size <= lineup.line.size + room
+  claim fit_together(stock, longer.board, longer.line)
+  claim is_ruled_out(helper, room, stock, lineup) or any stack: List<Overlay> {
+    completes(stock, longer, stack) and stack.size <= lineup.line.size + room
   }
 }
 
@@ -189,13 +194,13 @@ proof fn a_label_is_ruled_out(
   label: Name,
   providers: [Overlay],
   room: Int,
-  state: State,
+  stock: Stock,
   lineup: Lineup,
 ) {
-  require are_providers(state, label, providers)
-  require every helper in providers { is_ruled_out(helper, room, state, lineup) }
+  require are_providers(stock, label, providers)
+  require every helper in providers { is_ruled_out(helper, room, stock, lineup) }
   claim every stack: List<Overlay> {
-    if completes(state, lineup, stack) and stack.size <= lineup.line.size + room {
+    if completes(stock, lineup, stack) and stack.size <= lineup.line.size + room {
       not lineup.gets_help_from(stack, label)
     }
   }
