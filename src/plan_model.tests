@@ -2,7 +2,7 @@
 // none of the site's code. It tries every set of helpers, so its catalogs are small.
 import random
 import ./planner { planned }
-import ./state { catalog_of }
+import ./state { catalog_of, State }
 
 pub data File { name: Text, labels: List<Text>, claims: List<Text>, refs: List<Text> }
 
@@ -43,10 +43,16 @@ fn sets_of(files: [File], size: Int) -> List<List<File>> {
 }
 
 // The names in the plan, in order, or none if there's no plan. `chosen` has no file twice.
-pub fn expected_plan(board: File, overlays: [File], chosen: [File]) -> List<Text>? {
+pub fn expected_plan(
+  board: File,
+  overlays: [File],
+  chosen: [File],
+  left_out: [Text] = [],
+) -> List<Text>? {
   others = overlays.filter(file => not chosen.has(file)).sorted_by(file => file.name[..])
   for count in 0..=3 {
     for helpers in sets_of(others, count) {
+      if (chosen + helpers).any(file => left_out.has(file.name)) { continue }
       if ordered(board, chosen + helpers) is some(names) and names.size <= 32 { return names }
     }
   }
@@ -64,18 +70,28 @@ fn draw_file(edit rng: random.Rng, name: Str, label_count: Int) -> File {
   File { name, labels, claims, refs: draw_names(edit rng, "l", 0, 2, label_count) }
 }
 
-// Draws a catalog and some chosen overlays, checks their plan, and returns its number of helpers.
-fn check_drawn_catalog(edit rng: random.Rng) -> Int? {
+// Returns a board, the catalog's overlays, and the chosen ones.
+fn draw_case(edit rng: random.Rng) -> (File, List<File>, List<File>) {
   label_count = 4 + rng.below(6)
   var board = draw_file(edit rng, "o1", label_count)
   if rng.below(8) > 0 { board.refs = [] }
 
   var overlays = List.filled_by(12, i => draw_file(edit rng, "o{i}", label_count))
   rng.shuffle(edit overlays)
-  chosen = overlays[..1 + rng.below(3)]
+  chosen = copy overlays[..1 + rng.below(3)]
+  (board, overlays, chosen)
+}
+
+fn state_of(board: File, overlays: [File]) -> State {
+  catalog_of([board.written_as("board")] + overlays.map(file => file.written_as("overlay")))
+}
+
+// Draws a catalog and some chosen overlays, checks their plan, and returns its number of helpers.
+fn check_drawn_catalog(edit rng: random.Rng) -> Int? {
+  (board, overlays, chosen) = draw_case(edit rng)
   names = chosen.map(file => file.name)
 
-  state = catalog_of([board.written_as("board")] + overlays.map(file => file.written_as("overlay")))
+  state = state_of(board, overlays)
   expected = expected_plan(board, overlays, chosen)
   answer = planned(state, board.name, names)
   expect answer == (expected.map(plan => plan.join(" ")) else "no plan")
@@ -98,4 +114,35 @@ test "the planner agrees with the model, on catalogs that need each number of he
 test "the planner agrees with the model, on any drawn catalog" (seed: u64) {
   var rng = random.new(seed)
   _ = check_drawn_catalog(edit rng)
+}
+
+// Leaves out an overlay or two, which may be chosen ones, and then a helper of each plan in turn.
+// Returns how many helpers were turned down.
+fn check_leaving_out(edit rng: random.Rng) -> Int {
+  (board, overlays, chosen) = draw_case(edit rng)
+  (state, names) = (state_of(board, overlays), chosen.map(file => file.name))
+  var left_out = Set.of(draw_names(edit rng, "o", 0, 2, overlays.size)).keys(), turned_down = 0
+  loop {
+    expected = expected_plan(board, overlays, chosen, left_out)
+    answer = planned(state, board.name, names, left_out)
+    expect answer == (expected.map(plan => plan.join(" ")) else "no plan")
+    if names.any(name => left_out.has(name)) { return turned_down }
+
+    // At any limit, it's as if they weren't in the catalog.
+    rest = state_of(board, overlays.filter(file => not left_out.has(file.name)))
+    limit = rng.below(1_000)
+    expect planned(state, board.name, names, left_out, limit)
+      == planned(rest, board.name, names, [], limit)
+
+    helpers = (expected else []).filter(name => not names.has(name))
+    left_out.push(rng.choice(helpers) else return turned_down)
+    turned_down += 1
+  }
+}
+
+test "the planner agrees with the model, as one helper after another is left out" {
+  set_time_limit(120s)
+  var rng = random.new(2)
+  counts = List.filled_by(3_000, _ => check_leaving_out(edit rng))
+  for turned_down in 0..=3 { expect counts.count(count => count == turned_down) >= 100 }
 }
