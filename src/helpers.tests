@@ -91,6 +91,12 @@ pub fn plan_on(path: Str) -> Text {
   items.map(item => without_tags(item)).join(", ")
 }
 
+// The line above a plan's answer that says what's left out.
+pub fn left_out_on(path: Str) -> Text? {
+  rest = try anonymous().get(path).body.cut_text("Left out:").1
+  "Left out:{without_tags(rest.cut_text("</p>").0)}"
+}
+
 // Each row of a page of boards' plans, as "board: plan". It checks that the page which a row links
 // to gives the same answer.
 pub fn plans_on(path: Str) -> List<Text> {

@@ -9,17 +9,21 @@ pub fn file(kind: Kind, name: Str) -> Href { "/{kind.plural}/{name}/file" }
 pub fn pairing(board: Str, overlay: Str) -> Href { "/pairings/{board}/{overlay}" }
 
 pub fn stack(board: Str, overlays: [Text]) -> Href {
-  with_overlays("/stack?board={board}", overlays)
+  with_fields("/stack?board={board}", "overlay", overlays)
 }
 
-pub fn plan(board: Str, overlays: [Text]) -> Href { with_overlays("/plan?board={board}", overlays) }
+pub fn plan(board: Str, overlays: [Text], left_out: [Text] = []) -> Href {
+  with_fields(with_fields("/plan?board={board}", "overlay", overlays), "without", left_out)
+}
 
 // The page of each board's plan that starts from this name.
-pub fn plans(from: Str, overlays: [Text]) -> Href { with_overlays("/plan?from={from}", overlays) }
+pub fn plans(from: Str, overlays: [Text], left_out: [Text]) -> Href {
+  with_fields(with_fields("/plan?from={from}", "overlay", overlays), "without", left_out)
+}
 
-// Adds a field to an address's query for each overlay.
-fn with_overlays(start: Href, overlays: [Text]) -> Href {
-  fields = overlays.map(name => "&overlay={name.percent_encode()}").join("")
+// Adds a field to an address's query for each name.
+fn with_fields(start: Href, field: Str, names: [Text]) -> Href {
+  fields = names.map(name => "&{field}={name.percent_encode()}").join("")
   Href.on_this_site("{start}{fields}") else panic("it starts on this site")
 }
 

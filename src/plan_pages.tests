@@ -1,18 +1,29 @@
 import tasks
 import server/scenarios { anonymous }
 import ./helpers {
-  between, link_on, plan_on, plans_on, publish, relay_catalog, shown_on, sign_up, with_server,
+  between, left_out_on, link_on, plan_on, plans_on, publish, relay_catalog, shown_on, sign_up,
+  with_server,
 }
 
 with scenarios
 
 // The address of the plan for these overlays, which have spaces between them.
-fn plan_for(board: Str, overlays: Str) -> Text {
-  "/plan?board={board}{overlays.words().map(name => "&overlay={name}").join("")}"
+fn plan_for(board: Str, overlays: Str, without: Str = "") -> Text {
+  fields =
+    overlays.words().map(name => "&overlay={name}") + without.words().map(name => "&without={name}")
+  "/plan?board={board}{fields.join("")}"
+}
+
+// What's in each of the form's "Leave out" fields.
+fn leave_out_fields_on(path: Str) -> List<Text> {
+  form = between(anonymous().get(path).body, `<form action="/plan">`, "</form>")
+  fields = form.split_text(`<label>Leave out <input name="without"`)[1..]
+  fields.map(field => between(field, `value="`, `"`))
 }
 
 const offer = "Look for a plan that works"
 const relay_on_pi = "mux-a (added, for mux0), expander (added, for xgpio), relay"
+const relay_without_mux_a = "mux-b (added, for mux0), expander (added, for xgpio), relay"
 
 test "a plan puts the chosen overlays in order, and links to them on /stack" {
   with_server(() => {
@@ -113,6 +124,11 @@ test "a plan that's unfinished or mistyped gets the form, and no answer" {
       ("board=po", 404, "no board “po”"),
       ("board=po&overlay=relay", 404, "no board “po”"),
       ("board=pi&overlay=relay&overlay=nosuch", 404, "no overlay “nosuch”"),
+      ("board=pi&without=mux-a", 200, "Choose the overlays"),
+      ("board=pi&overlay=relay&without=nosuch", 404, "no overlay “nosuch”"),
+      ("board=pi&overlay=relay&without=pico", 404, "no overlay “pico”"),
+      ("overlay=relay&without=mux-a&without=nosuch", 404, "no overlay “nosuch”"),
+      ("without=%22%3E", 404, `value="&quot;&gt;"`),
       ("overlay=%3Cb%3E", 404, "no overlay “&lt;b&gt;”"),
       ("overlay={"x".repeat(9_000)}", 404, "no overlay “xx"),
     )
@@ -121,6 +137,7 @@ test "a plan that's unfinished or mistyped gets the form, and no answer" {
     expect reply.status() == status and reply.body.contains(message)
     expect reply.body.contains(`<form action="/plan">`) and reply.body.contains("<option>relay<")
     expect not between(reply.body, "<main>", "<form").contains("class=")
+    expect not reply.body.contains("Left out:")
   })
 }
 
@@ -221,5 +238,99 @@ test "an overlay's page links to its plans on all boards, and the menu links to 
     expect link_on("/overlays/RELAY", "See its plans on all boards") == "/plan?overlay=relay"
     expect link_on("/boards/pi", "See its plans on all boards") is none
     expect between(anonymous().get("/").body, "<nav>", "</nav>").contains(`href="/plan"`)
+  })
+}
+
+test "a plan leaves out an overlay and says so, and the next request knows nothing of it" {
+  with_server(() => {
+    publish(sign_up("ann"), relay_catalog)
+    (path, usual) = (plan_for("pi", "relay", without: "mux-a"), plan_for("pi", "relay"))
+    expect plan_on(path) == relay_without_mux_a and left_out_on(path) == "Left out: mux-a"
+    expect between(anonymous().get(path).body, "Left out:", `<ol class="plan">`)
+      .contains("<a href='/overlays/mux-a'>mux-a</a>")
+    expect shown_on(link_on(path, "Check this stack") else panic("it has one")) == ["compatible"]
+
+    expect plan_on(usual) == relay_on_pi and left_out_on(usual) is none
+    expect leave_out_fields_on(path) == ["mux-a", ""] and leave_out_fields_on(usual) == [""]
+  })
+}
+
+test "if the rest can't make a plan, the reasons are the usual ones" {
+  with_server(() => {
+    publish(sign_up("ann"), relay_catalog)
+    path = plan_for("pi", "relay rtc", without: "mux-b")
+    expect plan_on(path) == "no plan"
+    expect shown_on(path)
+      == ["incompatible", "Unresolved references", "xgpio, needed by relay (overlay 2)"]
+  })
+}
+
+test "a plan has the fewest helpers of those that aren't left out" {
+  with_server(() => {
+    publish(sign_up("ann"), relay_catalog + ["overlay zcombo\nref i2c1\nlabel xgpio"])
+    expect plan_on(plan_for("pi", "relay", without: "fan")) == "zcombo (added, for xgpio), relay"
+    expect plan_on(plan_for("pi", "relay", without: "zcombo")) == relay_on_pi
+
+    path = plan_for("pi", "relay", without: "zcombo expander")
+    expect plan_on(path) == "no plan" and left_out_on(path) == "Left out: zcombo, expander"
+  })
+}
+
+test "an overlay that's both chosen and left out gets no plan, and the page says why" {
+  with_server(() => {
+    publish(sign_up("ann"), relay_catalog)
+    path = plan_for("pi", "relay mux-a", without: "fan MUX-A")
+    list = plan_for("", "relay mux-a", without: "fan MUX-A")
+    expect plan_on(path) == "no plan"
+    expect plans_on(list) == ["carrier: no plan", "pi: no plan", "pico: no plan"]
+
+    page = anonymous().get(each(path, list)).body
+    expect page.contains("“mux-a” is both chosen and left out") and page.count("is both") == 1
+  })
+}
+
+test "every row leaves them out, on each page of the list" {
+  with_server(() => {
+    boards = List.filled_by(30, i => "z{(i + 1).zero_pad(2)}")
+    publish(sign_up("ann"), relay_catalog + boards.map(name => "board {name}\nlabel i2c1"))
+    like_pi = "mux-b (added), expander (added), relay"
+    rows = ["carrier: expander (added), relay", "pi: {like_pi}", "pico: no plan"]
+      + boards.map(name => "{name}: {like_pi}")
+
+    first = "/plan?overlay=relay&without=mux-a"
+    second = link_on(first, "More boards") else panic("there's a second page")
+    expect plans_on(first) == rows[..25] and plans_on(second) == rows[25..]
+    expect left_out_on(first) == "Left out: mux-a" and left_out_on(second) == "Left out: mux-a"
+  })
+}
+
+test "what's left out ignores case, spaces, blank fields and repeats" {
+  with_server(() => {
+    publish(sign_up("ann"), relay_catalog)
+    (typed, plain) = each(
+      ("without=MUX-A&without=&without=+mux-a+", "mux-a"),
+      ("without=rtc&without=Fan&without=RTC", "rtc fan"),
+      ("without=&without=+", ""),
+    )
+
+    expect anonymous().get("{plan_for("pi", "relay")}&{typed}").body
+      == anonymous().get(plan_for("pi", "relay", without: plain)).body
+  })
+}
+
+test "up to 32 different overlays can be left out, and they don't count toward a stack's 32" {
+  with_server(() => {
+    names = List.filled_by(33, i => "n{(i + 1).zero_pad(2)}")
+    idle = List.filled_by(29, i => "idle{i}")
+    publish(sign_up("ann"), relay_catalog + (names + idle).map(name => "overlay {name}"))
+    most = names[..32].join(" ")
+
+    path = plan_for("pi", "relay", without: most)
+    expect plan_on(path) == relay_on_pi and leave_out_fields_on(path) == names[..32]
+    expect leave_out_fields_on(plan_for("pi", "relay", without: names[..31].join(" ")))
+      == names[..31] + [""]
+    expect plan_on(plan_for("pi", "{idle.join(" ")} relay", without: "{most} N01"))
+      == "{idle.join(", ")}, {relay_on_pi}"
+    expect anonymous().get(plan_for("pi", "relay", without: names.join(" "))).status() == 400
   })
 }
