@@ -88,7 +88,7 @@ pub fn plan_on(path: Str) -> Text {
   if reply.body.contains(`<p class="answer">`) { return between(reply.body, `"answer">`, "<") }
 
   items = between(reply.body, `<ol class="plan">`, "</ol>").split_text("<li>")[1..]
-  items.map(item => without_tags(item)).join(", ")
+  items.map(item => without_tags(item).replace(" Leave out", "")).join(", ")
 }
 
 // The line above a plan's answer that says what's left out.

@@ -68,9 +68,10 @@ fn outcome_of(
 
   // A board's row and its own page put the same answer into words: the planner's, at its usual
   // limit.
-  claim before answer_in_full(_, its_board, its_chosen, answer) {
+  claim before answer_in_full(_, its_board, its_chosen, its_left_out, answer) {
     its_board == board
       and its_chosen == chosen
+      and its_left_out == left_out
       and is_the_answer(state, board, chosen, left_out, answer)
   }
 
@@ -89,7 +90,7 @@ fn outcome_of(
   answer = if board.is_empty() {
     board_list(state, chosen, left_out, from)
   } else {
-    answer_in_full(state, board, chosen, planner.plan(state, board, chosen, left_out))
+    answer_in_full(state, board, chosen, left_out, planner.plan(state, board, chosen, left_out))
   }
 
   (200, Html.join([note_on_left_out(chosen, left_out), answer]))
@@ -146,9 +147,15 @@ fn left_out_fields(left_out: [Text]) -> List<Html> {
     """)
 }
 
-fn answer_in_full(state: State, board: Str, chosen: [Text], answer: Answer) -> Html {
+fn answer_in_full(
+  state: State,
+  board: Str,
+  chosen: [Text],
+  left_out: [Text],
+  answer: Answer,
+) -> Html {
   match answer {
-    :plan(stack) => plan_of(board, chosen, stack)
+    :plan(stack) => plan_of(board, chosen, left_out, stack)
     :no_plan => """
       <p class="answer">no plan</p>
       <p>A plan allows three helpers at most, and {max_overlays} overlays in all.</p>
@@ -171,13 +178,17 @@ fn report_on_chosen(state: State, board: Str, chosen: [Text]) -> Html {
   stack_pages.report(state, board, names, offers_plan: false)
 }
 
-fn plan_of(board: Str, chosen: [Text], stack: [Overlay]) -> Html {
+fn plan_of(board: Str, chosen: [Text], left_out: [Text], stack: [Overlay]) -> Html {
   var items = List<Html>()
   for at, overlay in stack {
     var item = links.named(:overlay, overlay.name)
     if not chosen.has(overlay.name) {
       labels = labels_used(overlay, stack[at + 1..]).map(label => links.label(label))
       item.add(" (added, for {with_commas(labels)})")
+      if left_out.size < max_left_out {
+        again = links.plan(board, chosen, left_out + [overlay.name])
+        item.add(" <a class='leave-out' href='{again}'>Leave out</a>")
+      }
     }
 
     items.push("<li>{item}</li>")

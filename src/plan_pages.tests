@@ -21,6 +21,24 @@ fn leave_out_fields_on(path: Str) -> List<Text> {
   fields.map(field => between(field, `value="`, `"`))
 }
 
+// The address of each "Leave out" link, under the name of the overlay that it's beside.
+fn leave_out_links_on(path: Str) -> Map<Text, Text> {
+  items = anonymous().get(path).body.split_text("<li>").filter(it => it.contains(">Leave out</a>"))
+  Map.of(items, item => {
+    address = "/plan?{between(item, "href='/plan?", "'>Leave out<").replace("&amp;", "&")}"
+    (between(item, ">", "<"), address)
+  })
+}
+
+// The address that a browser asks for when it sends the page's form as it stands.
+fn form_sent_from(path: Str) -> Text {
+  form = between(anonymous().get(path).body, `<form action="/plan">`, "</form>")
+  fields = form.split_text(`<input name="`)[1..]
+    .map(input => { "{input.cut('"').0}={between(input, `value="`, `"`)}" })
+
+  "/plan?{fields.join("&")}"
+}
+
 const offer = "Look for a plan that works"
 const relay_on_pi = "mux-a (added, for mux0), expander (added, for xgpio), relay"
 const relay_without_mux_a = "mux-b (added, for mux0), expander (added, for xgpio), relay"
@@ -327,10 +345,40 @@ test "up to 32 different overlays can be left out, and they don't count toward a
 
     path = plan_for("pi", "relay", without: most)
     expect plan_on(path) == relay_on_pi and leave_out_fields_on(path) == names[..32]
-    expect leave_out_fields_on(plan_for("pi", "relay", without: names[..31].join(" ")))
-      == names[..31] + [""]
+    expect leave_out_links_on(path).is_empty()
+
+    one_fewer = plan_for("pi", "relay", without: names[..31].join(" "))
+    expect leave_out_fields_on(one_fewer) == names[..31] + [""]
+    expect plan_on(leave_out_links_on(one_fewer)["mux-a"]) == relay_without_mux_a
+
     expect plan_on(plan_for("pi", "{idle.join(" ")} relay", without: "{most} N01"))
       == "{idle.join(", ")}, {relay_on_pi}"
     expect anonymous().get(plan_for("pi", "relay", without: names.join(" "))).status() == 400
+  })
+}
+
+test "each helper's link leaves it out too, and clearing its field lets it back in" {
+  with_server(() => {
+    publish(sign_up("ann"), relay_catalog)
+    offers = leave_out_links_on(plan_for("pi", "relay"))
+    expect offers.keys() == ["mux-a", "expander"]
+    expect offers["expander"] == plan_for("pi", "relay", without: "expander")
+    expect plan_on(offers["mux-a"]) == relay_without_mux_a
+
+    both = leave_out_links_on(offers["mux-a"])["mux-b"]
+    expect left_out_on(both) == "Left out: mux-a, mux-b" and plan_on(both) == "no plan"
+    expect shown_on(both) == ["incompatible", "Unresolved references", "xgpio, needed by relay"]
+    expect leave_out_fields_on(both) == ["mux-a", "mux-b", ""]
+
+    cleared = form_sent_from(both).replace("without=mux-a", "without=")
+    expect plan_on(cleared) == relay_on_pi and left_out_on(cleared) == "Left out: mux-b"
+  })
+}
+
+test "a link to leave a helper out keeps the chosen overlays as they were typed" {
+  with_server(() => {
+    publish(sign_up("ann"), relay_catalog)
+    expect leave_out_links_on(plan_for("pi", "relay rtc expander", without: "mux-a"))
+      == Map.of_pairs([("mux-b", plan_for("pi", "relay rtc expander", without: "mux-a mux-b"))])
   })
 }

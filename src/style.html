@@ -26,6 +26,7 @@
   tbody th { left: 0; }
   td a { color: inherit; }
   .plans td a { color: #0b5cad; }
+  .leave-out { font-size: 0.85rem; margin-left: 0.5rem; white-space: nowrap; }
   details { font-size: 0.85rem; }
   details .reasons { min-width: 14rem; }
   summary { cursor: pointer; }
