@@ -382,3 +382,28 @@ test "a link to leave a helper out keeps the chosen overlays as they were typed"
       == Map.of_pairs([("mux-b", plan_for("pi", "relay rtc expander", without: "mux-a mux-b"))])
   })
 }
+
+test "visitors who leave out different overlays at the same time change nothing for each other" {
+  with_server(() => {
+    publish(sign_up("ann"), relay_catalog)
+    others: List<Text> = [
+      "/plan?overlay=relay",
+      "/stack?board=pi&overlay=mux-a&overlay=expander",
+      "/labels/mux0",
+      "/matrix",
+    ]
+    before = others.map(path => anonymous().get(path).body)
+    visits: List<(Text, Text)> = [
+      ("mux-a", relay_without_mux_a),
+      ("", relay_on_pi),
+      ("expander", "no plan"),
+    ]
+
+    _ = simulate(only: [], () => tasks.map_index(visits.size, task => {
+      (without, plan) = visits[task]
+      for _ in 0..2 { expect plan_on(plan_for("pi", "relay", without)) == plan }
+      expect others.map(path => anonymous().get(path).body) == before
+      task
+    }))
+  })
+}
