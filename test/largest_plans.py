@@ -33,16 +33,17 @@ def view(what, path):
     return page
 
 
-def check(what, chosen, answer=None, helpers=0):
+def check(what, chosen, answer=None, helpers=0, left_out=()):
     """Views a full page of boards, and one board's page. `answer` is none if there's a plan."""
     query = "&".join(f"overlay={overlay}" for overlay in chosen)
+    query += "".join(f"&without={overlay}" for overlay in left_out)
     rows = view(f"{what}, on {BOARDS} boards", f"/plan?{query}")
     page = view(f"{what}, on one", f"/plan?board={name('board', 0)}&{query}")
     if answer:
         assert rows.count(f"<td>{answer}</td>") == BOARDS and f">{answer}</p>" in page
     else:
-        assert rows.count("href='/overlays/") == BOARDS * (len(chosen) + helpers)
-        assert page.count("href='/overlays/") == len(chosen) + helpers
+        assert rows.count("href='/overlays/") == BOARDS * (len(chosen) + helpers) + len(left_out)
+        assert page.count("href='/overlays/") == len(chosen) + helpers + len(left_out)
         assert rows.count("(added)") == BOARDS * helpers and page.count("(added, ") == helpers
 
 
@@ -100,6 +101,21 @@ def check_longest_searches():
     check("helpers with many references", ["want-refs"], "gave up")
 
 
+def check_most_left_out():
+    """Nor does the limit cover counting the labels of what's left out. These have the most."""
+    spare = publish_many("spare", 32, lambda n: f"label {names(f'e{n}', 2000)}")
+    backward = names("chain", 32).split()[::-1]
+    check("a chain of 32, with 32 left out", backward, left_out=spare)
+    check("a long search, with 32 left out", ["want-free"] + backward[4:], "gave up", left_out=spare)
+
+    twins = publish_many("twin", 33, lambda _: f"label {names('f', 2000)}")
+    publish(f"overlay want-twin\nref {names('f', 2000)}")
+    check("32 of 33 equal helpers left out", ["want-twin"], helpers=1, left_out=twins[:32])
+
+    publish(f"overlay want-none\nref {names('e0', 2000)}")
+    check("the only helper left out", ["want-none"], "no plan", left_out=spare)
+
+
 def main():
     server = start()
     try:
@@ -108,6 +124,7 @@ def main():
             publish(f"board {name('board', number)}\n{body}")
         check_largest_choices()
         check_longest_searches()
+        check_most_left_out()
         assert view("a full page of a label", "/labels/p").count("<li>") == 200
     finally:
         server.kill()
