@@ -41,9 +41,9 @@ fn show(_: Anyone, request: Request, form: PlanForm) -> Response {
   }
 
   board = stack_form.as_name(form.board)
-  chosen = Set.of(stack_form.names_in(form.overlay)).keys()
+  chosen = different_names_in(form.overlay)
   stack_form.check_count(chosen)
-  left_out = Set.of(stack_form.names_in(form.without)).keys()
+  left_out = different_names_in(form.without)
   if left_out.size > max_left_out {
     fail error.bad_request("A plan can leave out at most {max_left_out} overlays.")
   }
@@ -54,6 +54,13 @@ fn show(_: Anyone, request: Request, form: PlanForm) -> Response {
   })
 
   layout.respond("Plan a stack", content, status)
+}
+
+// In the order first typed.
+fn different_names_in(fields: [Text]) -> List<Text> {
+  claim if result.size <= 32 { is_choice(result) }
+
+  Set.of(stack_form.names_in(fields)).keys()
 }
 
 // Returns a status, and what to show above the form. A mistyped name gets no answer.

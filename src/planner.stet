@@ -123,6 +123,9 @@ pub fn plan(
   // Whatever the limit, it only gives up if the chosen overlays can't work by themselves.
   claim if succeeds and result is :gave_up { needs_helpers(state, board, chosen, left_out, 1) }
 
+  // A plan can neither have nor lack an overlay that's both chosen and left out.
+  claim if succeeds and (any name in chosen { left_out.has(name) }) { result is :no_plan }
+
   start = line_up(state, board, chosen)
   stock = Stock(state, left_out)
   prove every stack: List<Overlay> {
@@ -136,9 +139,7 @@ pub fn plan(
     a_plan_completes_the_start(stock, board, chosen, start, stack)
   }
 
-  // A plan can neither have nor lack an overlay that's both chosen and left out.
-  if chosen.any(name => left_out.has(name)) { return :no_plan }
-  if is_hopeless(start) { return :no_plan }
+  if chosen.any(name => left_out.has(name)) or is_hopeless(start) { return :no_plan }
 
   // The smallest searches come first, so whatever is found has the fewest helpers.
   var search = Search { chosen_count: chosen.size, steps_left: limit }
@@ -213,6 +214,8 @@ fn contests(overlay: Overlay, board: Layer, others: [Overlay]) -> Bool {
 
 // The overlays that helpers come from: the catalog's, apart from those that are left out. The
 // search sees nothing else, so it takes the same steps as it would if they had never been uploaded.
+// No steps are spent on counting those or passing over them, which happens once for each label in
+// up to 32 files.
 type Stock {
   state: read State,
   left_out: [Text],
@@ -240,7 +243,7 @@ fn Stock.count_declaring(self, label: Name) -> Int {
 fn Stock.declaring(self, label: Name) -> List<Overlay> {
   claim if succeeds { are_providers(self, label, result) }
 
-  names = @state.declaring(:overlay, label).filter(name => not @left_out.has(name))
+  names = @state.declaring(:overlay, label).filter(name => not @left_out.has(name.lower_ascii()))
   names.map(name => overlay_named(@state, name))
 }
 
