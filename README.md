@@ -28,6 +28,7 @@ index of labels, so a site from before there were plans may need more memory tha
 | /stack?board=B&overlay=X&overlay=Y | The same for a stack, with a form to change it |
 | /plan?board=B&overlay=X&overlay=Y | An order for those overlays that works, with any helpers that they need |
 | /plan?overlay=X&overlay=Y | The same for every board, 25 to a page |
+| /plan?board=B&overlay=X&without=Y | A plan that leaves Y out. It works for every board too |
 | /contribute | Forms to sign up, log in, upload a file and remove your own |
 | /keeper | For a keeper, the accounts, with forms to approve one, withdraw that and set its password |
 
@@ -46,6 +47,11 @@ Give /plan your overlays in any order. A plan is a compatible stack with all of 
 helpers, which are other overlays from the catalog, and with 32 overlays at most. You get the one
 with the fewest helpers, and a tie goes to the helpers that come first by name. A stack that already
 works keeps its order. To use another helper, find one on its label's page and add it to the form.
+
+To turn a helper down, follow its "Leave out" link, or name it in a "Leave out" field, which is
+`without=NAME` in the address. The site plans again as if the catalog didn't have it. You can leave
+out up to 32 overlays, and clearing a field lets one back in. Nothing is stored, so it only affects
+that address. If you both choose an overlay and leave it out, you get "no plan" and a note on why.
 
 "No plan" means that there's none within those limits. "Gave up" means that the search on that board
 reached **its limit of 2,000,000 steps,** so there may or may not be one. Naming a helper yourself
@@ -159,11 +165,13 @@ about a result says nothing of a request that panics or runs out of time.
   "compatible" exactly when there are no reasons. A stack's page has the same proof, for the board
   and all of the overlays in its form, in their order. These proofs stop where the HTML is made.
 - **Plans.** A plan has every overlay that was chosen and up to three others, each once and 32 at
-  most. All are in the catalog, and /stack's verdict on it is compatible. No plan has fewer helpers.
-  "No plan" is only said where there's none, and "gave up" only where the chosen overlays can't work
-  by themselves. A board's row and its own page are given the same answer, for the overlays in the
-  form. These proofs stop where the HTML is made. Which of several equally small plans is given, in
-  which of its working orders, and that a search of ordinary size doesn't give up are only tested.
+  most. All are in the catalog, none was left out, and /stack's verdict on it is compatible. No such
+  plan has fewer helpers. "No plan" is only said where there's none, and "gave up" only where the
+  chosen overlays can't work by themselves. A board's row and its own page are given the same
+  answer, for the overlays that this request's form chooses and leaves out. These proofs stop where
+  the HTML is made, so that a link or a form carries those names on is only tested. So are which of
+  several equally small plans is given, in which of its working orders, and that a search of
+  ordinary size doesn't give up.
 - **The cache.** What's put in it is right, and survives being written as JSON and read back. An
   answer that was right for a key is right whenever that key comes up again, provided that entries
   whose files have the same SHA-256 have the same description. That the library returns what was
@@ -180,6 +188,9 @@ about a result says nothing of a request that panics or runs out of time.
 - A plan's ties and order, against a model that tries every set of helpers on thousands of generated
   catalogs. That its page and its row put it into the right words, with the helpers' marks, the
   reasons for "no plan" and the links. What a label's page lists.
+- That leaving overlays out gives the same answer as a catalog without them, even in where the
+  search gives up. The "Left out:" line, and that visitors who leave out different overlays at the
+  same time change nothing for each other.
 - That a page of plans takes under five seconds. test/largest_plans.py times the built server on the
   catalogs that make each part of the search slowest.
 - Splitting a stack's address into its fields, and that every kind of address ignores a name's case.
