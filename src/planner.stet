@@ -302,6 +302,7 @@ fn Search.complete(edit self, stock: Stock, lineup: Lineup, room: Size) -> Lineu
 
     providers = @providers_of(stock, label)
     for turn, helper in providers.value {
+      // Whatever has been found works, and until then each helper that's been tried is ruled out.
       invariant if best is some(full) { is_within(full, room, stock, lineup) }
       invariant if best is none {
         every tried in providers.value[..turn] { is_ruled_out(tried, room, stock, lineup) }
