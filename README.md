@@ -126,58 +126,55 @@ that share a pin. Overlays that claim them are shown as compatible.
 
 ## What's proved, and what's tested
 
-**Proved,** for every input, trusting the libraries for text, the store and uploaded files. A claim
-about a result says nothing of a request that panics or runs out of time.
+**Proved,** for every input. These limits apply to all of the proofs:
+- They stop where the HTML is made. A page is proved to be given the right answer, but its words,
+  links and forms are only tested.
+- They trust Stet's libraries to handle text, keep the data and files, and tell who is logged in and
+  whether they're a keeper.
+- They don't promise that a request finishes. It could still crash or run out of time.
 
-- **Reading a file.** The parser accepts exactly the files in the format above, and names the first
-  bad line of any other. What it returns has the file's kind, name and title, every name on its
-  `label`, `claim` and `ref` lines, and no other names. src/file_format.stet is the account of the
-  format that this is proved against. It takes the standard library's word for which characters
-  are refused. The limit of 256 KiB and the wording of a refusal are only tested.
-- **Storing it.** Nothing is stored unless the file that was sent has parsed, and an upload is only
-  accepted once the store has taken it. Its entry then has that file, under the kind and name that
-  are written in it, with the description that's written in it. Saving or removing an entry changes
-  no other. These proofs are about the two methods in src/state.stet that change entries, so a third
-  would need its own, and they don't look again at entries that are already stored.
-- **Owners.** No route replaces or removes another contributor's entry. The method that saves
-  refuses only an account that's waiting for approval or a name that's someone else's, and the one
-  that removes always lets the owner. Telling which contributor sent a request, and whether they're
-  a keeper, is the server library's job, and is only tested.
-- **Approval.** Once the site has recorded that it has a keeper, that's never undone, and no route
-  adds or replaces an entry for an account that's neither approved nor a keeper's. Only a keeper's
-  request changes who is approved, and such a change leaves every entry alone. That starting with a
-  keeper makes that record, and that each button acts on its own row's account, are only tested.
-- **Passwords.** Only /keeper's form and the reset at startup call the library to set an account's
-  password, and both leave every entry and approval alone. The form's route is for staff only. No
-  route can run the reset, and it only sets the password of an account that has a keeper's role.
-  That staff means keepers, that the form refuses a keeper's account, that the reset follows its
-  settings, and that the old password and sessions end are only tested.
+The rules:
+- **Reading a file.** A file is read exactly when it follows the format above, and otherwise its
+  first bad line is named. Its kind, name, title, labels, claims and references are read as written,
+  with none lost or made up. The limit of 256 KiB is only tested. src/file_format.stet spells out
+  the format for this proof.
+- **Storing it.** Only a file that follows the format is stored, and an upload is only accepted once
+  it's stored. The catalog then has the file that you sent, and what's written in it, under its kind
+  and name. Saving or removing one file changes no other. Files that an older version of the site
+  stored aren't checked again.
+- **Owners.** Only someone who's logged in as you can replace or remove your file. That includes a
+  keeper who has set your password.
+- **Approval.** A site that has recorded a keeper has one for good, and then only keepers and
+  approved accounts can add or replace a file. Only a keeper changes who is approved, and that
+  changes no file. That starting with `KEEPER_NAME` makes that record, and that each button acts on
+  its own row's account, are only tested.
+- **Passwords.** After sign-up, a password is only set by the form on /keeper, or by the reset at
+  startup. Neither changes a file or an approval. The reset only applies to a keeper's account, and
+  no request can run it. The rest is only tested: that only keepers can use the form, that it
+  refuses a keeper's account, that the reset follows its settings, and that the old password and
+  sessions end. Nothing is proved about refusing a weak password.
 - **Accounts' names.** Nobody signs up under a name with anything but ASCII letters, digits, dots,
   dashes and underscores. The rest of the rule, that a good name is accepted, and that a keeper's
   name follows it too are only tested.
-- **Verdicts.** A stack is judged compatible exactly when every reference resolves and no pin group
-  is claimed twice. A verdict has every unresolved reference and every contested pin group, each
-  once, and no false ones. A contested pin group is reported against its first claimant.
-- **Pages.** The verdict that a pairing's page puts into words is the one on the stored board and
-  overlay in its address, whatever their case. So is the verdict of each cell in the matrix, on the
-  pairing that the cell is made for, provided that the cache's answer is right. One version of the
-  catalog has only one verdict for a pairing, so the two agree, in their reasons too. The word is
-  "compatible" exactly when there are no reasons. A stack's page has the same proof, for the board
-  and all of the overlays in its form, in their order. These proofs stop where the HTML is made.
-- **Plans.** A plan has every overlay that was chosen and up to three others, each once and 32 at
-  most. All are in the catalog, none was left out, and /stack's verdict on it is compatible. No such
-  plan has fewer helpers. "No plan" is only said where there's none, and "gave up" only where the
-  chosen overlays can't work by themselves. A board's row and its own page are given the same
-  answer, for the overlays that this request's form chooses and leaves out. These proofs stop where
-  the HTML is made, so that a link or a form carries those names on is only tested. So are which of
-  several equally small plans is given, in which of its working orders, and that a search of
-  ordinary size doesn't give up.
-- **The cache.** What's put in it is right, and survives being written as JSON and read back. An
-  answer that was right for a key is right whenever that key comes up again, provided that entries
-  whose files have the same SHA-256 have the same description. That the library returns what was
-  put in under that key is only tested.
+- **Verdicts.** A stack is compatible exactly when every reference resolves and no pin group is
+  claimed twice. Otherwise its verdict has every unresolved reference and every contested claim,
+  each once, and no false ones. Each later claim on a pin group is reported against the first.
+- **Pages.** A pairing's page gets the verdict on the board and overlay in its address, and a
+  stack's page on all that's in its form, in that order. A cell of the matrix gets the same verdict
+  and reasons as its pairing's page, provided that the cache is right.
+- **The matrix's cache.** What's put in it is right, and never goes out of date, as long as files
+  with the same SHA-256 say the same thing. That it gives back what was put in is only tested.
+- **Plans.** A plan is a compatible stack from the catalog, with every overlay that you chose and
+  none that you left out. It has up to three helpers and 32 overlays at most, each once, and no such
+  plan has fewer helpers. "No plan" means that there's none within those limits. A board's row and
+  its own page get the same answer. Which of several equally small plans you get, and in which
+  working order, are only tested.
+- **Giving up.** A search never gives up if your overlays can work by themselves. But it isn't
+  proved to find a plan that needs a helper, however small the catalog, since it may say "gave up"
+  instead. How far it gets first is only tested.
 
-**Checked on every change:** the rules about owners and approval again, and the limit on a contributor's files.
+**Checked on every change:** a contributor has at most 1,000 files. The rules about owners and
+approval are checked then too, as well as being proved.
 
 **Only tested:**
 - That pages put their verdicts and reasons into the right words, rows and columns, that the matrix
