@@ -1,9 +1,7 @@
 # Notes
 
 ## Open questions about the spec
-- What should happen when one overlay is both chosen and left out? The ticket doesn't say. A plan
-  with it would break rule 16, and one without it would break rule 11. So the answer is "no plan",
-  and the page names the overlay and says to clear one of its fields.
+None.
 
 ## Rules that must always hold
 1. If the site says compatible, every reference resolves to a label on the board or on an overlay
@@ -59,6 +57,7 @@
   another file declares too. A board's row only marks it as added. There are 25 rows to a page.
 - /plan reads `without` as it reads `overlay`, with a limit of 32 of its own. The search then goes
   just as it would if those overlays weren't in the catalog, even in where it gives up.
+- An overlay that's both chosen and left out gets "no plan", with a line that names it.
 - "Left out:" lists those names above an answer, in the order first typed. A page with no answer has
   them only in its form, which has one blank "Leave out" field until there are 32.
 - Until then, each helper on a plan's page has a "Leave out" link, which adds it to the end of that
