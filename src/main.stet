@@ -40,6 +40,10 @@ claim never uses account.sign_up_with_rules except [members.sign_up_and_log_in]
 // A password is only ever set on the keepers' page, or by a reset as the site starts.
 claim never uses members.set_password except [keeper_page.reset_password, keepers.reset_password]
 
+// Or for a new keeper. passwords.tests compares each of those three ways with sign-up.
+claim never uses members.add_account except [members.sign_up_and_log_in, keepers.add_from_settings]
+claim never uses members.add_admin_from_env_with except [keepers.add_from_settings]
+
 fn add_routes(edit router: http.Router<Text>) {
   // No request can reset a keeper's password.
   claim never uses keepers.reset_password

@@ -1,6 +1,6 @@
 // Each way of setting a password has to refuse what sign-up refuses.
 import shlex
-import server/scenarios { kill, start, start_command }
+import server/scenarios { anonymous, kill, start, start_command }
 import ./helpers { log_in, publish, set_password, sign_up, try_log_in, with_keeper, with_server }
 
 with scenarios
@@ -59,4 +59,78 @@ test "a reset can't make a keeper's name their password" {
     expect try_log_in("kimberley", " kimberley").status() == 401
     expect log_in("kimberley").get("/keeper").status() == 200
   })
+}
+
+// The rest draws passwords that are close to each kind of bad one, and lets sign-up judge them.
+table Stem | word: Str {
+  own_name | "kissinger"
+  common   | "password"
+  short    | "kissing"
+  good     | "kissingers"
+}
+
+table Padding | spelled: Str {
+  nothing     | ""
+  space       | " "
+  no_break    | "\u{A0}"
+  ideographic | "\u{3000}"
+  zero_width  | "\u{200B}"
+  accent      | "\u{301}"
+}
+
+// Each replaces some letters with another way to write them.
+table Respelling | from: Str | to: Str {
+  capital        | "s"       | "S"
+  kelvin         | "k"       | "\u{212A}"
+  sharp_s        | "ss"      | "ß"
+  long_s         | "s"       | "ſ"
+  dotless        | "i"       | "ı"
+  full_width     | "k"       | "\u{FF4B}"
+}
+
+data Drawn { before: Padding, stem: Stem, respelling: Respelling?, after: Padding }
+
+fn Drawn.spelled(self) -> Text {
+  word = @respelling.map(it => @stem.word.replace(it.from, it.to)) else @stem.word
+  "{@before.spelled}{word}{@after.spelled}"
+}
+
+type Way = keepers_page | new_keeper | reset
+
+// Tries one way to give Kissinger a password, and checks the outcome against sign-up's.
+fn check_against_sign_up(way: Way, password: Str) {
+  was_set = match way {
+    :keepers_page => {
+      _ = sign_up("Kissinger")
+      status = set_password(log_in("kim"), "Kissinger", password).status()
+      expect status is 200 | 400
+      status == 200
+    }
+    :new_keeper => refusal_at_start("Kissinger", password) is none
+    :reset => {
+      expect refusal_at_start("Kissinger", "Kissinger password") is none
+      refusal_at_start("KISSINGER", password, reset: "yes") is none
+    }
+  }
+
+  start([])
+  expect try_log_in("Kissinger", password).status() == if was_set { 303 } else { 401 }
+  if not was_set and way != :new_keeper {
+    expect try_log_in("Kissinger", "Kissinger password").status() == 303
+  }
+
+  // Sign-up judges a password before it finds that the name is taken.
+  joined = anonymous().post("/join", "name=Kissinger&password={password.percent_encode()}", :form)
+  expect joined.status() == if was_set { 409 } else { 400 }
+}
+
+test "each way sets just the passwords that sign-up takes" (way: Way, drawn: Drawn) {
+  with_keeper(() => check_against_sign_up(way, drawn.spelled()))
+}
+
+test "each way agrees with sign-up on every single change to the name, or to a common password" {
+  stem = each(Stem.own_name, Stem.common).word
+  passwords = Padding.all.map(it => "{it.spelled}{stem}")
+    + Respelling.all.map(it => stem.replace(it.from, it.to))
+  with_keeper(() => check_against_sign_up(each(Way.all), each(passwords)))
 }
