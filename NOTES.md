@@ -30,6 +30,8 @@ None.
 15. A page of plans answers within five seconds, whatever has been uploaded.
 16. A plan never has an overlay that I left out.
 17. What I leave out changes nothing that another visitor sees.
+18. No password can be set that sign-up would refuse for that account. One that's already set still
+    works.
 
 ## Other rules
 - A board's references resolve only to its own labels. A board with any other reference is accepted,
@@ -76,7 +78,7 @@ None.
   closed.
 - A keeper's name ignores case too. Without `KEEPER_RESET`, if it's a keeper's already,
   `KEEPER_PASSWORD` isn't looked at. Otherwise the site refuses to start unless it can make that
-  keeper, as when the password is missing or too short. It also refuses `KEEPER_PASSWORD` by itself.
+  keeper, as when the password is missing or would fail at sign-up. It also refuses `KEEPER_PASSWORD` by itself.
   An empty setting is unset, and that goes for `KEEPER_RESET` too.
 - Each start with `KEEPER_RESET=yes` gives the keeper `KEEPER_NAME` the password `KEEPER_PASSWORD`,
   and ends their sessions. It never makes a keeper. With any other value, even `YES`, a name that

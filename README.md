@@ -72,6 +72,10 @@ underscores, and begins with a letter or a digit. That doesn't stop every look-a
 Sign-up is always open, and no account can be closed. So strangers can make accounts, at about 600
 an hour from one address, and each stays on /keeper for good.
 
+A password has at least 8 characters, and can't be a very common one or the account's name, whatever
+its case or the spaces around it. That goes for every way of setting one: /keeper gives a 400, and
+at startup the site says why and doesn't start. A password that's already set still works.
+
 On a site that has never had a keeper, every account can upload. To make a keeper:
 
     KEEPER_NAME=kim KEEPER_PASSWORD='a long password' tmp/main
@@ -152,7 +156,8 @@ The rules:
   startup. Neither changes a file or an approval. The reset only applies to a keeper's account, and
   no request can run it. The rest is only tested: that only keepers can use the form, that it
   refuses a keeper's account, that the reset follows its settings, and that the old password and
-  sessions end. Nothing is proved about refusing a weak password.
+  sessions end. Refusing a weak password is only tested too, by comparing each way of setting one
+  with sign-up, on generated passwords.
 - **Accounts' names.** Nobody signs up under a name with anything but ASCII letters, digits, dots,
   dashes and underscores. The rest of the rule, that a good name is accepted, and that a keeper's
   name follows it too are only tested.

@@ -4,6 +4,7 @@ import markup
 import server/http { Request, Response, Staff }
 import server/members { Member }
 import server/verbs { Verbs }
+import ./accounts
 import ./layout
 import ./links
 import ./state { database, keeper_role, State }
@@ -107,6 +108,10 @@ fn reset_password(
     claim identical(state, old state)
 
     member = ordinary_account(tx.members, id)
+    if accounts.is_own_name(form.password, member.name) {
+      fail error.bad_request("{accounts.password_rule}")
+    }
+
     members.set_password(edit tx, id, hash, members.as_staff(keeper), database)
     content: Html = """
       <p>{member.name} has a new password, and has been logged out everywhere.</p>
@@ -117,8 +122,8 @@ fn reset_password(
   })
 }
 
-fn ordinary_account(accounts: members.Members, id: Str) -> Member {
-  member = accounts.get(id) else fail error.not_found("There's no such account.")
+fn ordinary_account(all: members.Members, id: Str) -> Member {
+  member = all.get(id) else fail error.not_found("There's no such account.")
   if member.role >= keeper_role { fail error.forbidden("A keeper's account can't be changed.") }
   member
 }

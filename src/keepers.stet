@@ -23,6 +23,8 @@ pub fn add_from_settings() {
     fail settings.invalid("KEEPER_NAME", "{accounts.name_rule}")
   }
 
+  if settings.secret("KEEPER_PASSWORD") is some(password) { check_password(password, name) }
+
   members.add_admin_from_env_with(
     "KEEPER_NAME",
     "KEEPER_PASSWORD",
@@ -55,15 +57,18 @@ pub fn reset_in_settings() -> Reset? {
   password = settings.secret("KEEPER_PASSWORD")
     else fail settings.invalid("KEEPER_RESET", "needs KEEPER_PASSWORD too")
 
-  // Sign-up refuses these two, and `hash_password` doesn't.
+  check_password(password, name)
+  Reset { name: copy Str(name), password }
+}
+
+// Sign-up refuses these two, and the library doesn't when it hashes a keeper's password.
+fn check_password(password: settings.Secret, name: Str) {
   typed = password.expose().exact_bytes().into_text()
     else fail settings.invalid("KEEPER_PASSWORD", "has to be UTF-8")
 
-  if typed.equals_no_case_ascii(name) {
-    fail settings.invalid("KEEPER_PASSWORD", "can't be the keeper's name")
+  if accounts.is_own_name(typed, name) {
+    fail settings.invalid("KEEPER_PASSWORD", "{accounts.password_rule}")
   }
-
-  Reset { name: copy Str(name), password }
 }
 
 // Gives a keeper a new password, which also ends their sessions.

@@ -1,6 +1,6 @@
 // Each way of setting a password has to refuse what sign-up refuses.
 import shlex
-import server/scenarios { anonymous, kill, start, start_command }
+import server/scenarios { anonymous, kill, program_is_running, start, start_command }
 import ./helpers { log_in, publish, set_password, sign_up, try_log_in, with_keeper, with_server }
 
 with scenarios
@@ -9,7 +9,7 @@ const reason = "can't be the name"
 
 // Starts the site with a keeper's settings, and stops it again. Returns why it refused, if it did.
 fn refusal_at_start(name: Str, password: Str, reset: Str = "") -> Text? {
-  kill()
+  if program_is_running() { kill() }
   keeper = "KEEPER_NAME={shlex.quote(name)} KEEPER_PASSWORD={shlex.quote(password)}"
   site = start_command("KEEPER_RESET={reset} {keeper}")
   exit_code = site.wait_for_exit(10s) else {
@@ -61,12 +61,23 @@ test "a reset can't make a keeper's name their password" {
   })
 }
 
+test "a keeper's name as the password doesn't stop a site that already has that keeper" {
+  with_server(() => {
+    expect refusal_at_start("kimberley", "kimberley password") is none
+    expect refusal_at_start("kimberley", "kimberley") is none
+
+    start([])
+    expect try_log_in("kimberley", "kimberley").status() == 401
+    expect log_in("kimberley").get("/keeper").status() == 200
+  })
+}
+
 // The rest draws passwords that are close to each kind of bad one, and lets sign-up judge them.
 table Stem | word: Str {
-  own_name | "kissinger"
+  own_name | "kristisson"
   common   | "password"
-  short    | "kissing"
-  good     | "kissingers"
+  short    | "kristis"
+  good     | "kristissons"
 }
 
 table Padding | spelled: Str {
@@ -85,6 +96,9 @@ table Respelling | from: Str | to: Str {
   sharp_s        | "ss"      | "ß"
   long_s         | "s"       | "ſ"
   dotless        | "i"       | "ı"
+  dotted         | "i"       | "İ"
+  added_dot      | "i"       | "I\u{307}"
+  ligature       | "st"      | "\u{FB06}"
   full_width     | "k"       | "\u{FF4B}"
 }
 
@@ -97,30 +111,30 @@ fn Drawn.spelled(self) -> Text {
 
 type Way = keepers_page | new_keeper | reset
 
-// Tries one way to give Kissinger a password, and checks the outcome against sign-up's.
+// Tries one way to give Kristisson a password, and checks the outcome against sign-up's.
 fn check_against_sign_up(way: Way, password: Str) {
   was_set = match way {
     :keepers_page => {
-      _ = sign_up("Kissinger")
-      status = set_password(log_in("kim"), "Kissinger", password).status()
+      _ = sign_up("Kristisson")
+      status = set_password(log_in("kim"), "Kristisson", password).status()
       expect status is 200 | 400
       status == 200
     }
-    :new_keeper => refusal_at_start("Kissinger", password) is none
+    :new_keeper => refusal_at_start("Kristisson", password) is none
     :reset => {
-      expect refusal_at_start("Kissinger", "Kissinger password") is none
-      refusal_at_start("KISSINGER", password, reset: "yes") is none
+      expect refusal_at_start("Kristisson", "Kristisson password") is none
+      refusal_at_start("KRISTISSON", password, reset: "yes") is none
     }
   }
 
   start([])
-  expect try_log_in("Kissinger", password).status() == if was_set { 303 } else { 401 }
+  expect try_log_in("Kristisson", password).status() == if was_set { 303 } else { 401 }
   if not was_set and way != :new_keeper {
-    expect try_log_in("Kissinger", "Kissinger password").status() == 303
+    expect try_log_in("Kristisson", "Kristisson password").status() == 303
   }
 
   // Sign-up judges a password before it finds that the name is taken.
-  joined = anonymous().post("/join", "name=Kissinger&password={password.percent_encode()}", :form)
+  joined = anonymous().post("/join", "name=Kristisson&password={password.percent_encode()}", :form)
   expect joined.status() == if was_set { 409 } else { 400 }
 }
 
