@@ -62,6 +62,14 @@ test "a title can be in any script, with the joiners that it needs" {
   expect parse("overlay a\ntitle {title}").description.title == title
 }
 
+test "a keyword can be a file's name, in a title or a comment, or a name if it has a capital" {
+  file = "overlay ref\ntitle ADC with a ref input\nlabel REF claims # claim gpio4"
+  description = Description { title: "ADC with a ref input", labels: Set.of(["ref", "claims"]) }
+  expect parse(file) == Parsed { kind: :overlay, name: "ref", description }
+  expect parse("board a\nclaim Label title board").description.pin_groups
+    == Set.of(["label", "title", "board"])
+}
+
 test "a file has at most 2,000 names" {
   names = List.filled_by(1_000, i => "n{i}").join(" ")
   full = "board a\nlabel {names}\nclaim {names}\n"

@@ -25,6 +25,24 @@ test "a file that doesn't parse is refused with its line" {
   })
 }
 
+test "a claim on another statement's line is refused, and the file that it would replace stays" {
+  with_server(() => {
+    ann = sign_up("ann")
+    clock = "overlay clock\nlabel rtc\nclaim gpio4"
+    publish(ann, ["board pi", "overlay fan\nclaim gpio4", clock])
+    (file, line) = each(
+      ("overlay clock\nlabel rtc claim gpio4", 2),
+      ("overlay clock\ntitle Clock\nclaim gpio4 ref i2c1", 3),
+    )
+
+    reply = upload_file(ann, file)
+    expect reply.status() == 422 and reply.contains("Line {line}: ")
+    expect reply.contains("Start a new line") and reply.contains("in capitals")
+    expect anonymous().get("/overlays/clock/file").body == clock
+    expect shown_on("/stack?board=pi&overlay=clock&overlay=fan")[0] == "incompatible"
+  })
+}
+
 test "an upload needs an account, a file, and a form on this site" {
   with_server(() => {
     ann = sign_up("ann")
