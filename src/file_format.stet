@@ -62,6 +62,15 @@ pub spec fn describe(statements: [Words], description: Description) -> Bool {
     and description.title.bytes == title_in(statements)
 }
 
+pub spec fn is_list_keyword(word: [u8]) -> Bool { word == "label" or word == "claim" or word == "ref" }
+
+// A list of names goes on into what reads as another.
+pub spec fn runs_on(statement: Words) -> Bool {
+  statement.size > 0
+    and is_list_keyword(statement[0])
+    and any word in statement[1..] { is_list_keyword(word) }
+}
+
 // The rest says which files are allowed. Its limits are README.md's, and not the code's constants.
 
 pub spec fn is_plain_text(line: [u8]) -> Bool {

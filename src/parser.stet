@@ -7,7 +7,7 @@ import ./description { Description, Kind, Name, max_name_size }
 import ./file_format {
   Words, without_repeats, are_good_lines, are_names, is_declaration, is_good_line, is_heading,
   is_plain_text, is_spelled_as_name, is_well_formed, name_count_of, describe, has_just,
-  is_heading_of, lines_of, names_after, names_in, statements_on, title_after, words_on,
+  is_heading_of, lines_of, names_after, names_in, runs_on, statements_on, title_after, words_on,
 }
 
 pub const max_names = 2_000
@@ -59,6 +59,11 @@ pub spec fn Parsed.is_said_by(self, statements: [Words]) -> Bool {
 pub fn parse(file: [u8]) -> Parsed {
   // The harm: a name is lost or made up, and a stack that can't work is shown as compatible.
   claim if succeeds { result.is_said_by(statements_on(lines_of(file))) }
+
+  // Or a line has two statements, and the second is taken for some of the first one's names.
+  claim if succeeds {
+    every line in lines_of(file) { not runs_on(words_on(line)) }
+  }
 
   claim succeeds == is_well_formed(lines_of(file))
 

@@ -106,6 +106,19 @@ test "every name is read into its own list, and nothing else is" (statements: Li
   }
 }
 
+test "a lost line break between two statements refuses the file" (
+  earlier: List<Statement>,
+  one: Statement,
+  other: Statement,
+  later: List<Statement>,
+) {
+  var lines = lines_for(earlier + [Statement { ..one, has_comment: false }, other] + later)
+  at = earlier.size + 1
+  second = lines.remove(at + 1)
+  lines[at].add("{each(" ", "\t")}{second}")
+  expect refusal(lines.join("\n")) is some((line, _)) and line == at + 1
+}
+
 test "one bad line anywhere refuses the whole file" (statements: List<Statement>, place: u8) {
   var lines = lines_for(statements)
   at = Int(place) % (lines.size + 1)
