@@ -32,6 +32,8 @@ None.
 17. What I leave out changes nothing that another visitor sees.
 18. No password can be set that sign-up would refuse for that account. One that's already set still
     works.
+19. A `label`, `claim` or `ref` line with one of those words, in lower case, among its names is never
+    accepted. A file that's already in the catalog keeps its meaning.
 
 ## Other rules
 - A board's references resolve only to its own labels. A board with any other reference is accepted,

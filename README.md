@@ -125,6 +125,10 @@ ignores case. Keywords are in lower case. Not even a comment may have a control 
 a tab, or a mark that changes the direction of text. Anything else refuses the whole file, with the
 number of its first bad line.
 
+So does `label`, `claim` or `ref` among a line's names, as in `label rtc claim gpio4`. Start a new
+line there, or write the word in capitals if it's meant as a name. A file that was accepted before
+this rule stays as it is, with that word as one of its names, and so do its verdicts.
+
 Pin groups match by name alone: `gpio4` and `gpio_4` are different groups, and so are two groups
 that share a pin. Overlays that claim them are shown as compatible.
 
@@ -203,4 +207,5 @@ approval are checked then too, as well as being proved.
   uploads and logins that race with a keeper's withdrawal or new password.
 - Accounts, the keeper's settings, paging, and the largest files, stacks, matrix pages, number of
   files and page of accounts. test/largest.py sends the largest to the built server.
-- That data from before there were keepers still opens, which test/upgrade.py tries.
+- That data from before there were keepers still opens, and that a file which today's format would
+  refuse stays as it was. test/upgrade.py tries both.

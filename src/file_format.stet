@@ -62,7 +62,9 @@ pub spec fn describe(statements: [Words], description: Description) -> Bool {
     and description.title.bytes == title_in(statements)
 }
 
-pub spec fn is_list_keyword(word: [u8]) -> Bool { word == "label" or word == "claim" or word == "ref" }
+pub spec fn is_list_keyword(word: [u8]) -> Bool {
+  word == "label" or word == "claim" or word == "ref"
+}
 
 // A list of names goes on into what reads as another.
 pub spec fn runs_on(statement: Words) -> Bool {
@@ -86,7 +88,7 @@ pub spec fn is_spelled_as_name(word: [u8]) -> Bool {
 }
 
 pub spec fn are_names(words: Words) -> Bool {
-  words.size > 0 and every word in words { is_spelled_as_name(word) }
+  words.size > 0 and every word in words { is_spelled_as_name(word) and not is_list_keyword(word) }
 }
 
 pub spec fn is_heading(statement: Words) -> Bool {

@@ -24,6 +24,7 @@ pub type Problem =
   | second_heading
   | unknown_keyword(Text)
   | bad_name(Text)
+  | keyword_among_names(Text)
   | no_names
   | too_many_names
   | bad_title
@@ -42,6 +43,8 @@ pub fn Problem.explanation(self) -> Text {
     :unknown_keyword(word) => "“{word}” isn't one of title, label, claim and ref."
     :bad_name(word) => "“{word}” isn't a name. A name has up to {max_name_size} letters, digits, "
       + "dots, dashes and underscores, and begins with a letter or a digit."
+    :keyword_among_names(word) => "“{word}” is among this line's names. Start a new line with it, "
+      + "or write it in capitals, as “{word.upper_ascii()}”, if it's meant as a name."
     :no_names => "it needs at least one name."
     :too_many_names => "a file can have at most {max_names} labels, claims and references in all."
     :bad_title => "a title has 1 to {max_title_chars} characters."
@@ -162,7 +165,10 @@ fn add_names(edit names: Set<Name>, words: [Str]) {
   }
 
   if words.is_empty() { fail Problem.no_names }
-  for word in words { names.add(read_name(word)) }
+  for word in words {
+    if word is "label" | "claim" | "ref" { fail Problem.keyword_among_names(word) }
+    names.add(read_name(word))
+  }
 }
 
 fn read_name(word: Str) -> Name {

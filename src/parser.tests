@@ -41,6 +41,8 @@ expect refusal("board a\nclaim b, c") == (2, :bad_name("b,"))
 expect refusal("board a\nclaim gpio#4 uart0") == (2, :bad_name("gpio#4"))
 expect refusal("board a\nref {"é".repeat(99)}") == (2, :bad_name("{"é".repeat(40)}…"))
 expect refusal("board a\n{each("label", "claim", "ref")} # none") == (2, :no_names)
+expect refusal("board a\nlabel b claim c") == (2, :keyword_among_names("claim"))
+expect refusal("board a\n{each("label", "claim", "ref")} ref") == (2, :keyword_among_names("ref"))
 expect refusal("board a\ntitle b\ntitle c") == (3, :second_title)
 expect refusal("board a\ntitle {"é".repeat(200)}") is none
 expect refusal("board a\ntitle {"é".repeat(each(0, 201))}") == (2, :bad_title)

@@ -1,9 +1,8 @@
 #!/usr/bin/env python3
-"""Gives a keeper to a site whose data was written before there were keepers or a rule for names.
-
-The fixture is the data folder of that program, after José signed up and uploaded `board pi`.
-"""
+"""Starts the server on data folders that older versions of it wrote."""
 import pathlib
+import re
+import shutil
 import tarfile
 
 from client import call, form_for, post, start, upload
@@ -13,10 +12,15 @@ def log_in(name, password):
     assert post("/login", name=name, password=password) == 200
 
 
-def main():
-    with tarfile.open(pathlib.Path(__file__).parent / "fixtures/before_keepers.tar.gz") as old:
+def unpack(fixture):
+    shutil.rmtree("data", ignore_errors=True)
+    with tarfile.open(pathlib.Path(__file__).parent / f"fixtures/{fixture}.tar.gz") as old:
         old.extractall()
 
+
+def check_before_keepers():
+    """José signed up and uploaded `board pi`, before there were keepers or a rule for names."""
+    unpack("before_keepers")
     server = start(KEEPER_NAME="kim", KEEPER_PASSWORD="kim password")
     try:
         page = call("/boards/pi")[1]
@@ -41,6 +45,26 @@ def main():
         assert call("/boards/pi/file") == (200, "board pi")
     finally:
         server.kill()
+        server.wait()
 
 
-main()
+def check_claim_among_labels():
+    """Ann uploaded pi, a fan that claims gpio4, and a clock that would now be refused."""
+    unpack("claim_among_labels")
+    server = start()
+    try:
+        clock = "overlay clock\nlabel rtc claim gpio4"
+        log_in("ann", "a long password")
+        assert upload(clock) == 422
+
+        page = call("/overlays/clock")[1]
+        assert re.findall("href='/labels/([^']*)'", page) == ["rtc", "claim", "gpio4"]
+        assert call("/overlays/clock/file") == (200, clock)
+        assert ">compatible<" in call("/stack?board=pi&overlay=clock&overlay=fan")[1]
+    finally:
+        server.kill()
+        server.wait()
+
+
+check_before_keepers()
+check_claim_among_labels()
