@@ -34,6 +34,8 @@ None.
     works.
 19. A `label`, `claim` or `ref` line with one of those words, in lower case, among its names is never
     accepted. A file that's already in the catalog keeps its meaning.
+20. /stack and /plan never ignore a field whose name has "board", "overlay" or "without" in it, in any
+    case. They obey it or refuse the address, and a refused address shows no verdict or plan.
 
 ## Other rules
 - A board's references resolve only to its own labels. A board with any other reference is accepted,
@@ -49,6 +51,8 @@ None.
 - If several files claim a pin group, each later one is reported against the first.
 - A stack with a name that isn't in the catalog gets a 404 and no verdict. Its form suggests the
   first 1,000 names of each kind, and accepts any.
+- A field's name is judged once its percent escapes are decoded. The 400 names the first field that's
+  refused, and has no form. `without` isn't one of /stack's fields.
 - /plan treats its form as /stack does. A repeated overlay counts once, where it's first typed, even
   toward the limit of 32. An unknown overlay gets its 404 with or without a board.
 - A plan has the chosen overlays and up to three helpers, each once, and 32 overlays at most. Of the

@@ -32,6 +32,11 @@ index of labels, so a site from before there were plans may need more memory tha
 | /contribute | Forms to sign up, log in, upload a file and remove your own |
 | /keeper | For a keeper, the accounts, with forms to approve one, withdraw that and set its password |
 
+/stack and /plan refuse a field whose name has "board", "overlay" or "without" in it, in any case,
+unless it's exactly one of that page's own. So a damaged link, with `&amp;overlay=` or `&Without=`,
+gets a 400 that names the field. **Any other field is ignored,** since forums add their own to
+links. That includes a misspelling such as `overlya=fan`, so check the overlays that the page lists.
+
 The forms work from a shell too:
 
     printf 'board pi\nlabel i2c1 gpio\nclaim sd\n' > pi.txt
@@ -199,7 +204,8 @@ approval are checked then too, as well as being proved.
   same time change nothing for each other.
 - That a page of plans takes under five seconds. test/largest_plans.py times the built server on the
   catalogs that make each part of the search slowest.
-- Splitting a stack's address into its fields, and that every kind of address ignores a name's case.
+- Splitting a stack's or a plan's address into its fields, refusing a mangled one, and that every
+  kind of address ignores a name's case.
 - That a page is made from the latest version of the catalog.
 - That a good upload is accepted, that every page is the same after a refused one, and that an
   accepted one survives crashes, power failures and disk faults.

@@ -40,6 +40,10 @@ fn show(_: Anyone, request: Request, form: PlanForm) -> Response {
       and every name in its_left_out { filled_in(form.without).has(name) }
   }
 
+  if stack_form.refusal_of_fields(request, ["board", "overlay", "without"]) is some(refusal) {
+    return refusal
+  }
+
   board = stack_form.as_name(form.board)
   chosen = different_names_in(form.overlay)
   stack_form.check_count(chosen)

@@ -1,11 +1,32 @@
 // The parts of a form that names a board and some overlays, and how what's typed in them is read.
 import error
 import markup
+import url
+import server/http { Request, Response }
 import ./compatibility { max_overlays }
 import ./description { Kind }
+import ./layout
 import ./state { State }
 
 const max_suggestions = 1_000
+
+// Refuses an address with a field that looks meant to name a board or an overlay, but isn't one of
+// the page's own. The library would ignore it, and the page would answer a different question.
+pub fn refusal_of_fields(request: Request, own_fields: [Str]) -> Response? {
+  fields = url.parse_query(try request.target().cut('?').1)
+  stray = try fields.first_where(field => {
+    lower = field.name.lower_ascii()
+    ["board", "overlay", "without"].any(word => lower.contains(word))
+      and not own_fields.has(field.name)
+  })
+
+  content: Html = """
+    <p>This address has a field “{stray.name}”, which this page doesn't take. The link may have been
+    mistyped or damaged. Correct that field or take it out, and try again.</p>
+    """
+
+  layout.respond("The address was refused", content, 400)
+}
 
 pub fn as_name(typed: Str) -> Text { typed.trim().lower_ascii() }
 

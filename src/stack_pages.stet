@@ -40,6 +40,8 @@ fn stack(_: Anyone, request: Request, form: StackForm) -> Response {
     its_board == form.board.trim().lower_ascii() and its_overlays == filled_in(form.overlay)
   }
 
+  if stack_form.refusal_of_fields(request, ["board", "overlay"]) is some(refusal) { return refusal }
+
   board = stack_form.as_name(form.board)
   overlays = stack_form.names_in(form.overlay)
   stack_form.check_count(overlays)
