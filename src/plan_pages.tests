@@ -109,6 +109,28 @@ test "a plan breaks a cycle, and follows a chain for three helpers" {
   })
 }
 
+const sensors = "sensor1 sensor2 sensor3 sensor4 sensor5 sensor6 sensor7 sensor8"
+
+// Eight sensors need i2c1, which pico lacks. A buffer declares it, but only passes it through.
+fn sensor_catalog(buffers: Size) -> List<Text> {
+  ["board pico\nlabel i2c0", "overlay hub\nlabel usb"]
+    + sensors.words().map(name => "overlay {name}\nref i2c1")
+    + List.filled_by(buffers, i => "overlay buffer{i + 1}\nref i2c1\nlabel i2c1")
+}
+
+test "overlays that pass a label through don't make a search give up" {
+  with_server(() => {
+    ann = sign_up("ann")
+    publish(ann, sensor_catalog(buffers: each(6, 19)))
+    publish(ann, ["overlay spi\nref usb\nlabel spi0", "overlay bridge\nref spi0\nlabel i2c1"])
+
+    helpers = "pico: hub (added), spi (added), bridge (added)"
+    expect plans_on(plan_for("", sensors)) == ["{helpers}, {sensors.replace(" ", ", ")}"]
+    expect plans_on(plan_for("", "sensor1")) == ["{helpers}, sensor1"]
+    expect plans_on(plan_for("", "sensor1", without: "hub")) == ["pico: no plan"]
+  })
+}
+
 test "a search that's too large gives up, and naming a helper gets past that" {
   with_server(() => {
     ann = sign_up("ann")

@@ -107,6 +107,35 @@ test "a hundred choices for each of three helpers aren't too many, but 600 that 
   expect on_pi(crowd(600, _ => true), ["want"]) == "gave up"
 }
 
+test "a chain of three helpers with a hundred choices each gets a plan, or no plan" {
+  var files: List<Text> = [
+    "board pi\nlabel i2c1",
+    "board pico\nlabel i2c0",
+    "overlay relay\nref xgpio",
+  ]
+  for number in 0..100 {
+    files.push("overlay expander{number.zero_pad(2)}\nlabel xgpio\nref mux0")
+    files.push("overlay mux{number.zero_pad(2)}\nlabel mux0\nref bus")
+    files.push("overlay shifter{number.zero_pad(2)}\nlabel bus\nref i2c1")
+  }
+
+  state = catalog_of(files)
+  expect planned(state, "pi", ["relay"]) == "shifter00 mux00 expander00 relay"
+  expect planned(state, "pico", ["relay"]) == "no plan"
+}
+
+test "the one helper in forty whose references resolve is found" {
+  var files: List<Text> = ["overlay want\nref p q r"]
+  for letter in ["p", "q", "r"] {
+    for number in 0..40 {
+      need = if letter == "r" and number < 39 { "ref absent" } else { "" }
+      files.push("overlay {letter}{number.zero_pad(2)}\nlabel {letter}\n{need}")
+    }
+  }
+
+  expect on_pi(files, ["want"]) == "p00 q00 r39 want"
+}
+
 test "a label that only boards declare settles it at once, however many others are missing" {
   files = crowd(600, _ => false) + ["overlay want\nref p q r i2c0"]
   expect planned(catalog_of(relay_catalog + files), "pi", ["want"], limit: 1_000) == "no plan"
