@@ -131,6 +131,15 @@ test "overlays that pass a label through don't make a search give up" {
   })
 }
 
+test "choosing an overlay from a label's page doesn't lose a small catalog's plan" {
+  with_server(() => {
+    publish(sign_up("ann"), sensor_catalog(buffers: 11) + ["overlay bridge\nref usb\nlabel i2c1"])
+    plan = "pico: hub (added), bridge (added), {sensors.replace(" ", ", ")}"
+    expect plans_on(plan_for("", sensors)) == [plan]
+    expect plans_on(plan_for("", "{sensors} buffer1")) == ["{plan}, buffer1"]
+  })
+}
+
 test "a search that's too large gives up, and naming a helper gets past that" {
   with_server(() => {
     ann = sign_up("ann")
