@@ -146,3 +146,47 @@ test "the planner agrees with the model, as one helper after another is left out
   counts = List.filled_by(3_000, _ => check_leaving_out(edit rng))
   for turned_down in 0..=3 { expect counts.count(count => count == turned_down) >= 100 }
 }
+
+// A file of up to four names. Its labels and references come from so few that many overlays pass a
+// label through, or wait for each other, and nearly all of them are worth trying.
+fn draw_tiny_file(edit rng: random.Rng, name: Str, label_count: Int) -> File {
+  refs = draw_names(edit rng, "l", if rng.below(8) == 0 { 0 } else { 1 }, 2, label_count)
+  claims = draw_names(edit rng, "g", 0, 1, 200)
+  labels = draw_names(edit rng, "l", 1, 4 - refs.size - claims.size, label_count)
+  File { name, labels, claims, refs }
+}
+
+// Checks a plan among 30 such files, and then with one more of them chosen. Returns how many
+// helpers the first has.
+fn check_small_catalog(edit rng: random.Rng) -> Int? {
+  label_count = 2 + rng.below(12)
+  board = File {
+    name: "pi",
+    labels: draw_names(edit rng, "b", 100, 100, 999),
+    claims: [],
+    refs: [],
+  }
+
+  var overlays = List.filled_by(30, i => draw_tiny_file(edit rng, "o{i}", label_count))
+  rng.shuffle(edit overlays)
+  count = 1 + rng.below(20)
+  left_out = overlays.last_items(rng.below(3)).map(file => file.name)
+
+  state = state_of(board, overlays)
+  plans = [count, count + 1].map(size => {
+    expected = expected_plan(board, overlays, overlays[..size], left_out)
+    expect planned(state, board.name, overlays[..size].map(file => file.name), left_out)
+      == (expected.map(plan => plan.join(" ")) else "no plan")
+    expected
+  })
+
+  plans[0].map(plan => plan.size - count)
+}
+
+test "a catalog of 30 tiny files gets the model's answer, whatever is chosen or left out" {
+  set_time_limit(120s)
+  var rng = random.new(3)
+  counts = List.filled_by(400, _ => check_small_catalog(edit rng))
+  for helpers in 0..=3 { expect counts.count(count => count == helpers) >= 10 }
+  expect counts.count(count => count is none) >= 10
+}

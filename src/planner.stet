@@ -84,6 +84,14 @@ pub spec fn needs_helpers(
   }
 }
 
+// Up to 30 overlays, each with up to four labels, claims and references. Boards can be any size.
+pub spec fn is_small(state: State) -> Bool {
+  state.overlays().size <= 30 and every (_, entry) in state.overlays() {
+    layer = entry.description
+    layer.labels.size + layer.pin_groups.size + layer.references.size <= 4
+  }
+}
+
 // Some different names, in lower case, and no more than a stack can have.
 pub spec fn is_choice(names: [Text]) -> Bool {
   names.size <= 32
@@ -122,6 +130,9 @@ pub fn plan(
 
   // Whatever the limit, it only gives up if the chosen overlays can't work by themselves.
   claim if succeeds and result is :gave_up { needs_helpers(state, board, chosen, left_out, 1) }
+
+  // And at the usual limit, a small catalog always gets a plan or "no plan".
+  claim if succeeds and limit == max_steps and is_small(state) { result is not :gave_up }
 
   // A plan can neither have nor lack an overlay that's both chosen and left out.
   claim if succeeds and (any name in chosen { left_out.has(name) }) { result is :no_plan }

@@ -52,6 +52,10 @@ pub spec fn State.stored(self, kind: Kind, name: Str) -> Entry? {
   @entries.row((kind.name, name.lower_ascii()))
 }
 
+pub spec fn State.overlays(self) -> List<(Key, Entry)> {
+  @entries.entries().filter(((key, _)) => key.0 == "overlay")
+}
+
 // The catalog has a board of the first name and an overlay of each other one, and this is the
 // verdict on that stack. The pages' claims all come down to this.
 pub spec fn State.gives_verdict(self, names: [Text], verdict: Verdict) -> Bool {
