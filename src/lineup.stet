@@ -17,7 +17,7 @@ pub type Lineup {
   pub readonly missing: List<List<Name>>,
 
   // The positions in line of the ones that have been placed, in that order.
-  placed: List<Size>,
+  pub readonly placed: List<Size>,
 }
   claim is_up_to_date(@board, @line, @missing, @placed)
   claim every at, labels in @missing { @placed.has(at) or not labels.is_empty() }
@@ -69,6 +69,11 @@ pub fn Lineup.add(edit self, overlay: Overlay) {
   }
 }
 
+// Whether this overlay would be placed as soon as it joined the line.
+pub fn Lineup.is_ready_for(self, overlay: Overlay) -> Bool {
+  overlay.layer.references.all(label => @reaches(label))
+}
+
 fn Lineup.reaches(self, label: Name) -> Bool {
   @board.labels.has(label) or @placed.any(at => @line[at].layer.labels.has(label))
 }
@@ -90,6 +95,8 @@ fn next_to_place(missing: [List<Name>], placed: [Size]) -> Size? {
 }
 
 pub fn Lineup.is_all_placed(self) -> Bool { @missing.all(labels => labels.is_empty()) }
+
+pub fn Lineup.count_missing(self) -> Int { @missing.sum(labels => labels.size) }
 
 // The overlays that have been placed, in that order, and then the rest as they're lined up.
 pub fn Lineup.in_order(self) -> List<Overlay> {

@@ -8,7 +8,7 @@ import ./compatibility { Layer, max_overlays, Verdict }
 import ./description { Name }
 import ./lineup {
   an_undeclared_label_needs_help, any_line_of_them_is_placed, are_among, is_among, is_in_order,
-  Lineup, Overlay, someone_needs_help,
+  Lineup, Overlay, someone_needs_help, the_last_helper_is_ready,
 }
 import ./state { State }
 
@@ -16,11 +16,13 @@ const max_helpers = 3
 
 // A step is about the work of looking for one name in one file. The limit is in steps and not in
 // time, so that one catalog always gives one answer. A page of 25 boards may use it 25 times.
-const max_steps = 2_000_000
+const max_steps = 5_000_000
 
-// What else counts, in steps: asking the store about a label or a file, and copying a line.
-const store_steps = 20
+// What else counts, in steps: asking the store about a label or a file, copying a line, and keeping
+// an overlay in a set or a sorted list.
+const store_steps = 30
 const copy_steps = 4
+const keep_steps = 40
 
 pub type Answer = plan(List<Overlay>) | no_plan | gave_up
 
@@ -153,10 +155,12 @@ pub fn plan(
   if chosen.any(name => left_out.has(name)) or is_hopeless(start) { return :no_plan }
 
   // The smallest searches come first, so whatever is found has the fewest helpers.
-  var search = Search { chosen_count: chosen.size, steps_left: limit }
+  var search = Search { chosen_count: chosen.size, steps_left: limit, tried: Set.of(chosen) }
   for room in 0..min(max_helpers, max_overlays - chosen.size) + 1 {
     invariant needs_helpers(state, board, chosen, left_out, room)
+    invariant search.tried == Set.of(chosen)
 
+    prove are_ruled_out(search.tried, room, stock, start)
     found = search.complete(stock, start, room) catch GaveUp { return :gave_up }
     full = found else continue
     stack = in_final_order(start, full)
@@ -261,11 +265,17 @@ fn Stock.declaring(self, label: Name) -> List<Overlay> {
 type Search {
   chosen_count: Size,
   steps_left: Size,
+
+  // The names of the overlays in line, and of each helper that had its turn before one of those.
+  // Passing over them means that a set of helpers is tried once, and not in every order.
+  tried: Set<Text>,
+
   providers: Map<Name, Frozen<List<Overlay>>> = Map(),  // the ones that it has read so far
 }
 
 type GaveUp {}
 
+// Each piece of work is paid for first, at the most that it could cost.
 fn Search.spend(edit self, steps: Int) {
   @steps_left = Size.of(@steps_left - steps) else fail GaveUp {}
 }
@@ -274,11 +284,13 @@ fn Search.spend(edit self, steps: Int) {
 // Provided that fewer wouldn't do, it takes the set of helpers that's first by name.
 fn Search.complete(edit self, stock: Stock, lineup: Lineup, room: Size) -> Lineup? {
   proved require @knows_providers(stock) and fit_together(stock, lineup.board, lineup.line)
+  proved require every overlay in lineup.line { @tried.has(overlay.name) }
   decreases room
   claim @knows_providers(stock) and @chosen_count == old @chosen_count
   claim if room == 0 { succeeds }
   claim if succeeds and result is some(full) { is_within(full, room, stock, lineup) }
-  claim if succeeds and result is none {
+  claim if succeeds { @tried == old @tried }
+  claim if succeeds and result is none and are_ruled_out(old @tried, room, stock, lineup) {
     every stack: List<Overlay> {
       if completes(stock, lineup, stack) { stack.size > lineup.line.size + room }
     }
@@ -294,63 +306,122 @@ fn Search.complete(edit self, stock: Stock, lineup: Lineup, room: Size) -> Lineu
 
   if room == 0 { return none }
 
-  // Each piece of work is paid for first, at the most that it could cost.
-  files = lineup.line.size + 1
-  missing = lineup.missing.sum(labels => labels.size)
-  @spend(missing * (files + store_steps))
-
-  var best: Lineup? = none
-  wanted = wanted_labels(stock, lineup)
-  for at, label in wanted {
-    // Until something is found, no small enough stack has a helper with a label that's been tried.
-    invariant if best is none {
-      every stack: List<Overlay> {
-        if completes(stock, lineup, stack) and stack.size <= lineup.line.size + room {
-          every tried in wanted[..at] { not lineup.gets_help_from(stack, tried) }
-        }
-      }
+  var best: Lineup? = none, tried_here = List<Text>()
+  candidates = @candidates(stock, lineup)
+  spec starts_clean = are_ruled_out(old @tried, room, stock, lineup)
+  for turn, helper in candidates.value {
+    invariant every name: Text {
+      @tried.has(name) == ((old @tried).has(name) or tried_here.has(name))
     }
+
+    invariant every name in tried_here { not (old @tried).has(name) }
+
+    // Whatever has been found works, and until then each helper that's been tried is ruled out.
+    invariant if best is some(full) { is_within(full, room, stock, lineup) }
+    invariant if best is none and starts_clean { are_ruled_out(@tried, room, stock, lineup) }
+    invariant if best is none and starts_clean {
+      every passed in candidates.value[..turn] { is_ruled_out(passed.name, room, stock, lineup) }
+    }
+
+    spec earlier_tries = @tried
+    proof when_a_helper_can_join(helper, room, stock, lineup)
+    if not @is_worth_trying(helper, lineup, room) or not @tried.add(helper.name) { continue }
+    tried_here.push(helper.name)
+    longer = @joined(lineup, helper)
+    proof once_a_helper_has_joined(helper, room, stock, lineup, longer)
+    proof what_is_ruled_out_stays_so(earlier_tries, @tried, helper, room, stock, lineup, longer)
+
+    // allow(deep-input): there's only room for three helpers.
+    found = @complete(stock, longer, room - 1) else continue
+    if best is not some(earlier) or @names_of_helpers(found) < @names_of_helpers(earlier) {
+      best = found
+    }
+
+    // The candidates are in order of name, so no later one would be a better last helper.
+    if room == 1 { break }
+  }
+
+  for at, name in tried_here {
+    invariant every other: Text {
+      @tried.has(other)
+        == ((old @tried).has(other) or (tried_here.has(other) and not tried_here[..at].has(other)))
+    }
+
+    @tried.swap_remove(name)
+  }
+
+  proof every_candidate_is_ruled_out(candidates.value, room, stock, lineup)
+  best
+}
+
+fn Search.is_worth_trying(edit self, helper: Overlay, lineup: Lineup, room: Size) -> Bool {
+  claim identical(self, Search { ..old self, steps_left: @steps_left })
+  claim if succeeds { result == can_join(helper, room, lineup) }
+
+  // Nothing more is placed until the last helper is, so that one can't wait for anything.
+  if room == 1 {
+    @spend(1 + helper.layer.references.size * (1 + lineup.placed.size))
+    if not lineup.is_ready_for(helper) { return false }
+  }
+
+  @spend((1 + helper.layer.pin_groups.size) * (1 + lineup.line.size))
+  not contests(helper, lineup.board, lineup.line)
+}
+
+fn Search.joined(edit self, lineup: Lineup, helper: Overlay) -> Lineup {
+  claim identical(self, Search { ..old self, steps_left: @steps_left })
+  claim if succeeds {
+    identical(result.board, lineup.board) and identical(result.line, lineup.line + [helper])
+  }
+
+  names = copy_steps + lineup.count_missing() + helper.layer.references.size
+  @spend(keep_steps + names * (1 + lineup.line.size + copy_steps))
+  var longer = copy lineup
+  longer.add(helper)
+  longer
+}
+
+// Every way to complete this lineup has one of these helpers. They're in order of name, each once.
+fn Search.candidates(edit self, stock: Stock, lineup: Lineup) -> Frozen<List<Overlay>> {
+  proved require @knows_providers(stock) and not lineup.is_all_placed()
+  claim @knows_providers(stock)
+    and @chosen_count == old @chosen_count
+    and identical(@tried, old @tried)
+  claim if succeeds { are_candidates(stock, lineup, result.value) }
+
+  @spend(lineup.count_missing() * (1 + lineup.line.size + store_steps))
+  wanted = Set.of(wanted_labels(stock, lineup)).keys()
+  if wanted is [label] { return @providers_of(stock, label) }
+
+  var by_name = Map<Text, Overlay>()
+  for at, label in wanted {
+    invariant every name, helper in by_name {
+      helper.name == name and are_in_stock(stock, [helper])
+    }
+
+    invariant every done in wanted[..at] { has_providers(stock, done, by_name) }
 
     providers = @providers_of(stock, label)
     for turn, helper in providers.value {
-      // Whatever has been found works, and until then each helper that's been tried is ruled out.
-      invariant if best is some(full) { is_within(full, room, stock, lineup) }
-      invariant if best is none {
-        every tried in providers.value[..turn] { is_ruled_out(tried, room, stock, lineup) }
-      }
+      invariant every name, kept in by_name { kept.name == name and are_in_stock(stock, [kept]) }
+      invariant every done in wanted[..at] { has_providers(stock, done, by_name) }
+      invariant every done in providers.value[..turn] { by_name.has(done.name) }
 
-      @spend((1 + helper.layer.pin_groups.size) * files)
-      proof when_a_helper_can_join(helper, room, stock, lineup)
-      if lineup.line.any(other => other.name == helper.name) { continue }
-      if contests(helper, lineup.board, lineup.line) { continue }
-
-      @spend((copy_steps + missing + helper.layer.references.size) * (files + copy_steps))
-      var longer = copy lineup
-      longer.add(helper)
-      proof once_a_helper_has_joined(helper, room, stock, lineup, longer)
-
-      // allow(deep-input): there's only room for three helpers.
-      found = @complete(stock, longer, room - 1) else continue
-      if best is not some(earlier) or @names_of_helpers(found) < @names_of_helpers(earlier) {
-        best = found
-      }
-
-      // The providers are in order of name, so no later one would be a better last helper.
-      if room == 1 { break }
-    }
-
-    prove if best is none {
-      every stack: List<Overlay> {
-        if completes(stock, lineup, stack) and stack.size <= lineup.line.size + room {
-          not lineup.gets_help_from(stack, label)
-        }
-      }
-    } by {
-      a_label_is_ruled_out(label, providers.value, room, stock, lineup)
+      @spend(1)
+      if by_name.has(helper.name) { continue }
+      @spend(keep_steps)
+      by_name[helper.name] = helper
     }
   }
 
-  best
+  merged = by_name.values().sorted_by(helper => helper.name[..])
+  prove every name, _ in by_name {
+    any helper in merged { helper.name == name }
+  }
+
+  prove every label in wanted { are_providers(stock, label, merged) }
+  proof providers_are_candidates(stock, lineup, wanted, merged)
+  Frozen.of(merged)
 }
 
 // Every way to complete this lineup has a helper that declares one of these labels.
@@ -395,7 +466,9 @@ fn wanted_labels(stock: Stock, lineup: Lineup) -> List<Name> {
 // The overlays that declare a label, in order of name.
 fn Search.providers_of(edit self, stock: Stock, label: Name) -> Frozen<List<Overlay>> {
   proved require @knows_providers(stock)
-  claim @knows_providers(stock) and @chosen_count == old @chosen_count
+  claim @knows_providers(stock)
+    and @chosen_count == old @chosen_count
+    and identical(@tried, old @tried)
   claim if succeeds { are_providers(stock, label, result.value) }
 
   if @providers.get(label) is some(known) { return known }

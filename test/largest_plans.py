@@ -70,7 +70,7 @@ def check_largest_choices():
 
     needy = publish_many("needy", 32, lambda n: f"ref {names(f'absent{n}', 2000)}")
     check("32 with the most reasons", needy, "no plan")
-    check("31 with the most reasons", needy[:31], "gave up")
+    check("31 with the most reasons", needy[:31], "no plan")
     check("20 whose labels are all looked up", needy[:20], "gave up")
 
 
@@ -78,8 +78,8 @@ def check_longest_searches():
     """Each of these spends all of its steps on one kind of work."""
     publish("overlay want\nref p q r")
     for letter in "pqr":
-        publish_many(letter, 600, lambda _: f"label {letter}\nclaim {name('busy', 0)}")
-    check("600 helpers for each label, which clash", ["want"], "gave up")
+        publish_many(letter, 900, lambda _: f"label {letter}\nclaim {name('busy', 0)}")
+    check("900 helpers for each label, which clash", ["want"], "gave up")
 
     free = [name(letter, 0) for letter in "stu"]
     publish(f"overlay want-free\nref {' '.join(free)}")
@@ -99,6 +99,32 @@ def check_longest_searches():
     publish("overlay want-refs\nref x")
     publish_many("x", 100, lambda n: f"label x\nref {names(f'i{n % 16}', 1998)} absent")
     check("helpers with many references", ["want-refs"], "gave up")
+
+
+def check_most_candidates():
+    """These spend theirs on reading candidates, on merging them, and on last helpers that wait."""
+    publish_many("wide", 70, lambda _: f"label {names('wide', 1999)}\nref absent")
+    publish_many("way", 1999, lambda n: f"label way\nref {name('wide', n)}")
+    publish("overlay want-way\nref way")
+    check("70 to read for each of 1,999 labels", ["want-way"], "gave up")
+
+    loops = publish_many("loop", 2, lambda n: f"label loop{n}\nref loop{n}")
+    publish_many("pass", 2000, lambda n: f"label loop{n % 2}\nref loop{n % 2}")
+    check("2,000 candidates for two labels at once", loops, "gave up")
+
+    publish(f"overlay want-deep\nref {name('deep', 0)}")
+    for depth in range(3):
+        body = f"label {name('deep', depth)}\nref {name('deep', depth + 1)}"
+        publish_many(f"deep{depth}", 1000 if depth == 2 else 100, lambda _: body)
+    check("1,000 last helpers that all wait", ["want-deep"], "gave up")
+
+
+def check_small_catalog():
+    """30 tiny overlays, where four of the 20 helpers would do, and so no three are enough."""
+    labels = names("tiny", 4).split()
+    chosen = publish_many("selfish", 10, lambda n: f"label {labels[n % 4]}\nref {labels[n % 4]}")
+    publish_many("mend", 20, lambda n: f"label {labels[n % 4]}")
+    check("a crowded small catalog", chosen, "no plan")
 
 
 def check_most_left_out():
@@ -124,6 +150,8 @@ def main():
             publish(f"board {name('board', number)}\n{body}")
         check_largest_choices()
         check_longest_searches()
+        check_most_candidates()
+        check_small_catalog()
         check_most_left_out()
         assert view("a full page of a label", "/labels/p").count("<li>") == 200
     finally:

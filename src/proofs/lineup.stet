@@ -67,6 +67,24 @@ pub proof fn an_undeclared_label_needs_help(lineup: Lineup, stack: [Overlay], la
   claim lineup.gets_help_from(stack, label)
 }
 
+// If that's the stack's only other overlay, it comes before all that are waiting.
+pub proof fn the_last_helper_is_ready(lineup: Lineup, stack: [Overlay], helper: Overlay) {
+  require is_in_order(lineup.board, stack), are_among(lineup.line, stack)
+  require are_among(stack, lineup.line + [helper]), not lineup.is_all_placed()
+  claim lineup.is_ready_for(helper)
+
+  prove any overlay in stack { lineup.is_waiting(overlay) }
+
+  if stack.find_where(it => lineup.is_waiting(it) or identical(it, helper)) is some(first) {
+    prove every at in 0..first {
+      every label in stack[at].layer.labels { lineup.reaches(label) }
+    }
+
+    prove every label in stack[first].layer.references { lineup.reaches(label) }
+    prove not lineup.is_waiting(stack[first])
+  }
+}
+
 // Whether they can all be placed doesn't depend on how they're lined up.
 pub proof fn any_line_of_them_is_placed(full: Lineup, other: Lineup) {
   require full.is_all_placed(), identical(full.board, other.board)

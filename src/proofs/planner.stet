@@ -90,14 +90,40 @@ spec fn Search.knows_providers(self, stock: Stock) -> Bool {
   every label, overlays in @providers { are_providers(stock, label, overlays.value) }
 }
 
-// No stack completes the lineup with this as one of up to `room` helpers.
-spec fn is_ruled_out(helper: Overlay, room: Int, stock: Stock, lineup: Lineup) -> Bool {
-  opaque
-  is_among(helper, lineup.line) or every stack: List<Overlay> {
-    if completes(stock, lineup, stack) and is_among(helper, stack) {
-      stack.size > lineup.line.size + room
+spec fn has_providers(stock: Stock, label: Name, by_name: Map<Text, Overlay>) -> Bool {
+  every name: Text {
+    if name == name.lower_ascii()
+        and not stock.left_out.has(name)
+        and stock.state.stored(:overlay, name) is some(entry)
+        and entry.description.labels.has(label) {
+      by_name.has(name)
     }
   }
+}
+
+// They're all in stock, and every way to complete the lineup adds one of them.
+spec fn are_candidates(stock: Stock, lineup: Lineup, overlays: [Overlay]) -> Bool {
+  are_in_stock(stock, overlays) and every stack: List<Overlay> {
+    if completes(stock, lineup, stack) {
+      any helper in stack {
+        not is_among(helper, lineup.line) and any other in overlays { other.name == helper.name }
+      }
+    }
+  }
+}
+
+// No stack completes the lineup with this as one of up to `room` helpers.
+spec fn is_ruled_out(name: Str, room: Int, stock: Stock, lineup: Lineup) -> Bool {
+  opaque
+  every stack: List<Overlay> {
+    if completes(stock, lineup, stack) and stack.size <= lineup.line.size + room {
+      every overlay in stack { overlay.name != name or is_among(overlay, lineup.line) }
+    }
+  }
+}
+
+spec fn are_ruled_out(names: Set<Text>, room: Int, stock: Stock, lineup: Lineup) -> Bool {
+  every name in names { is_ruled_out(name, room, stock, lineup) }
 }
 
 proof fn works_means(board: Layer, stack: [Overlay]) {
@@ -162,15 +188,39 @@ proof fn a_waiting_lineup_needs_more(stock: Stock, lineup: Lineup, stack: [Overl
   }
 }
 
-spec fn can_join(helper: Overlay, lineup: Lineup) -> Bool {
-  are_apart(lineup.board, helper.layer) and every other in lineup.line {
-    other.name != helper.name and are_apart(other.layer, helper.layer)
+spec fn can_join(helper: Overlay, room: Int, lineup: Lineup) -> Bool {
+  (room != 1 or lineup.is_ready_for(helper))
+    and are_apart(lineup.board, helper.layer)
+    and every other in lineup.line { are_apart(other.layer, helper.layer) }
+}
+
+// With room for one helper, a stack has nothing but that one and what's in line.
+proof fn there_is_one_last_helper(helper: Overlay, line: [Overlay], stack: [Overlay]) {
+  require has_distinct_names(line), has_distinct_names(stack), are_among(line, stack)
+  require is_among(helper, stack), not is_among(helper, line), stack.size <= line.size + 1
+  claim are_among(stack, line + [helper])
+
+  if stack.find_where(overlay => not is_among(overlay, line + [helper])) is some(at) {
+    fewer_are_no_more(line + [helper] + [stack[at]], stack)
   }
 }
 
 proof fn when_a_helper_can_join(helper: Overlay, room: Int, stock: Stock, lineup: Lineup) {
   require fit_together(stock, lineup.board, lineup.line), are_in_stock(stock, [helper])
-  claim can_join(helper, lineup) or is_ruled_out(helper, room, stock, lineup)
+  require not lineup.is_all_placed()
+  claim can_join(helper, room, lineup) or is_ruled_out(helper.name, room, stock, lineup)
+
+  prove every stack: List<Overlay> {
+    if completes(stock, lineup, stack)
+        and stack.size <= lineup.line.size + 1
+        and is_among(helper, stack)
+        and not is_among(helper, lineup.line) {
+      lineup.is_ready_for(helper)
+    }
+  } by {
+    there_is_one_last_helper(helper, lineup.line, stack)
+    the_last_helper_is_ready(lineup, stack, helper)
+  }
 }
 
 proof fn once_a_helper_has_joined(
@@ -182,26 +232,60 @@ proof fn once_a_helper_has_joined(
 ) {
   require fit_together(stock, lineup.board, lineup.line),
     are_in_stock(stock, [helper]),
-    can_join(helper, lineup)
+    can_join(helper, room, lineup),
+    every other in lineup.line { other.name != helper.name }
   require identical(longer.board, lineup.board), identical(longer.line, lineup.line + [helper])
   claim fit_together(stock, longer.board, longer.line)
-  claim is_ruled_out(helper, room, stock, lineup) or any stack: List<Overlay> {
+  claim is_ruled_out(helper.name, room, stock, lineup) or any stack: List<Overlay> {
     completes(stock, longer, stack) and stack.size <= lineup.line.size + room
   }
 }
 
-proof fn a_label_is_ruled_out(
-  label: Name,
-  providers: [Overlay],
+proof fn what_is_ruled_out_stays_so(
+  was: Set<Text>,
+  tried: Set<Text>,
+  helper: Overlay,
+  room: Int,
+  stock: Stock,
+  lineup: Lineup,
+  longer: Lineup,
+) {
+  require every name in tried { was.has(name) or name == helper.name }
+  require identical(longer.board, lineup.board), identical(longer.line, lineup.line + [helper])
+  claim if are_ruled_out(was, room, stock, lineup) { are_ruled_out(tried, room - 1, stock, longer) }
+
+  prove every stack: List<Overlay> {
+    if completes(stock, longer, stack) { completes(stock, lineup, stack) }
+  }
+}
+
+proof fn providers_are_candidates(
+  stock: Stock,
+  lineup: Lineup,
+  wanted: [Name],
+  overlays: [Overlay],
+) {
+  require every stack: List<Overlay> {
+    if completes(stock, lineup, stack) {
+      any label in wanted { lineup.gets_help_from(stack, label) }
+    }
+  }
+
+  require are_in_stock(stock, overlays),
+    every label in wanted { are_providers(stock, label, overlays) }
+  claim are_candidates(stock, lineup, overlays)
+}
+
+proof fn every_candidate_is_ruled_out(
+  candidates: [Overlay],
   room: Int,
   stock: Stock,
   lineup: Lineup,
 ) {
-  require are_providers(stock, label, providers)
-  require every helper in providers { is_ruled_out(helper, room, stock, lineup) }
-  claim every stack: List<Overlay> {
-    if completes(stock, lineup, stack) and stack.size <= lineup.line.size + room {
-      not lineup.gets_help_from(stack, label)
+  require are_candidates(stock, lineup, candidates)
+  claim if (every helper in candidates { is_ruled_out(helper.name, room, stock, lineup) }) {
+    every stack: List<Overlay> {
+      if completes(stock, lineup, stack) { stack.size > lineup.line.size + room }
     }
   }
 }
