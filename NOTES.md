@@ -26,8 +26,10 @@ None.
 12. The site never says "no plan" where there is one without the overlays that I left out, and never
     gives a plan with more helpers than such a plan needs.
 13. A board's row and its own plan page give the same answer.
-14. A search never gives up where no helper is needed, and one catalog always gives one answer.
-15. A page of plans answers within five seconds, whatever has been uploaded.
+14. A search never gives up where no helper is needed. Nor does it in a catalog of up to 30 overlays
+    that each have up to four labels, claims and references in all, whatever I choose or leave out.
+    One catalog always gives one answer.
+15. A page of plans, asked for by itself, answers within five seconds, whatever has been uploaded.
 16. A plan never has an overlay that I left out.
 17. What I leave out changes nothing that another visitor sees.
 18. No password can be set that sign-up would refuse for that account. One that's already set still

@@ -59,14 +59,18 @@ out up to 32 overlays, and clearing a field lets one back in. Nothing is stored,
 that address. If you both choose an overlay and leave it out, you get "no plan" and a note on why.
 
 "No plan" means that there's none within those limits. "Gave up" means that the search on that board
-reached **its limit of 2,000,000 steps,** so there may or may not be one. Naming a helper yourself
-makes the search smaller. A step is about the work of looking for one name in one file, and only
-overlays that declare a missing label are tried. With small files, the limit is enough for three
-helpers with 100 candidates each, but not with 250. Large files use it up sooner. It isn't a limit
-on time, so one catalog always gives one answer, and it doesn't apply where no helper is needed.
+reached **its limit of 5,000,000 steps,** so there may or may not be one. A step is about the work of
+looking for one name in one file, and only overlays that declare a missing label are tried. It isn't
+a limit on time, so one catalog always gives one answer. A search never gives up:
+- where no helper is needed, or
+- in a catalog of up to 30 overlays that each have up to four labels, claims and references in all,
+  on any board, whatever you choose or leave out.
 
-The slowest page of 25 boards that we could build takes about a second. If many that slow are asked
-for at once, they take longer, and some may get a 429.
+In any other catalog it may. That's likelier with large files, with many overlays chosen, and with
+many candidates for each helper. Naming a helper yourself makes the search smaller.
+
+The slowest page of 25 boards that we could build takes under two seconds. If many that slow are
+asked for at once, they take longer, and some may get a 429.
 
 ## Accounts and keepers
 
@@ -183,9 +187,9 @@ The rules:
   plan has fewer helpers. "No plan" means that there's none within those limits. A board's row and
   its own page get the same answer. Which of several equally small plans you get, and in which
   working order, are only tested.
-- **Giving up.** A search never gives up if your overlays can work by themselves. But it isn't
-  proved to find a plan that needs a helper, however small the catalog, since it may say "gave up"
-  instead. How far it gets first is only tested.
+- **Giving up.** A search never gives up if your overlays can work by themselves, or in a catalog of
+  up to 30 overlays with up to four labels, claims and references each. How far it gets in any other
+  catalog is only tested.
 
 **Checked on every change:** a contributor has at most 1,000 files. The rules about owners and
 approval are checked then too, as well as being proved.

@@ -21,6 +21,7 @@ pub type Lineup {
 }
   claim is_up_to_date(@board, @line, @missing, @placed)
   claim every at, labels in @missing { @placed.has(at) or not labels.is_empty() }
+  claim every at, labels in @missing { labels.size <= @line[at].layer.references.size }
 
 // Every reference is to a label on the board, or on an overlay that's earlier in the stack.
 pub spec fn is_in_order(board: Layer, stack: [Overlay]) -> Bool {

@@ -2,7 +2,7 @@
 //
 // While an overlay is left waiting, any plan has a helper with a label that's missing. So the
 // search only tries the overlays that declare one, and the rest of the catalog costs it nothing.
-part proofs/planner
+part proofs/planner, proofs/steps
 
 import ./compatibility { Layer, max_overlays, Verdict }
 import ./description { Name }
@@ -10,7 +10,7 @@ import ./lineup {
   an_undeclared_label_needs_help, any_line_of_them_is_placed, are_among, is_among, is_in_order,
   Lineup, Overlay, someone_needs_help, the_last_helper_is_ready,
 }
-import ./state { State }
+import ./state { Entry, Key, State }
 
 const max_helpers = 3
 
@@ -154,11 +154,21 @@ pub fn plan(
 
   if chosen.any(name => left_out.has(name)) or is_hopeless(start) { return :no_plan }
 
+  proof there_are_few_names(state, chosen)
+  prove if is_small(state) {
+    120 * read_price + planning_price(chosen.size, 0) <= max_steps
+  } by {
+    the_limit_is_enough(chosen.size)
+  }
+
   // The smallest searches come first, so whatever is found has the fewest helpers.
   var search = Search { chosen_count: chosen.size, steps_left: limit, tried: Set.of(chosen) }
   for room in 0..min(max_helpers, max_overlays - chosen.size) + 1 {
     invariant needs_helpers(state, board, chosen, left_out, room)
-    invariant search.tried == Set.of(chosen)
+    invariant differ_by(search.tried, Set.of(chosen), [])
+    invariant if limit == max_steps and is_small(state) {
+      search.spare() >= planning_price(chosen.size, room)
+    }
 
     prove are_ruled_out(search.tried, room, stock, start)
     found = search.complete(stock, start, room) catch GaveUp { return :gave_up }
@@ -236,6 +246,7 @@ type Stock {
   left_out: [Text],
   left_out_counts: Map<Name, Int>,  // how many of those declare each label
 }
+  claim every _, count in @left_out_counts { count >= 0 }
 
 fn Stock.new(state: State, left_out: [Text]) -> Stock {
   claim if succeeds {
@@ -251,12 +262,16 @@ fn Stock.new(state: State, left_out: [Text]) -> Stock {
 }
 
 fn Stock.count_declaring(self, label: Name) -> Int {
+  claim result <= @state.overlays().size
+
   @state.count_declaring(:overlay, label) - (@left_out_counts.get(label) else 0)
 }
 
 // In order of name.
 fn Stock.declaring(self, label: Name) -> List<Overlay> {
-  claim if succeeds { are_providers(self, label, result) }
+  claim if succeeds {
+    are_providers(self, label, result) and result.size <= @state.overlays().size
+  }
 
   names = @state.declaring(:overlay, label).filter(name => not @left_out.has(name.lower_ascii()))
   names.map(name => overlay_named(@state, name))
@@ -277,23 +292,34 @@ type GaveUp {}
 
 // Each piece of work is paid for first, at the most that it could cost.
 fn Search.spend(edit self, steps: Int) {
-  @steps_left = Size.of(@steps_left - steps) else fail GaveUp {}
+  if steps > @steps_left { fail GaveUp {} }
+  @steps_left -= steps
 }
 
-// Adds up to `room` helpers so that everything is placed, or returns none if that can't be done.
-// Provided that fewer wouldn't do, it takes the set of helpers that's first by name.
+// Adds up to `room` helpers so that everything is placed, or returns none if that can't be done
+// with untried ones. Provided that fewer wouldn't do, it takes the set of helpers that's first by
+// name.
 fn Search.complete(edit self, stock: Stock, lineup: Lineup, room: Size) -> Lineup? {
   proved require @knows_providers(stock) and fit_together(stock, lineup.board, lineup.line)
-  proved require every overlay in lineup.line { @tried.has(overlay.name) }
+  proved require are_tries(@tried, stock.state, lineup)
   decreases room
   claim @knows_providers(stock) and @chosen_count == old @chosen_count
   claim if room == 0 { succeeds }
+  claim if succeeds { differ_by(@tried, old @tried, []) }
   claim if succeeds and result is some(full) { is_within(full, room, stock, lineup) }
-  claim if succeeds { @tried == old @tried }
-  claim if succeeds and result is none and are_ruled_out(old @tried, room, stock, lineup) {
+
+  spec nothing_is_missed = are_ruled_out(old @tried, room, stock, lineup)
+  claim if succeeds and result is none and nothing_is_missed {
     every stack: List<Overlay> {
       if completes(stock, lineup, stack) { stack.size > lineup.line.size + room }
     }
+  }
+
+  spec leftover =
+    (old self).spare() - completing_price(lineup.line.size, room, 30 - (old @tried).size)
+  spec can_pay = is_small(stock.state) and leftover >= 0
+  claim if can_pay {
+    if fails failure { failure is not GaveUp } else { @spare() >= leftover }
   }
 
   if lineup.is_all_placed() { return lineup }
@@ -306,30 +332,39 @@ fn Search.complete(edit self, stock: Stock, lineup: Lineup, room: Size) -> Lineu
 
   if room == 0 { return none }
 
-  var best: Lineup? = none, tried_here = List<Text>()
+  proof finding_comes_first(lineup.line.size, room, 30 - @tried.size)
   candidates = @candidates(stock, lineup)
-  spec starts_clean = are_ruled_out(old @tried, room, stock, lineup)
-  for turn, helper in candidates.value {
-    invariant every name: Text {
-      @tried.has(name) == ((old @tried).has(name) or tried_here.has(name))
-    }
+  proof stored_ones_are_tiny(stock.state, lineup.line)
+  proof stored_ones_are_tiny(stock.state, candidates.value)
 
-    invariant every name in tried_here { not (old @tried).has(name) }
+  var best: Lineup? = none, tried_here = List<Text>()
+  for turn, helper in candidates.value {
+    invariant differ_by(@tried, old @tried, tried_here) and are_tries(@tried, stock.state, lineup)
 
     // Whatever has been found works, and until then each helper that's been tried is ruled out.
     invariant if best is some(full) { is_within(full, room, stock, lineup) }
-    invariant if best is none and starts_clean { are_ruled_out(@tried, room, stock, lineup) }
-    invariant if best is none and starts_clean {
-      every passed in candidates.value[..turn] { is_ruled_out(passed.name, room, stock, lineup) }
+    invariant if best is none and nothing_is_missed {
+      are_ruled_out(@tried, room, stock, lineup) and every passed in candidates.value[..turn] {
+        is_ruled_out(passed.name, room, stock, lineup)
+      }
     }
 
-    spec earlier_tries = @tried
+    // There are enough steps for the turns that are left.
+    invariant if can_pay {
+      @spare() >= leftover + turns_price(lineup.line.size, room, 30 - turn, 30 - @tried.size)
+    }
+
+    spec tried_before = @tried
+    proof one_turn(lineup.line.size, room, 30 - turn, 30 - @tried.size)
+    proof few_labels_are_read(self, stock)
     proof when_a_helper_can_join(helper, room, stock, lineup)
     if not @is_worth_trying(helper, lineup, room) or not @tried.add(helper.name) { continue }
+
     tried_here.push(helper.name)
+    proof few_are_tried(@tried, stock.state, lineup)
     longer = @joined(lineup, helper)
     proof once_a_helper_has_joined(helper, room, stock, lineup, longer)
-    proof what_is_ruled_out_stays_so(earlier_tries, @tried, helper, room, stock, lineup, longer)
+    proof what_is_ruled_out_stays_so(tried_before, @tried, helper, room, stock, lineup, longer)
 
     // allow(deep-input): there's only room for three helpers.
     found = @complete(stock, longer, room - 1) else continue
@@ -341,22 +376,33 @@ fn Search.complete(edit self, stock: Stock, lineup: Lineup, room: Size) -> Lineu
     if room == 1 { break }
   }
 
-  for at, name in tried_here {
-    invariant every other: Text {
-      @tried.has(other)
-        == ((old @tried).has(other) or (tried_here.has(other) and not tried_here[..at].has(other)))
-    }
-
-    @tried.swap_remove(name)
-  }
-
+  remove_each(edit @tried, tried_here)
   proof every_candidate_is_ruled_out(candidates.value, room, stock, lineup)
   best
+}
+
+fn remove_each(edit tried: Set<Text>, names: [Text]) {
+  claim every was: Set<Text> {
+    if differ_by(old tried, was, names) { differ_by(tried, was, []) }
+  }
+
+  for at, name in names {
+    invariant every was: Set<Text> {
+      if differ_by(old tried, was, names) { differ_by(tried, was, names[at..]) }
+    }
+
+    tried.swap_remove(name)
+  }
 }
 
 fn Search.is_worth_trying(edit self, helper: Overlay, lineup: Lineup, room: Size) -> Bool {
   claim identical(self, Search { ..old self, steps_left: @steps_left })
   claim if succeeds { result == can_join(helper, room, lineup) }
+  claim if is_tiny(helper) and old @steps_left >= asking_price(lineup.line.size) {
+    succeeds and @steps_left >= old @steps_left - asking_price(lineup.line.size)
+  }
+
+  proof few_are_placed(lineup)
 
   // Nothing more is placed until the last helper is, so that one can't wait for anything.
   if room == 1 {
@@ -374,6 +420,13 @@ fn Search.joined(edit self, lineup: Lineup, helper: Overlay) -> Lineup {
     identical(result.board, lineup.board) and identical(result.line, lineup.line + [helper])
   }
 
+  claim if is_tiny(helper)
+      and are_tiny(lineup.line)
+      and old @steps_left >= joining_price(lineup.line.size) {
+    succeeds and @steps_left >= old @steps_left - joining_price(lineup.line.size)
+  }
+
+  proof few_are_missing(lineup)
   names = copy_steps + lineup.count_missing() + helper.layer.references.size
   @spend(keep_steps + names * (1 + lineup.line.size + copy_steps))
   var longer = copy lineup
@@ -384,31 +437,70 @@ fn Search.joined(edit self, lineup: Lineup, helper: Overlay) -> Lineup {
 // Every way to complete this lineup has one of these helpers. They're in order of name, each once.
 fn Search.candidates(edit self, stock: Stock, lineup: Lineup) -> Frozen<List<Overlay>> {
   proved require @knows_providers(stock) and not lineup.is_all_placed()
-  claim @knows_providers(stock)
-    and @chosen_count == old @chosen_count
-    and identical(@tried, old @tried)
+  proved require are_stored(stock.state, lineup.line)
+  claim @knows_providers(stock) and @has_only_read(old self)
   claim if succeeds { are_candidates(stock, lineup, result.value) }
+  claim if succeeds and is_small(stock.state) { result.value.size <= 30 }
 
+  spec leftover = (old self).spare() - finding_price(lineup.line.size)
+  claim if is_small(stock.state) and leftover >= 0 {
+    if fails failure { failure is not GaveUp } else { @spare() >= leftover }
+  }
+
+  proof stored_ones_are_tiny(stock.state, lineup.line)
+  proof few_are_missing(lineup)
+  proof few_labels_are_read(self, stock)
   @spend(lineup.count_missing() * (1 + lineup.line.size + store_steps))
   wanted = Set.of(wanted_labels(stock, lineup)).keys()
+  prove wanted.size <= lineup.line.size
   if wanted is [label] { return @providers_of(stock, label) }
 
+  providers = @providers_of_any(stock, wanted)
+  proof providers_are_candidates(stock, lineup, wanted, providers)
+  Frozen.of(providers)
+}
+
+// In order of name, each once.
+fn Search.providers_of_any(edit self, stock: Stock, labels: [Name]) -> List<Overlay> {
+  proved require @knows_providers(stock)
+  proved require every label in labels { is_referred_to(stock.state, label) }
+  claim @knows_providers(stock) and @has_only_read(old self)
+  claim if succeeds {
+    are_in_stock(stock, result) and every label in labels { are_providers(stock, label, result) }
+  }
+
+  claim if succeeds and is_small(stock.state) { result.size <= 30 }
+
+  spec can_pay = is_small(stock.state) and (old self).spare() >= merging_price(labels.size, 30)
+  claim if can_pay {
+    if fails failure {
+      failure is not GaveUp
+    } else {
+      @spare() >= (old self).spare() - merging_price(labels.size, 30)
+    }
+  }
+
   var by_name = Map<Text, Overlay>()
-  for at, label in wanted {
-    invariant every name, helper in by_name {
-      helper.name == name and are_in_stock(stock, [helper])
+  for at, label in labels {
+    invariant is_merge_of(labels[..at], stock, by_name)
+    invariant if can_pay {
+      @spare() >= (old self).spare() - merging_price(at, by_name.size)
     }
 
-    invariant every done in wanted[..at] { has_providers(stock, done, by_name) }
-
     providers = @providers_of(stock, label)
+    proof few_labels_are_read(self, stock)
     for turn, helper in providers.value {
-      invariant every name, kept in by_name { kept.name == name and are_in_stock(stock, [kept]) }
-      invariant every done in wanted[..at] { has_providers(stock, done, by_name) }
+      // The map has this label's earlier providers too, and each of those has cost one more step.
+      invariant is_merge_of(labels[..at], stock, by_name)
       invariant every done in providers.value[..turn] { by_name.has(done.name) }
+      invariant if can_pay {
+        @spare() >= (old self).spare() - merging_price(at, by_name.size) - turn
+      }
 
       @spend(1)
       if by_name.has(helper.name) { continue }
+
+      proof there_are_few_names(stock.state, by_name.keys() + [helper.name])
       @spend(keep_steps)
       by_name[helper.name] = helper
     }
@@ -419,14 +511,17 @@ fn Search.candidates(edit self, stock: Stock, lineup: Lineup) -> Frozen<List<Ove
     any helper in merged { helper.name == name }
   }
 
-  prove every label in wanted { are_providers(stock, label, merged) }
-  proof providers_are_candidates(stock, lineup, wanted, merged)
-  Frozen.of(merged)
+  merged
 }
 
 // Every way to complete this lineup has a helper that declares one of these labels.
 fn wanted_labels(stock: Stock, lineup: Lineup) -> List<Name> {
   proved require not lineup.is_all_placed()
+  claim result.size <= lineup.line.size
+  claim every label in result {
+    any overlay in lineup.line { overlay.layer.references.has(label) }
+  }
+
   claim every stack: List<Overlay> {
     if completes(stock, lineup, stack) {
       any label in result { lineup.gets_help_from(stack, label) }
@@ -465,14 +560,17 @@ fn wanted_labels(stock: Stock, lineup: Lineup) -> List<Name> {
 
 // The overlays that declare a label, in order of name.
 fn Search.providers_of(edit self, stock: Stock, label: Name) -> Frozen<List<Overlay>> {
-  proved require @knows_providers(stock)
-  claim @knows_providers(stock)
-    and @chosen_count == old @chosen_count
-    and identical(@tried, old @tried)
+  proved require @knows_providers(stock) and is_referred_to(stock.state, label)
+  claim @knows_providers(stock) and @has_only_read(old self)
   claim if succeeds { are_providers(stock, label, result.value) }
+  claim if succeeds and is_small(stock.state) { result.value.size <= 30 }
+  claim if is_small(stock.state) and (old self).spare() >= 0 {
+    if fails failure { failure is not GaveUp } else { @spare() >= (old self).spare() }
+  }
 
   if @providers.get(label) is some(known) { return known }
 
+  proof there_are_few_labels(stock.state, @providers.keys() + [label])
   @spend((1 + stock.count_declaring(label)) * 2 * store_steps)
   found = Frozen.of(stock.declaring(label))
   @providers[label] = found

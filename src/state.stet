@@ -28,6 +28,9 @@ pub data EntryIndexes { owner: store.Index<Text>, label: store.Index<(Text, Text
 pub EntryIndexes is store.Indexes<Key, Entry> {
   fn add_keys(edit self, key: Key, entry: Entry) {
     claim every label in entry.description.labels { @label.has((key.0, label)) }
+    claim every added: (Text, Text) {
+      if @label.has(added) { (old @label).has(added) or added.0 == key.0 }
+    }
 
     @owner.add(entry.owner)
     for label in entry.description.labels { @label.add((key.0, label)) }
@@ -120,11 +123,24 @@ pub fn State.declaring(self, kind: Kind, label: Name) -> List<Text> {
     }
   }
 
+  claim if kind == :overlay { result.size <= @overlays().size }
+
+  proof @few_declare(label)
   @entries.all_with_key(it => it.label, (kind.name, label)).keys().map(((_, name)) => name)
 }
 
 pub fn State.count_declaring(self, kind: Kind, label: Str) -> Int {
+  claim if kind == :overlay { result <= @overlays().size }
+
+  proof @few_declare(label)
   @entries.count_by(it => it.label, (kind.name, label))
+}
+
+proof fn State.few_declare(self, label: Str) {
+  spec rows = @entries.rows_with(it => it.label, ("overlay", label))
+  claim rows.size() <= @overlays().size
+
+  pigeonhole(rows.keys(), key => key, @overlays().map(((key, _)) => key))
 }
 
 pub fn State.names_owned_by(self, owner: Str, kind: Kind) -> List<Text> {

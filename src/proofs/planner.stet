@@ -73,13 +73,17 @@ spec fn is_ordering_of(full: Lineup, stack: [Overlay]) -> Bool {
     and are_among(full.line, stack)
 }
 
+spec fn is_provider(stock: Stock, label: Name, name: Text) -> Bool {
+  name == name.lower_ascii()
+    and not stock.left_out.has(name)
+    and stock.state.stored(:overlay, name) is some(entry)
+    and entry.description.labels.has(label)
+}
+
 // They're all in stock, and no other overlay in stock declares the label.
 spec fn are_providers(stock: Stock, label: Name, overlays: [Overlay]) -> Bool {
   are_in_stock(stock, overlays) and every name: Text {
-    if name == name.lower_ascii()
-        and not stock.left_out.has(name)
-        and stock.state.stored(:overlay, name) is some(entry)
-        and entry.description.labels.has(label) {
+    if is_provider(stock, label, name) {
       any overlay in overlays { overlay.name == name }
     }
   }
@@ -87,18 +91,41 @@ spec fn are_providers(stock: Stock, label: Name, overlays: [Overlay]) -> Bool {
 
 spec fn Search.knows_providers(self, stock: Stock) -> Bool {
   opaque
-  every label, overlays in @providers { are_providers(stock, label, overlays.value) }
+  every label, overlays in @providers {
+    are_providers(stock, label, overlays.value)
+      and is_referred_to(stock.state, label)
+      and overlays.value.size <= stock.state.overlays().size
+  }
 }
 
-spec fn has_providers(stock: Stock, label: Name, by_name: Map<Text, Overlay>) -> Bool {
-  every name: Text {
-    if name == name.lower_ascii()
-        and not stock.left_out.has(name)
-        and stock.state.stored(:overlay, name) is some(entry)
-        and entry.description.labels.has(label) {
-      by_name.has(name)
+spec fn Search.has_only_read(self, was: Search) -> Bool {
+  @chosen_count == was.chosen_count and identical(@tried, was.tried)
+}
+
+// They're names of the catalog's overlays, including all that are in line.
+spec fn are_tries(tried: Set<Text>, state: State, lineup: Lineup) -> Bool {
+  (every overlay in lineup.line { tried.has(overlay.name) })
+    and every name in tried { is_stored_name(state, name) }
+}
+
+// `now` is `was` with these new names.
+spec fn differ_by(now: Set<Text>, was: Set<Text>, added: [Text]) -> Bool {
+  now.size == was.size + added.size
+    and added.all_distinct(name => name)
+    and (every name in added { not was.has(name) })
+    and every name: Text { now.has(name) == (was.has(name) or added.has(name)) }
+}
+
+// The map has overlays that are in stock, under their names, and all that declare one of the
+// labels.
+spec fn is_merge_of(labels: [Name], stock: Stock, by_name: Map<Text, Overlay>) -> Bool {
+  (every name, helper in by_name { helper.name == name and are_in_stock(stock, [helper]) })
+    and (not is_small(stock.state) or by_name.size <= 30)
+    and every label in labels {
+      every name: Text {
+        if is_provider(stock, label, name) { by_name.has(name) }
+      }
     }
-  }
 }
 
 // They're all in stock, and every way to complete the lineup adds one of them.

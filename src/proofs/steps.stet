@@ -1,0 +1,217 @@
+// Why a search of a small catalog never runs out of steps. Each price here is the most that some
+// piece of work can cost in such a catalog, with `count` overlays in line.
+part of planner
+
+spec fn is_tiny(overlay: Overlay) -> Bool {
+  overlay.layer.references.size <= 4 and overlay.layer.pin_groups.size <= 4
+}
+
+spec fn are_tiny(overlays: [Overlay]) -> Bool {
+  every overlay in overlays { is_tiny(overlay) }
+}
+
+// Reading one label's providers.
+const read_price = 31 * 2 * store_steps
+
+// Merging the providers of some labels, and keeping so many of them.
+spec fn merging_price(labels: Int, kept: Int) -> Int { 30 * labels + keep_steps * kept }
+
+// Finding a lineup's candidates, apart from reading them.
+spec fn finding_price(count: Int) -> Int {
+  4 * count * (1 + count + store_steps) + merging_price(count, 30)
+}
+
+// Asking whether one is worth trying.
+spec fn asking_price(count: Int) -> Int { (1 + 4 * (1 + count)) + 5 * (1 + count) }
+
+// Adding one to the line.
+spec fn joining_price(count: Int) -> Int {
+  keep_steps + (copy_steps + 4 * count + 4) * (1 + count + copy_steps)
+}
+
+// Completing a lineup, apart from trying its candidates.
+spec fn visit_price(count: Int, room: Int) -> Int {
+  opaque
+
+  claim if count >= 0 { result >= 0 }
+
+  if room <= 0 { 0 } else { finding_price(count) + 30 * asking_price(count) }
+}
+
+// Trying each set of up to `room` of the overlays that are still untried. Either a set has the
+// first of those, or it's a set of the rest.
+spec fn trying_price(count: Int, room: Int, untried: Int) -> Int {
+  decreases untried
+  claim if count >= 0 { result >= 0 }
+
+  if room <= 0 or untried <= 0 { return 0 }
+  joining_price(count)
+    + visit_price(count + 1, room - 1)
+    + trying_price(count + 1, room - 1, untried - 1)
+    + trying_price(count, room, untried - 1)
+}
+
+spec fn completing_price(count: Int, room: Int, untried: Int) -> Int {
+  opaque
+
+  claim if count >= 0 { result >= 0 }
+
+  visit_price(count, room) + trying_price(count, room, untried)
+}
+
+// What's left of that, with up to `turns` candidates to go.
+spec fn turns_price(count: Int, room: Int, turns: Int, untried: Int) -> Int {
+  opaque
+
+  claim if count >= 0 and turns >= 0 { result >= 0 }
+
+  turns * asking_price(count) + trying_price(count, room, untried)
+}
+
+// The searches that are left, from the one with this much room to the one with room for three.
+spec fn planning_price(count: Int, room: Int) -> Int {
+  (if room <= 1 { completing_price(count, 1, 30 - count) } else { 0 })
+    + (if room <= 2 { completing_price(count, 2, 30 - count) } else { 0 })
+    + (if room <= 3 { completing_price(count, 3, 30 - count) } else { 0 })
+}
+
+// The steps that would be left after reading every label that a small catalog could refer to.
+spec fn Search.spare(self) -> Int { @steps_left - read_price * (120 - @providers.size) }
+
+proof fn finding_comes_first(count: Int, room: Int, untried: Int) {
+  require room > 0
+  claim completing_price(count, room, untried)
+    == finding_price(count) + turns_price(count, room, 30, untried)
+}
+
+proof fn one_turn(count: Int, room: Int, turns: Int, untried: Int) {
+  require room > 0
+
+  spec rest = turns_price(count, room, turns - 1, untried)
+  claim turns_price(count, room, turns, untried) == asking_price(count) + rest
+  claim if untried > 0 {
+    rest
+      == joining_price(count)
+        + completing_price(count + 1, room - 1, untried - 1)
+        + turns_price(count, room, turns - 1, untried - 1)
+  }
+}
+
+// These three solve the recursion, for each amount of room.
+proof fn trying_one(count: Int, untried: Int) {
+  require untried >= 0
+  decreases untried
+  claim trying_price(count, 1, untried) == untried * joining_price(count)
+
+  if untried > 0 { trying_one(count, untried - 1) }
+}
+
+proof fn trying_two(count: Int, untried: Int) {
+  require untried >= 0
+  decreases untried
+  claim 2 * trying_price(count, 2, untried)
+    == 2 * untried * (joining_price(count) + visit_price(count + 1, 1))
+      + untried * (untried - 1) * joining_price(count + 1)
+
+  if untried > 0 {
+    trying_two(count, untried - 1)
+    trying_one(count + 1, untried - 1)
+  }
+}
+
+proof fn trying_three(count: Int, untried: Int) {
+  require untried >= 0
+  decreases untried
+  claim 6 * trying_price(count, 3, untried)
+    == 6 * untried * (joining_price(count) + visit_price(count + 1, 2))
+      + 3 * untried * (untried - 1) * (joining_price(count + 1) + visit_price(count + 2, 1))
+      + untried * (untried - 1) * (untried - 2) * joining_price(count + 2)
+
+  if untried > 0 {
+    trying_three(count, untried - 1)
+    trying_two(count + 1, untried - 1)
+  }
+}
+
+// The more that are chosen, the more each try costs, but the fewer there are to try.
+proof fn the_limit_is_enough(count: Int) {
+  require 0 <= count <= 30
+  claim 120 * read_price + planning_price(count, 0) <= max_steps
+
+  trying_one(count, 30 - count)
+  trying_two(count, 30 - count)
+  trying_three(count, 30 - count)
+  prove 120 * read_price + planning_price(count, 0) <= max_steps by { cases count }
+}
+
+// Some overlay in the catalog refers to this label.
+spec fn is_referred_to(state: State, label: Name) -> Bool {
+  any (_, entry) in state.overlays() { entry.description.references.has(label) }
+}
+
+proof fn stored_ones_are_tiny(state: State, overlays: [Overlay]) {
+  require are_stored(state, overlays)
+  claim if is_small(state) { are_tiny(overlays) }
+  claim every overlay in overlays {
+    every label in overlay.layer.references { is_referred_to(state, label) }
+  }
+}
+
+proof fn there_are_few_names(state: State, names: [Text]) {
+  require names.all_distinct(name => name)
+  require every name in names { is_stored_name(state, name) }
+  claim if is_small(state) { names.size <= 30 }
+
+  pigeonhole(names, name => name, state.overlays().map(((key, _)) => key.1))
+}
+
+spec fn is_stored_name(state: State, name: Str) -> Bool {
+  name == name.lower_ascii() and state.stored(:overlay, name) is not none
+}
+
+proof fn few_are_tried(tried: Set<Text>, state: State, lineup: Lineup) {
+  require are_tries(tried, state, lineup)
+  claim if is_small(state) { tried.size <= 30 }
+
+  there_are_few_names(state, tried.keys())
+}
+
+spec fn references_in(rows: [(Key, Entry)]) -> List<Name> {
+  claim every (_, entry) in rows {
+    every label in entry.description.references { result.has(label) }
+  }
+
+  claim if (every (_, entry) in rows { entry.description.references.size <= 4 }) {
+    result.size <= 4 * rows.size
+  }
+
+  (_, last) = rows.last() else return []
+  references_in(rows[..rows.size - 1]) + last.description.references.keys()
+}
+
+proof fn there_are_few_labels(state: State, labels: [Name]) {
+  require labels.all_distinct(label => label)
+  require every label in labels { is_referred_to(state, label) }
+  claim if is_small(state) { labels.size <= 120 }
+
+  pigeonhole(labels, label => label, references_in(state.overlays()))
+}
+
+proof fn few_labels_are_read(search: Search, stock: Stock) {
+  require search.knows_providers(stock)
+  claim if is_small(stock.state) { search.providers.size <= 120 }
+
+  there_are_few_labels(stock.state, search.providers.keys())
+}
+
+proof fn few_are_missing(lineup: Lineup) {
+  claim if are_tiny(lineup.line) {
+    lineup.missing.sum(labels => labels.size) <= 4 * lineup.line.size
+  }
+}
+
+proof fn few_are_placed(lineup: Lineup) {
+  claim lineup.placed.size <= lineup.line.size
+
+  pigeonhole_in_range(lineup.placed, at => at, 0, lineup.line.size)
+}
