@@ -67,7 +67,8 @@ a limit on time, so one catalog always gives one answer. A search never gives up
   on any board, whatever you choose or leave out.
 
 In any other catalog it may. That's likelier with large files, with many overlays chosen, and with
-many candidates for each helper. Naming a helper yourself makes the search smaller.
+many candidates for each helper. Naming a helper yourself may get you an answer, but it can also
+make the search larger, since that overlay may need helpers of its own.
 
 The slowest page of 25 boards that we could build takes under two seconds. If many that slow are
 asked for at once, they take longer, and some may get a 429.

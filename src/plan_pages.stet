@@ -176,7 +176,8 @@ fn answer_in_full(
     :gave_up => """
       <p class="answer">gave up</p>
       <p>The search was too large, so there may or may not be a plan.
-      Try naming some helpers yourself. A label's page lists the overlays that declare it.</p>
+      Try naming some helpers yourself, though that doesn't always work, and can make the search
+      larger. A label's page lists the overlays that declare it.</p>
       <p>By themselves, your overlays are:</p>
       {report_on_chosen(state, board, chosen)}
       """

@@ -150,6 +150,7 @@ test "a search that's too large gives up, and naming a helper gets past that" {
 
     path = plan_for("pi", "want")
     expect plan_on(path) == "gave up" and anonymous().get(path).contains("Try naming some")
+    expect anonymous().get(path).contains("though that doesn't always work")
     expect plans_on("/plan?overlay=want") == ["pi: gave up"]
     expect link_on(path, "q") == "/labels/q"
     expect plan_on(plan_for("pi", "want q7")) == "q7, p0 (added, for p), r0 (added, for r), want"

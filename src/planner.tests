@@ -137,6 +137,12 @@ test "the one helper in forty whose references resolve is found" {
   expect on_pi(files, ["want"]) == "p00 q00 r39 want"
 }
 
+test "choosing a helper can make the search larger, as the advice on giving up warns" {
+  files = crowd(600, _ => false) + ["overlay needy\nlabel mux0\nref p q r"]
+  expect on_pi(files, ["expander"]) == "mux-a expander"
+  expect on_pi(files, ["expander", "needy"]) == "gave up"
+}
+
 test "a label that only boards declare settles it at once, however many others are missing" {
   files = crowd(600, _ => false) + ["overlay want\nref p q r i2c0"]
   expect planned(catalog_of(relay_catalog + files), "pi", ["want"], limit: 1_000) == "no plan"
