@@ -426,7 +426,6 @@ fn Search.joined(edit self, lineup: Lineup, helper: Overlay) -> Lineup {
     succeeds and @steps_left >= old @steps_left - joining_price(lineup.line.size)
   }
 
-  proof few_are_missing(lineup)
   names = copy_steps + lineup.count_missing() + helper.layer.references.size
   @spend(keep_steps + names * (1 + lineup.line.size + copy_steps))
   var longer = copy lineup

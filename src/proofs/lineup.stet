@@ -81,7 +81,15 @@ pub proof fn the_last_helper_is_ready(lineup: Lineup, stack: [Overlay], helper: 
     }
 
     prove every label in stack[first].layer.references { lineup.reaches(label) }
-    prove not lineup.is_waiting(stack[first])
+
+    // So that one isn't missing anything, and has to be the helper.
+    prove every at, labels in lineup.missing {
+      every label in labels { not identical(lineup.line[at], stack[first]) }
+    }
+
+    prove every at, labels in lineup.missing {
+      labels.is_empty() or not identical(lineup.line[at], stack[first])
+    }
   }
 }
 

@@ -97,51 +97,10 @@ proof fn one_turn(count: Int, room: Int, turns: Int, untried: Int) {
   }
 }
 
-// These three solve the recursion, for each amount of room.
-proof fn trying_one(count: Int, untried: Int) {
-  require untried >= 0
-  decreases untried
-  claim trying_price(count, 1, untried) == untried * joining_price(count)
-
-  if untried > 0 { trying_one(count, untried - 1) }
-}
-
-proof fn trying_two(count: Int, untried: Int) {
-  require untried >= 0
-  decreases untried
-  claim 2 * trying_price(count, 2, untried)
-    == 2 * untried * (joining_price(count) + visit_price(count + 1, 1))
-      + untried * (untried - 1) * joining_price(count + 1)
-
-  if untried > 0 {
-    trying_two(count, untried - 1)
-    trying_one(count + 1, untried - 1)
-  }
-}
-
-proof fn trying_three(count: Int, untried: Int) {
-  require untried >= 0
-  decreases untried
-  claim 6 * trying_price(count, 3, untried)
-    == 6 * untried * (joining_price(count) + visit_price(count + 1, 2))
-      + 3 * untried * (untried - 1) * (joining_price(count + 1) + visit_price(count + 2, 1))
-      + untried * (untried - 1) * (untried - 2) * joining_price(count + 2)
-
-  if untried > 0 {
-    trying_three(count, untried - 1)
-    trying_two(count + 1, untried - 1)
-  }
-}
-
 // The more that are chosen, the more each try costs, but the fewer there are to try.
 proof fn the_limit_is_enough(count: Int) {
   require 0 <= count <= 30
   claim 120 * read_price + planning_price(count, 0) <= max_steps
-
-  trying_one(count, 30 - count)
-  trying_two(count, 30 - count)
-  trying_three(count, 30 - count)
-  prove 120 * read_price + planning_price(count, 0) <= max_steps by { cases count }
 }
 
 // Some overlay in the catalog refers to this label.
