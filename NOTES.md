@@ -34,10 +34,10 @@ None.
 17. What I leave out changes nothing that another visitor sees.
 18. No password can be set that sign-up would refuse for that account. One that's already set still
     works.
-19. A `label`, `claim` or `ref` line with one of those words, in lower case, among its names is never
-    accepted. A file that's already in the catalog keeps its meaning.
-20. /stack and /plan never ignore a field whose name has "board", "overlay" or "without" in it, in any
-    case. They obey it or refuse the address, and a refused address shows no verdict or plan.
+19. A `label`, `claim` or `ref` line with one of those words, in lower case, among its names is
+    never accepted. A file that's already in the catalog keeps its meaning.
+20. /stack and /plan never ignore a field whose name has "board", "overlay" or "without" in it, in
+    any case. They obey it or refuse the address, and a refused address shows no verdict or plan.
 
 ## Other rules
 - A board's references resolve only to its own labels. A board with any other reference is accepted,
@@ -53,8 +53,8 @@ None.
 - If several files claim a pin group, each later one is reported against the first.
 - A stack with a name that isn't in the catalog gets a 404 and no verdict. Its form suggests the
   first 1,000 names of each kind, and accepts any.
-- A field's name is judged once its percent escapes are decoded. The 400 names the first field that's
-  refused, and has no form. `without` isn't one of /stack's fields.
+- A field's name is judged once its percent escapes are decoded. The 400 names the first field
+  that's refused, and has no form. `without` isn't one of /stack's fields.
 - /plan treats its form as /stack does. A repeated overlay counts once, where it's first typed, even
   toward the limit of 32. An unknown overlay gets its 404 with or without a board.
 - A plan has the chosen overlays and up to three helpers, each once, and 32 overlays at most. Of the
@@ -86,8 +86,8 @@ None.
   closed.
 - A keeper's name ignores case too. Without `KEEPER_RESET`, if it's a keeper's already,
   `KEEPER_PASSWORD` isn't looked at. Otherwise the site refuses to start unless it can make that
-  keeper, as when the password is missing or would fail at sign-up. It also refuses `KEEPER_PASSWORD` by itself.
-  An empty setting is unset, and that goes for `KEEPER_RESET` too.
+  keeper, as when the password is missing or would fail at sign-up. It also refuses
+  `KEEPER_PASSWORD` by itself. An empty setting is unset, and that goes for `KEEPER_RESET` too.
 - Each start with `KEEPER_RESET=yes` gives the keeper `KEEPER_NAME` the password `KEEPER_PASSWORD`,
   and ends their sessions. It never makes a keeper. With any other value, even `YES`, a name that
   isn't a keeper's, or a password that's missing or would fail at sign-up, the site changes nothing

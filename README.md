@@ -59,9 +59,9 @@ out up to 32 overlays, and clearing a field lets one back in. Nothing is stored,
 that address. If you both choose an overlay and leave it out, you get "no plan" and a note on why.
 
 "No plan" means that there's none within those limits. "Gave up" means that the search on that board
-reached **its limit of 5,000,000 steps,** so there may or may not be one. A step is about the work of
-looking for one name in one file, and only overlays that declare a missing label are tried. It isn't
-a limit on time, so one catalog always gives one answer. A search never gives up:
+reached **its limit of 5,000,000 steps,** so there may or may not be one. A step is about the work
+of looking for one name in one file, and only overlays that declare a missing label are tried. It
+isn't a limit on time, so one catalog always gives one answer. A search never gives up:
 - where no helper is needed, or
 - in a catalog of up to 30 overlays that each have up to four labels, claims and references in all,
   on any board, whatever you choose or leave out.

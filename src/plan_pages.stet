@@ -8,7 +8,7 @@ import ./description { Name }
 import ./layout
 import ./lineup { Overlay }
 import ./links
-import ./planner { Answer, is_choice }
+import ./planner { Answer, is_choice, is_small }
 import ./stack_form { filled_in }
 import ./stack_pages
 import ./state { database, State }
@@ -91,6 +91,10 @@ fn outcome_of(
       and its_left_out == left_out
       and is_the_answer(state, its_board, chosen, left_out, answer)
   }
+
+  // So in a small catalog, neither ever says "gave up".
+  claim before answer_in_full(_, _, _, _, answer) { answer is not :gave_up or not is_small(state) }
+  claim before row(_, _, _, answer) { answer is not :gave_up or not is_small(state) }
 
   if stack_form.unknown_name(state, board, chosen + left_out) is some(notice) {
     return (404, notice)

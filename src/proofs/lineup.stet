@@ -67,7 +67,13 @@ pub proof fn an_undeclared_label_needs_help(lineup: Lineup, stack: [Overlay], la
   claim lineup.gets_help_from(stack, label)
 }
 
-// If that's the stack's only other overlay, it comes before all that are waiting.
+proof fn a_waiting_one_is_not_ready(lineup: Lineup, overlay: Overlay) {
+  claim if lineup.is_waiting(overlay) {
+    any label in overlay.layer.references { not lineup.reaches(label) }
+  }
+}
+
+// If a helper is the stack's only other overlay, it comes before all that are waiting.
 pub proof fn the_last_helper_is_ready(lineup: Lineup, stack: [Overlay], helper: Overlay) {
   require is_in_order(lineup.board, stack), are_among(lineup.line, stack)
   require are_among(stack, lineup.line + [helper]), not lineup.is_all_placed()
@@ -83,13 +89,7 @@ pub proof fn the_last_helper_is_ready(lineup: Lineup, stack: [Overlay], helper: 
     prove every label in stack[first].layer.references { lineup.reaches(label) }
 
     // So that one isn't missing anything, and has to be the helper.
-    prove every at, labels in lineup.missing {
-      every label in labels { not identical(lineup.line[at], stack[first]) }
-    }
-
-    prove every at, labels in lineup.missing {
-      labels.is_empty() or not identical(lineup.line[at], stack[first])
-    }
+    a_waiting_one_is_not_ready(lineup, stack[first])
   }
 }
 
