@@ -70,8 +70,8 @@ In any other catalog it may. That's likelier with large files, with many overlay
 many candidates for each helper. Naming a helper yourself may get you an answer, but it can also
 make the search larger, since that overlay may need helpers of its own.
 
-The slowest page of 25 boards that we could build takes under two seconds. If many that slow are
-asked for at once, they take longer, and some may get a 429.
+The slowest page of 25 boards that we could build takes about three seconds, with tens of thousands
+of candidates. If many that slow are asked for at once, they take longer, and some may get a 429.
 
 ## Accounts and keepers
 

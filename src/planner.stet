@@ -18,9 +18,10 @@ const max_helpers = 3
 // time, so that one catalog always gives one answer. A page of 25 boards may use it 25 times.
 const max_steps = 5_000_000
 
-// What else counts, in steps: asking the store about a label or a file, copying a line, and keeping
-// an overlay in a set or a sorted list.
+// What else counts, in steps: asking the store about a label, reading an overlay from it, copying a
+// line, and keeping an overlay in a set or a sorted list.
 const store_steps = 30
+const read_steps = 100
 const copy_steps = 4
 const keep_steps = 40
 
@@ -570,7 +571,7 @@ fn Search.providers_of(edit self, stock: Stock, label: Name) -> Frozen<List<Over
   if @providers.get(label) is some(known) { return known }
 
   proof there_are_few_labels(stock.state, @providers.keys() + [label])
-  @spend((1 + stock.count_declaring(label)) * 2 * store_steps)
+  @spend((1 + stock.count_declaring(label)) * read_steps)
   found = Frozen.of(stock.declaring(label))
   @providers[label] = found
   found

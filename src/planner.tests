@@ -102,10 +102,10 @@ test "overlays that nothing refers to don't make a search give up" {
   expect on_pi(files + idle, ["want"]) == "p01 q20 r20 want"
 }
 
-test "a hundred choices for each of three helpers aren't too many, but 1,500 that clash are" {
+test "a hundred choices for each of three helpers aren't too many, but 600 that clash are" {
   expect on_pi(crowd(100, _ => false), ["want"]) == "p01 q01 r01 want"
-  expect on_pi(crowd(600, _ => true), ["want"]) == "no plan"
-  expect on_pi(crowd(1_500, _ => true), ["want"]) == "gave up"
+  expect on_pi(crowd(500, _ => true), ["want"]) == "no plan"
+  expect on_pi(crowd(600, _ => true), ["want"]) == "gave up"
 }
 
 test "a chain of three helpers with a hundred choices each gets a plan, or no plan" {

@@ -11,7 +11,7 @@ spec fn are_tiny(overlays: [Overlay]) -> Bool {
 }
 
 // Reading one label's providers.
-const read_price = 31 * 2 * store_steps
+const read_price = 31 * read_steps
 
 // Merging the providers of some labels, and keeping so many of them.
 spec fn merging_price(labels: Int, kept: Int) -> Int { 30 * labels + keep_steps * kept }
