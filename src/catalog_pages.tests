@@ -1,7 +1,7 @@
 import tasks
 import server/scenarios { anonymous }
 import ./helpers {
-  declarers_on, link_on, publish, relay_catalog, sign_up, upload_file, with_server,
+  clock_catalog, declarers_on, link_on, publish, relay_catalog, sign_up, upload_file, with_server,
 }
 
 with scenarios
@@ -47,6 +47,34 @@ test "a download during a replacement gets a whole version of the file" {
 
       task
     }))
+  })
+}
+
+test "an entry's page leads to its part of the matrix, and that leads back to the start" {
+  with_server(() => {
+    publish(sign_up("ann"), clock_catalog)
+    for (page, corner) in [
+      ("/boards/pi", "/matrix?board=pi&overlay="),
+      ("/overlays/rtc", "/matrix?board=&overlay=rtc"),
+    ] {
+      expect link_on(page, "see what it works with") == corner
+      expect link_on(corner, "Back to the start") == "/matrix"
+    }
+
+    expect link_on("/matrix", "Back to the start") is none
+  })
+}
+
+test "each list gives an entry's title, escaped" {
+  with_server(() => {
+    publish(sign_up("ann"), clock_catalog)
+    for path in ["/overlays", "/labels/time"] {
+      expect anonymous().get(path).body.contains(">rtc</a> Clock &lt;v2&gt;</li>")
+    }
+
+    for path in ["/boards", "/labels/i2c1"] {
+      expect anonymous().get(path).body.contains(">pi</a> Pi 4</li>")
+    }
   })
 }
 

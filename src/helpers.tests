@@ -23,6 +23,11 @@ pub const relay_catalog: List<Text> = [
   "overlay rtc\nref i2c1\nclaim gpio4",
 ]
 
+pub const clock_catalog: List<Text> = [
+  "board pi\ntitle Pi 4\nlabel i2c1",
+  "overlay rtc\ntitle Clock <v2>\nref i2c1\nlabel time",
+]
+
 pub fn sign_up(name: Str) -> TestClient {
   as_user(name).with_login(anonymous().post("/join", "name={name}&password={name}+password", :form))
 }
@@ -147,11 +152,12 @@ pub fn declarers_on(path: Str) -> List<Text> {
   reply.body.split_text("<li><a href='")[1..].map(item => "{item.cut('\'').0}")
 }
 
+// Where the link with this caption leads, if the page has one.
 pub fn link_on(path: Str, caption: Str) -> Text? {
-  (before, after) = anonymous().get(path).body.cut_text("'>{caption}</a>")
+  (before, after) = anonymous().get(path).body.cut_text(">{caption}</a>")
   _ = try after
-  address = try before.cut_last('\'').1
-  address.replace("&amp;", "&")
+  quoted = try before.split_text("href=").last()
+  quoted.trim_chars(ascii_set(`'"`)).replace("&amp;", "&")
 }
 
 // Follows the matrix's links, and returns the cells on each page.

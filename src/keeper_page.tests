@@ -86,6 +86,15 @@ test "the page's forms refuse a keeper's account, and one that doesn't exist" {
   })
 }
 
+test "a password that's too short is refused before the account is looked for" {
+  with_keeper(() => {
+    kim = log_in("kim")
+    refusal = kim.post("/keeper/nobody/password", "password=short", :form)
+    expect refusal.status() == 400 and refusal.contains("at least 8 characters")
+    expect kim.post("/keeper/nobody/password", new_password, :form).status() == 404
+  })
+}
+
 test "the accounts come 200 to a page, and a form leads back to its own page" {
   with_keeper(() => {
     kim = log_in("kim")

@@ -1,8 +1,8 @@
 import tasks
 import server/scenarios { anonymous }
 import ./helpers {
-  between, left_out_on, link_on, plan_on, plans_on, publish, relay_catalog, shown_on, sign_up,
-  with_server,
+  between, clock_catalog, left_out_on, link_on, plan_on, plans_on, publish, relay_catalog, shown_on,
+  sign_up, with_server,
 }
 
 with scenarios
@@ -157,6 +157,27 @@ test "a search that's too large gives up, and naming a helper gets past that" {
   })
 }
 
+test "a search gives up between 130 and 131 choices for each helper, not counting those left out" {
+  with_server(() => {
+    ann = sign_up("ann")
+    publish(ann, ["board pi", "overlay want\nref p q r"])
+    for letter in ["p", "q", "r"] {
+      publish(
+        ann,
+        List.filled_by(130, i => "overlay {letter}{(i + 1).zero_pad(3)}\nlabel {letter}"),
+      )
+    }
+
+    plan = "p001 (added, for p), q001 (added, for q), r001 (added, for r), want"
+    expect plan_on(plan_for("pi", "want")) == plan
+
+    for letter in ["p", "q", "r"] { publish(ann, ["overlay {letter}131\nlabel {letter}"]) }
+    expect plan_on(plan_for("pi", "want")) == "gave up"
+    expect plan_on(plan_for("pi", "want", without: "p131 q131 r131")) == plan
+    expect plan_on(plan_for("pi", "want", without: "p131")) == "gave up"
+  })
+}
+
 test "the plan's form ignores case, spaces, blank fields and repeats" {
   with_server(() => {
     publish(sign_up("ann"), relay_catalog)
@@ -224,6 +245,14 @@ test "the boards' plans come 25 to a page" {
     second = link_on(first, "More boards") else panic("there's a second page")
     expect plans_on(first) == rows[..25] and plans_on(second) == rows[25..]
     expect link_on(second, "More boards") is none
+  })
+}
+
+test "where the list of boards starts makes no difference to one board's page" {
+  with_server(() => {
+    publish(sign_up("ann"), clock_catalog)
+    expect plan_on("/plan?board=pi&overlay=rtc&from=zz") == "rtc"
+    expect anonymous().get("/plan?overlay=rtc&from=zz").contains("There are no boards here.")
   })
 }
 

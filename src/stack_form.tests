@@ -1,5 +1,7 @@
 import server/scenarios { anonymous }
-import ./helpers { between, plans_on, publish, shown_on, sign_up, with_server }
+import ./helpers {
+  between, clock_catalog, plan_on, plans_on, publish, shown_on, sign_up, with_server,
+}
 
 with scenarios
 
@@ -37,6 +39,64 @@ test "a field that a forum has added to a link is ignored" {
     expect shown_on("/stack?board=pi&overlay=rtc&utm_source=overlay-forum&fbclid=abc")
       == ["compatible"]
     expect plans_on("/plan?overlay=rtc&without=fan&from=pi") == ["pi: rtc"]
+  })
+}
+
+test "/stack asks for a board before it looks at the overlays, and /plan names the first unknown" {
+  with_server(() => {
+    publish(sign_up("ann"), clock_catalog)
+    unfinished = anonymous().get("/stack?overlay=nosuch")
+    expect unfinished.status() == 200 and unfinished.contains("Choose a board")
+
+    for (query, name) in [
+      ("overlay=nosuch", "nosuch"),
+      ("board=pi&without=gone&overlay=nosuch", "nosuch"),
+      ("board=po&without=gone&overlay=nosuch", "po"),
+    ] {
+      reply = anonymous().get("/plan?{query}")
+      expect reply.status() == 404
+      expect reply.body.contains("“{name}”") and reply.body.count("“") == 1
+    }
+  })
+}
+
+test "the first mangled field is refused ahead of an unknown name, and gets no form" {
+  with_server(() => {
+    publish(sign_up("ann"), clock_catalog)
+    path = "/plan?board=nosuch&Without=rtc&overlay2=rtc"
+    expect_refusal(path, "Without")
+    expect not anonymous().get(path).body.contains(each("overlay2", "<form"))
+  })
+}
+
+test "repeats count toward the 32 on /stack alone, and too many chosen is the first refusal" {
+  with_server(() => {
+    publish(sign_up("ann"), clock_catalog)
+    repeated = "board=pi{"&overlay=rtc".repeat(33)}"
+    expect anonymous().get("/stack?{repeated}").status() == 400
+    expect plan_on("/plan?{repeated}") == "rtc"
+
+    fields = List.filled_by(33, i => "without=n{i}&overlay=n{i}")
+    reply = anonymous().get("/plan?{fields.join("&")}")
+    expect reply.status() == 400 and reply.contains("A stack can have at most 32 overlays.")
+  })
+}
+
+test "the forms suggest the first 1,000 overlays, and take any" {
+  set_time_limit(120s)
+  with_server(() => {
+    names = List.filled_by(1_001, i => "o{i.zero_pad(4)}")
+    files = ["board pi"] + names.map(name => "overlay {name}")
+    publish(sign_up("ann"), files[..500])
+    publish(sign_up("bo"), files[500..])
+
+    for path in ["/stack", "/plan"] {
+      list = between(anonymous().get(path).body, `<datalist id="overlays">`, "</datalist>")
+      expect list.split_text("<option>")[1..].map(it => "{it.cut('<').0}") == names[..1_000]
+    }
+
+    expect shown_on("/stack?board=pi&overlay=o1000") == ["compatible"]
+    expect plan_on("/plan?board=pi&overlay=o1000") == "o1000"
   })
 }
 

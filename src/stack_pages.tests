@@ -1,5 +1,5 @@
 import server/scenarios { anonymous }
-import ./helpers { publish, shown_on, sign_up, with_server }
+import ./helpers { clock_catalog, link_on, publish, shown_on, sign_up, with_server }
 
 with scenarios
 
@@ -45,6 +45,13 @@ test "a pairing that isn't a board and an overlay of the catalog isn't found" {
   with_server(() => {
     publish(sign_up("ann"), catalog)
     expect anonymous().get("/pairings/{each("pi/x", "x/rtc", "rtc/pi", "pi/pi")}").status() == 404
+  })
+}
+
+test "a pairing's page leads to the same stack on /stack" {
+  with_server(() => {
+    publish(sign_up("ann"), clock_catalog)
+    expect link_on("/pairings/PI/rtc", "Stack more overlays on it") == "/stack?board=pi&overlay=rtc"
   })
 }
 

@@ -66,5 +66,18 @@ def check_claim_among_labels():
         server.wait()
 
 
+def check_name_as_password():
+    """A keeper set hobbyist42's password to "hobbyist42", which would now be refused."""
+    unpack("name_as_password")
+    server = start()
+    try:
+        log_in("hobbyist42", "hobbyist42")
+        assert "logged in as hobbyist42" in call("/contribute")[1]
+    finally:
+        server.kill()
+        server.wait()
+
+
 check_before_keepers()
 check_claim_among_labels()
+check_name_as_password()
