@@ -8,7 +8,8 @@ import ./description { Name }
 import ./layout
 import ./lineup { Overlay }
 import ./links
-import ./planner { Answer, is_choice, is_small }
+import ./plan_definition { is_choice, is_small }
+import ./planner { Answer }
 import ./stack_form { filled_in }
 import ./stack_pages
 import ./state { database, State }

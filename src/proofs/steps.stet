@@ -103,11 +103,6 @@ proof fn the_limit_is_enough(count: Int) {
   claim 120 * read_price + planning_price(count, 0) <= max_steps
 }
 
-// Some overlay in the catalog refers to this label.
-spec fn is_referred_to(state: State, label: Name) -> Bool {
-  any (_, entry) in state.overlays() { entry.description.references.has(label) }
-}
-
 proof fn stored_ones_are_tiny(state: State, overlays: [Overlay]) {
   require are_stored(state, overlays)
   claim if is_small(state) { are_tiny(overlays) }
@@ -122,10 +117,6 @@ proof fn there_are_few_names(state: State, names: [Text]) {
   claim if is_small(state) { names.size <= 30 }
 
   pigeonhole(names, name => name, state.overlays().map(((key, _)) => key.1))
-}
-
-spec fn is_stored_name(state: State, name: Str) -> Bool {
-  name == name.lower_ascii() and state.stored(:overlay, name) is not none
 }
 
 proof fn few_are_tried(tried: Set<Text>, state: State, lineup: Lineup) {

@@ -1,38 +1,5 @@
-// Why the search misses no plan, and why what it finds is one.
+// Why the search misses no plan.
 part of planner
-
-spec fn is_self_contained(board: Layer) -> Bool {
-  every label in board.references { board.labels.has(label) }
-}
-
-spec fn are_apart(earlier: Layer, later: Layer) -> Bool {
-  opaque
-  (every group in later.pin_groups { not earlier.pin_groups.has(group) })
-    and every group in earlier.pin_groups { not later.pin_groups.has(group) }
-}
-
-spec fn share_no_pin_group(board: Layer, overlays: [Overlay]) -> Bool {
-  every at, overlay in overlays {
-    are_apart(board, overlay.layer)
-      and every earlier in 0..at { are_apart(overlays[earlier].layer, overlay.layer) }
-  }
-}
-
-spec fn has_distinct_names(overlays: [Overlay]) -> Bool {
-  overlays.all_distinct(overlay => overlay.name)
-}
-
-spec fn are_in_stock(stock: Stock, overlays: [Overlay]) -> Bool {
-  are_stored(stock.state, overlays) and has_none_of(overlays, stock.left_out)
-}
-
-// They could be in one stack, if their references resolved.
-spec fn fit_together(stock: Stock, board: Layer, overlays: [Overlay]) -> Bool {
-  opaque
-  are_in_stock(stock, overlays)
-    and has_distinct_names(overlays)
-    and share_no_pin_group(board, overlays)
-}
 
 // The stack works on this board, and has everything that's in line.
 spec fn completes(stock: Stock, lineup: Lineup, stack: [Overlay]) -> Bool {
@@ -41,52 +8,6 @@ spec fn completes(stock: Stock, lineup: Lineup, stack: [Overlay]) -> Bool {
     and fit_together(stock, lineup.board, stack)
     and is_in_order(lineup.board, stack)
     and are_among(lineup.line, stack)
-}
-
-spec fn is_start(lineup: Lineup, state: State, board: Str, chosen: [Text]) -> Bool {
-  state.stored(:board, board) is some(entry)
-    and identical(entry.description, lineup.board)
-    and are_stored(state, lineup.line)
-    and lineup.line.size == chosen.size
-    and every at, overlay in lineup.line { overlay.name == chosen[at] }
-}
-
-spec fn extends(lineup: Lineup, start: Lineup) -> Bool {
-  identical(lineup.board, start.board)
-    and start.line.size <= lineup.line.size
-    and identical(lineup.line[..start.line.size], start.line)
-}
-
-// It's `start` with up to `room` helpers, and nothing is left waiting.
-spec fn is_within(lineup: Lineup, room: Int, stock: Stock, start: Lineup) -> Bool {
-  extends(lineup, start)
-    and lineup.line.size <= start.line.size + room
-    and lineup.is_all_placed()
-    and fit_together(stock, lineup.board, lineup.line)
-}
-
-spec fn is_ordering_of(full: Lineup, stack: [Overlay]) -> Bool {
-  is_in_order(full.board, stack)
-    and has_distinct_names(stack)
-    and stack.size == full.line.size
-    and are_among(stack, full.line)
-    and are_among(full.line, stack)
-}
-
-spec fn is_provider(stock: Stock, label: Name, name: Text) -> Bool {
-  name == name.lower_ascii()
-    and not stock.left_out.has(name)
-    and stock.state.stored(:overlay, name) is some(entry)
-    and entry.description.labels.has(label)
-}
-
-// They're all in stock, and no other overlay in stock declares the label.
-spec fn are_providers(stock: Stock, label: Name, overlays: [Overlay]) -> Bool {
-  are_in_stock(stock, overlays) and every name: Text {
-    if is_provider(stock, label, name) {
-      any overlay in overlays { overlay.name == name }
-    }
-  }
 }
 
 spec fn Search.knows_providers(self, stock: Stock) -> Bool {
@@ -153,17 +74,6 @@ spec fn are_ruled_out(names: Set<Text>, room: Int, stock: Stock, lineup: Lineup)
   every name in names { is_ruled_out(name, room, stock, lineup) }
 }
 
-proof fn works_means(board: Layer, stack: [Overlay]) {
-  claim compatibility.works([board] + stack.map(overlay => overlay.layer))
-    == (is_self_contained(board) and is_in_order(board, stack) and share_no_pin_group(board, stack))
-}
-
-// Taking some of them, in any order, can't make two share a pin group.
-proof fn fewer_share_no_pin_group(board: Layer, fewer: [Overlay], all: [Overlay]) {
-  require share_no_pin_group(board, all), are_among(fewer, all), has_distinct_names(fewer)
-  claim share_no_pin_group(board, fewer)
-}
-
 proof fn fewer_are_no_more(fewer: [Overlay], all: [Overlay]) {
   require are_among(fewer, all), has_distinct_names(fewer)
   claim fewer.size <= all.size
@@ -186,22 +96,6 @@ proof fn a_plan_completes_the_start(
 
   works_means(start.board, stack)
   fewer_are_no_more(start.line, stack)
-}
-
-proof fn a_full_lineup_gives_a_plan(
-  stock: Stock,
-  board: Str,
-  chosen: [Text],
-  start: Lineup,
-  full: Lineup,
-  stack: [Overlay],
-) {
-  require is_start(start, stock.state, board, chosen), is_self_contained(start.board)
-  require is_within(full, min(3, 32 - chosen.size), stock, start), is_ordering_of(full, stack)
-  claim is_plan(stock.state, board, chosen, stock.left_out, stack)
-
-  fewer_share_no_pin_group(start.board, stack, full.line)
-  works_means(start.board, stack)
 }
 
 proof fn a_waiting_lineup_needs_more(stock: Stock, lineup: Lineup, stack: [Overlay]) {

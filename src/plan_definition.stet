@@ -1,0 +1,79 @@
+// What a plan is, for the planner to be proved against. None of this runs. Its limits are written
+// out, so that they don't come from the code that it judges.
+import ./compatibility { Verdict }
+import ./lineup { Overlay }
+import ./state { State }
+
+// A compatible stack from the catalog, with every chosen overlay and up to three others, each once,
+// and none that's left out.
+pub spec fn is_plan(
+  state: State,
+  board: Str,
+  chosen: [Text],
+  left_out: [Text],
+  stack: [Overlay],
+) -> Bool {
+  state.stored(:board, board) is some(entry)
+    and are_stored(state, stack)
+    and stack.all_distinct(overlay => overlay.name)
+    and (every name in chosen {
+      any overlay in stack { overlay.name == name }
+    })
+    and has_none_of(stack, left_out)
+    and stack.size <= min(chosen.size + 3, 32)
+    and compatibility.works([entry.description] + stack.map(overlay => overlay.layer))
+}
+
+pub spec fn has_none_of(overlays: [Overlay], names: [Text]) -> Bool {
+  every overlay in overlays { not names.has(overlay.name) }
+}
+
+pub spec fn are_stored(state: State, overlays: [Overlay]) -> Bool {
+  every overlay in overlays {
+    overlay.name == overlay.name.lower_ascii()
+      and state.stored(:overlay, overlay.name) is some(entry)
+      and identical(entry.description, overlay.layer)
+  }
+}
+
+// So /stack, whose verdict is proved to be this one, calls a plan compatible.
+pub proof fn a_plan_is_compatible(
+  state: State,
+  board: Str,
+  chosen: [Text],
+  left_out: [Text],
+  stack: [Overlay],
+  verdict: Verdict,
+) {
+  require is_plan(state, board, chosen, left_out, stack)
+  require state.gives_verdict([board] + stack.map(overlay => overlay.name), verdict)
+  claim verdict.is_compatible()
+}
+
+// Every plan has at least this many helpers.
+pub spec fn needs_helpers(
+  state: State,
+  board: Str,
+  chosen: [Text],
+  left_out: [Text],
+  count: Int,
+) -> Bool {
+  every stack: List<Overlay> {
+    if is_plan(state, board, chosen, left_out, stack) { stack.size >= chosen.size + count }
+  }
+}
+
+// Up to 30 overlays, each with up to four labels, claims and references. Boards can be any size.
+pub spec fn is_small(state: State) -> Bool {
+  state.overlays().size <= 30 and every (_, entry) in state.overlays() {
+    layer = entry.description
+    layer.labels.size + layer.pin_groups.size + layer.references.size <= 4
+  }
+}
+
+// Some different names, in lower case, and no more than a stack can have.
+pub spec fn is_choice(names: [Text]) -> Bool {
+  names.size <= 32
+    and names.all_distinct(name => name)
+    and every name in names { name == name.lower_ascii() }
+}

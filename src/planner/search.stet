@@ -1,0 +1,168 @@
+// The search for helpers. It adds one to the line at a time, and goes back to try the others.
+part of planner
+
+type Search {
+  chosen_count: Size,
+  steps_left: Size,
+
+  // The names of the overlays in line, and of each helper that had its turn before one of those.
+  // Passing over them means that a set of helpers is tried once, and not in every order.
+  tried: Set<Text>,
+
+  providers: Map<Name, Frozen<List<Overlay>>> = Map(),  // the ones that it has read so far
+}
+
+// Adds up to `room` helpers so that everything is placed, or returns none if that can't be done
+// with untried ones. Provided that fewer wouldn't do, it takes the set of helpers that's first by
+// name.
+fn Search.complete(edit self, stock: Stock, lineup: Lineup, room: Size) -> Lineup? {
+  proved require @knows_providers(stock) and fit_together(stock, lineup.board, lineup.line)
+  proved require are_tries(@tried, stock.state, lineup)
+  decreases room
+  claim @knows_providers(stock) and @chosen_count == old @chosen_count
+  claim if room == 0 { succeeds }
+  claim if succeeds { differ_by(@tried, old @tried, []) }
+  claim if succeeds and result is some(full) { is_within(full, room, stock, lineup) }
+
+  spec nothing_is_missed = are_ruled_out(old @tried, room, stock, lineup)
+  claim if succeeds and result is none and nothing_is_missed {
+    every stack: List<Overlay> {
+      if completes(stock, lineup, stack) { stack.size > lineup.line.size + room }
+    }
+  }
+
+  spec leftover =
+    (old self).spare() - completing_price(lineup.line.size, room, 30 - (old @tried).size)
+  spec can_pay = is_small(stock.state) and leftover >= 0
+  claim if can_pay {
+    if fails failure { failure is not GaveUp } else { @spare() >= leftover }
+  }
+
+  if lineup.is_all_placed() { return lineup }
+
+  prove every stack: List<Overlay> {
+    if completes(stock, lineup, stack) { stack.size > lineup.line.size }
+  } by {
+    a_waiting_lineup_needs_more(stock, lineup, stack)
+  }
+
+  if room == 0 { return none }
+
+  proof finding_comes_first(lineup.line.size, room, 30 - @tried.size)
+  candidates = @candidates(stock, lineup)
+  proof stored_ones_are_tiny(stock.state, lineup.line)
+  proof stored_ones_are_tiny(stock.state, candidates.value)
+
+  var best: Lineup? = none, tried_here = List<Text>()
+  for turn, helper in candidates.value {
+    invariant differ_by(@tried, old @tried, tried_here) and are_tries(@tried, stock.state, lineup)
+
+    // Whatever has been found works, and until then each helper that's been tried is ruled out.
+    invariant if best is some(full) { is_within(full, room, stock, lineup) }
+    invariant if best is none and nothing_is_missed {
+      are_ruled_out(@tried, room, stock, lineup) and every passed in candidates.value[..turn] {
+        is_ruled_out(passed.name, room, stock, lineup)
+      }
+    }
+
+    // There are enough steps for the turns that are left.
+    invariant if can_pay {
+      @spare() >= leftover + turns_price(lineup.line.size, room, 30 - turn, 30 - @tried.size)
+    }
+
+    spec tried_before = @tried
+    proof one_turn(lineup.line.size, room, 30 - turn, 30 - @tried.size)
+    proof few_labels_are_read(self, stock)
+    proof when_a_helper_can_join(helper, room, stock, lineup)
+    if not @is_worth_trying(helper, lineup, room) or not @tried.add(helper.name) { continue }
+
+    tried_here.push(helper.name)
+    proof few_are_tried(@tried, stock.state, lineup)
+    longer = @joined(lineup, helper)
+    proof once_a_helper_has_joined(helper, room, stock, lineup, longer)
+    proof what_is_ruled_out_stays_so(tried_before, @tried, helper, room, stock, lineup, longer)
+
+    // allow(deep-input): there's only room for three helpers.
+    found = @complete(stock, longer, room - 1) else continue
+    if best is not some(earlier) or @names_of_helpers(found) < @names_of_helpers(earlier) {
+      best = found
+    }
+
+    // The candidates are in order of name, so no later one would be a better last helper.
+    if room == 1 { break }
+  }
+
+  remove_each(edit @tried, tried_here)
+  proof every_candidate_is_ruled_out(candidates.value, room, stock, lineup)
+  best
+}
+
+fn remove_each(edit tried: Set<Text>, names: [Text]) {
+  claim every was: Set<Text> {
+    if differ_by(old tried, was, names) { differ_by(tried, was, []) }
+  }
+
+  for at, name in names {
+    invariant every was: Set<Text> {
+      if differ_by(old tried, was, names) { differ_by(tried, was, names[at..]) }
+    }
+
+    tried.swap_remove(name)
+  }
+}
+
+fn Search.is_worth_trying(edit self, helper: Overlay, lineup: Lineup, room: Size) -> Bool {
+  claim identical(self, Search { ..old self, steps_left: @steps_left })
+  claim if succeeds { result == can_join(helper, room, lineup) }
+  claim if is_tiny(helper) and old @steps_left >= asking_price(lineup.line.size) {
+    succeeds and @steps_left >= old @steps_left - asking_price(lineup.line.size)
+  }
+
+  proof few_are_placed(lineup)
+
+  // Nothing more is placed until the last helper is, so that one can't wait for anything.
+  if room == 1 {
+    @spend(1 + helper.layer.references.size * (1 + lineup.placed.size))
+    if not lineup.is_ready_for(helper) { return false }
+  }
+
+  @spend((1 + helper.layer.pin_groups.size) * (1 + lineup.line.size))
+  not contests(helper, lineup.board, lineup.line)
+}
+
+fn Search.joined(edit self, lineup: Lineup, helper: Overlay) -> Lineup {
+  claim identical(self, Search { ..old self, steps_left: @steps_left })
+  claim if succeeds {
+    identical(result.board, lineup.board) and identical(result.line, lineup.line + [helper])
+  }
+
+  claim if is_tiny(helper)
+      and are_tiny(lineup.line)
+      and old @steps_left >= joining_price(lineup.line.size) {
+    succeeds and @steps_left >= old @steps_left - joining_price(lineup.line.size)
+  }
+
+  names = copy_steps + lineup.count_missing() + helper.layer.references.size
+  @spend(keep_steps + names * (1 + lineup.line.size + copy_steps))
+  var longer = copy lineup
+  longer.add(helper)
+  longer
+}
+
+fn contests(overlay: Overlay, board: Layer, others: [Overlay]) -> Bool {
+  claim result
+    == not (are_apart(board, overlay.layer)
+      and every other in others { are_apart(other.layer, overlay.layer) })
+
+  board.pin_groups.has_any(overlay.layer.pin_groups)
+    or others.any(other => other.layer.pin_groups.has_any(overlay.layer.pin_groups))
+}
+
+// The overlays that follow the chosen ones in line, in order of name.
+fn helpers_in(lineup: Lineup, chosen_count: Size) -> List<Overlay> {
+  lineup.line[chosen_count..].sorted_by(helper => helper.name[..])
+}
+
+fn Search.names_of_helpers(self, lineup: Lineup) -> List<Text> {
+  helpers_in(lineup, @chosen_count).map(helper => helper.name)
+}
