@@ -63,11 +63,16 @@ pub spec fn needs_helpers(
   }
 }
 
-// Up to 30 overlays, each with up to four labels, claims and references. Boards can be any size.
-pub spec fn is_small(state: State) -> Bool {
-  state.overlays().size <= 30 and every (_, entry) in state.overlays() {
+// A small catalog has up to this many overlays, and any boards.
+pub const small_catalog_size = 30
+
+// Each of its overlays has up to this many labels, claims and references in all.
+pub const small_overlay_size = 4
+
+pub spec fn is_small_catalog(state: State) -> Bool {
+  state.overlays().size <= small_catalog_size and every (_, entry) in state.overlays() {
     layer = entry.description
-    layer.labels.size + layer.pin_groups.size + layer.references.size <= 4
+    layer.labels.size + layer.pin_groups.size + layer.references.size <= small_overlay_size
   }
 }
 

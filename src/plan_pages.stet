@@ -8,7 +8,7 @@ import ./description { Name }
 import ./layout
 import ./lineup { Overlay }
 import ./links
-import ./plan_definition { is_choice, is_small }
+import ./plan_definition { is_choice, is_small_catalog }
 import ./planner { Answer }
 import ./stack_form { filled_in }
 import ./stack_pages
@@ -94,8 +94,11 @@ fn outcome_of(
   }
 
   // So in a small catalog, neither ever says "gave up".
-  claim before answer_in_full(_, _, _, _, answer) { answer is not :gave_up or not is_small(state) }
-  claim before row(_, _, _, answer) { answer is not :gave_up or not is_small(state) }
+  claim before answer_in_full(_, _, _, _, answer) {
+    answer is not :gave_up or not is_small_catalog(state)
+  }
+
+  claim before row(_, _, _, answer) { answer is not :gave_up or not is_small_catalog(state) }
 
   if stack_form.unknown_name(state, board, chosen + left_out) is some(notice) {
     return (404, notice)

@@ -8,7 +8,10 @@ import ./lineup {
   an_undeclared_label_needs_help, any_line_of_them_is_placed, are_among, is_among, is_in_order,
   Lineup, Overlay, someone_needs_help, the_last_helper_is_ready,
 }
-import ./plan_definition { are_stored, has_none_of, is_choice, is_plan, is_small, needs_helpers }
+import ./plan_definition {
+  are_stored, has_none_of, is_choice, is_plan, is_small_catalog, needs_helpers, small_catalog_size,
+  small_overlay_size,
+}
 import ./state { Entry, Key, State }
 
 const max_helpers = 3
@@ -48,7 +51,7 @@ pub fn plan(
   claim if succeeds and result is :gave_up { needs_helpers(state, board, chosen, left_out, 1) }
 
   // And at the usual limit, a small catalog always gets a plan or "no plan".
-  claim if succeeds and limit == max_steps and is_small(state) { result is not :gave_up }
+  claim if succeeds and limit == max_steps and is_small_catalog(state) { result is not :gave_up }
 
   // A plan can neither have nor lack an overlay that's both chosen and left out.
   claim if succeeds and (any name in chosen { left_out.has(name) }) { result is :no_plan }
@@ -69,8 +72,8 @@ pub fn plan(
   if chosen.any(name => left_out.has(name)) or is_hopeless(start) { return :no_plan }
 
   proof there_are_few_names(state, chosen)
-  prove if is_small(state) {
-    120 * read_price + planning_price(chosen.size, 0) <= max_steps
+  prove if is_small_catalog(state) {
+    small_catalog_labels * read_price + planning_price(chosen.size, 0) <= max_steps
   } by {
     the_limit_is_enough(chosen.size)
   }
@@ -80,8 +83,8 @@ pub fn plan(
   for room in 0..min(max_helpers, max_overlays - chosen.size) + 1 {
     invariant needs_helpers(state, board, chosen, left_out, room)
     invariant differ_by(search.tried, Set.of(chosen), [])
-    invariant if limit == max_steps and is_small(state) {
-      search.spare() >= planning_price(chosen.size, room)
+    invariant if limit == max_steps and is_small_catalog(state) {
+      search.unreserved_steps() >= planning_price(chosen.size, room)
     }
 
     prove are_ruled_out(search.tried, room, stock, start)

@@ -5,12 +5,11 @@ part of planner
 // time, so that one catalog always gives one answer. A page of 25 boards may use it 25 times.
 const max_steps = 5_000_000
 
-// What else counts, in steps: asking the store about a label, reading an overlay from it, copying a
-// line, and keeping an overlay in a set or a sorted list.
-const store_steps = 30
-const read_steps = 100
-const copy_steps = 4
-const keep_steps = 40
+// What other work counts as, in steps.
+const count_steps = 30  // asking the store how many overlays declare a label
+const read_steps = 100  // reading an overlay from the store
+const copy_steps = 4    // copying a line
+const keep_steps = 40   // keeping an overlay in a set or a sorted list
 
 type GaveUp {}
 

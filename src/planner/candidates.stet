@@ -10,17 +10,17 @@ fn Search.candidates(edit self, stock: Stock, lineup: Lineup) -> Frozen<List<Ove
   proved require are_stored(stock.state, lineup.line)
   claim @knows_providers(stock) and @has_only_read(old self)
   claim if succeeds { are_candidates(stock, lineup, result.value) }
-  claim if succeeds and is_small(stock.state) { result.value.size <= 30 }
+  claim if succeeds and is_small_catalog(stock.state) { result.value.size <= small_catalog_size }
 
-  spec leftover = (old self).spare() - finding_price(lineup.line.size)
-  claim if is_small(stock.state) and leftover >= 0 {
-    if fails failure { failure is not GaveUp } else { @spare() >= leftover }
+  spec least_left = (old self).unreserved_steps() - finding_price(lineup.line.size)
+  claim if is_small_catalog(stock.state) and least_left >= 0 {
+    if fails failure { failure is not GaveUp } else { @unreserved_steps() >= least_left }
   }
 
-  proof stored_ones_are_tiny(stock.state, lineup.line)
+  proof stored_ones_are_cheap(stock.state, lineup.line)
   proof few_are_missing(lineup)
   proof few_labels_are_read(self, stock)
-  @spend(lineup.count_missing() * (1 + lineup.line.size + store_steps))
+  @spend(lineup.count_missing() * (1 + lineup.line.size + count_steps))
   wanted = Set.of(wanted_labels(stock, lineup)).keys()
   prove wanted.size <= lineup.line.size
   if wanted is [label] { return @providers_of(stock, label) }
@@ -39,14 +39,16 @@ fn Search.providers_of_any(edit self, stock: Stock, labels: [Name]) -> List<Over
     are_in_stock(stock, result) and every label in labels { are_providers(stock, label, result) }
   }
 
-  claim if succeeds and is_small(stock.state) { result.size <= 30 }
+  claim if succeeds and is_small_catalog(stock.state) { result.size <= small_catalog_size }
 
-  spec can_pay = is_small(stock.state) and (old self).spare() >= merging_price(labels.size, 30)
+  spec can_pay = is_small_catalog(stock.state)
+    and (old self).unreserved_steps() >= merging_price(labels.size, small_catalog_size)
   claim if can_pay {
     if fails failure {
       failure is not GaveUp
     } else {
-      @spare() >= (old self).spare() - merging_price(labels.size, 30)
+      @unreserved_steps()
+        >= (old self).unreserved_steps() - merging_price(labels.size, small_catalog_size)
     }
   }
 
@@ -54,7 +56,7 @@ fn Search.providers_of_any(edit self, stock: Stock, labels: [Name]) -> List<Over
   for at, label in labels {
     invariant is_merge_of(labels[..at], stock, by_name)
     invariant if can_pay {
-      @spare() >= (old self).spare() - merging_price(at, by_name.size)
+      @unreserved_steps() >= (old self).unreserved_steps() - merging_price(at, by_name.size)
     }
 
     providers = @providers_of(stock, label)
@@ -64,7 +66,8 @@ fn Search.providers_of_any(edit self, stock: Stock, labels: [Name]) -> List<Over
       invariant is_merge_of(labels[..at], stock, by_name)
       invariant every done in providers.value[..turn] { by_name.has(done.name) }
       invariant if can_pay {
-        @spare() >= (old self).spare() - merging_price(at, by_name.size) - turn
+        @unreserved_steps()
+          >= (old self).unreserved_steps() - merging_price(at, by_name.size) - turn
       }
 
       @spend(1)
@@ -133,9 +136,13 @@ fn Search.providers_of(edit self, stock: Stock, label: Name) -> Frozen<List<Over
   proved require @knows_providers(stock) and is_referred_to(stock.state, label)
   claim @knows_providers(stock) and @has_only_read(old self)
   claim if succeeds { are_providers(stock, label, result.value) }
-  claim if succeeds and is_small(stock.state) { result.value.size <= 30 }
-  claim if is_small(stock.state) and (old self).spare() >= 0 {
-    if fails failure { failure is not GaveUp } else { @spare() >= (old self).spare() }
+  claim if succeeds and is_small_catalog(stock.state) { result.value.size <= small_catalog_size }
+  claim if is_small_catalog(stock.state) and (old self).unreserved_steps() >= 0 {
+    if fails failure {
+      failure is not GaveUp
+    } else {
+      @unreserved_steps() >= (old self).unreserved_steps()
+    }
   }
 
   if @providers.get(label) is some(known) { return known }

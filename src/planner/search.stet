@@ -31,11 +31,11 @@ fn Search.complete(edit self, stock: Stock, lineup: Lineup, room: Size) -> Lineu
     }
   }
 
-  spec leftover =
-    (old self).spare() - completing_price(lineup.line.size, room, 30 - (old @tried).size)
-  spec can_pay = is_small(stock.state) and leftover >= 0
+  spec least_left = (old self).unreserved_steps()
+    - completing_price(lineup.line.size, room, small_catalog_size - (old @tried).size)
+  spec can_pay = is_small_catalog(stock.state) and least_left >= 0
   claim if can_pay {
-    if fails failure { failure is not GaveUp } else { @spare() >= leftover }
+    if fails failure { failure is not GaveUp } else { @unreserved_steps() >= least_left }
   }
 
   if lineup.is_all_placed() { return lineup }
@@ -48,10 +48,10 @@ fn Search.complete(edit self, stock: Stock, lineup: Lineup, room: Size) -> Lineu
 
   if room == 0 { return none }
 
-  proof finding_comes_first(lineup.line.size, room, 30 - @tried.size)
+  proof finding_comes_first(lineup.line.size, room, small_catalog_size - @tried.size)
   candidates = @candidates(stock, lineup)
-  proof stored_ones_are_tiny(stock.state, lineup.line)
-  proof stored_ones_are_tiny(stock.state, candidates.value)
+  proof stored_ones_are_cheap(stock.state, lineup.line)
+  proof stored_ones_are_cheap(stock.state, candidates.value)
 
   var best: Lineup? = none, tried_here = List<Text>()
   for turn, helper in candidates.value {
@@ -67,11 +67,22 @@ fn Search.complete(edit self, stock: Stock, lineup: Lineup, room: Size) -> Lineu
 
     // There are enough steps for the turns that are left.
     invariant if can_pay {
-      @spare() >= leftover + turns_price(lineup.line.size, room, 30 - turn, 30 - @tried.size)
+      @unreserved_steps()
+        >= least_left + turns_price(
+          lineup.line.size,
+          room,
+          small_catalog_size - turn,
+          small_catalog_size - @tried.size,
+        )
     }
 
     spec tried_before = @tried
-    proof one_turn(lineup.line.size, room, 30 - turn, 30 - @tried.size)
+    proof one_turn(
+      lineup.line.size,
+      room,
+      small_catalog_size - turn,
+      small_catalog_size - @tried.size,
+    )
     proof few_labels_are_read(self, stock)
     proof when_a_helper_can_join(helper, room, stock, lineup)
     if not @is_worth_trying(helper, lineup, room) or not @tried.add(helper.name) { continue }
@@ -114,7 +125,7 @@ fn remove_each(edit tried: Set<Text>, names: [Text]) {
 fn Search.is_worth_trying(edit self, helper: Overlay, lineup: Lineup, room: Size) -> Bool {
   claim identical(self, Search { ..old self, steps_left: @steps_left })
   claim if succeeds { result == can_join(helper, room, lineup) }
-  claim if is_tiny(helper) and old @steps_left >= asking_price(lineup.line.size) {
+  claim if is_cheap_to_try(helper) and old @steps_left >= asking_price(lineup.line.size) {
     succeeds and @steps_left >= old @steps_left - asking_price(lineup.line.size)
   }
 
@@ -136,8 +147,8 @@ fn Search.joined(edit self, lineup: Lineup, helper: Overlay) -> Lineup {
     identical(result.board, lineup.board) and identical(result.line, lineup.line + [helper])
   }
 
-  claim if is_tiny(helper)
-      and are_tiny(lineup.line)
+  claim if is_cheap_to_try(helper)
+      and are_cheap_to_try(lineup.line)
       and old @steps_left >= joining_price(lineup.line.size) {
     succeeds and @steps_left >= old @steps_left - joining_price(lineup.line.size)
   }

@@ -41,7 +41,7 @@ spec fn differ_by(now: Set<Text>, was: Set<Text>, added: [Text]) -> Bool {
 // labels.
 spec fn is_merge_of(labels: [Name], stock: Stock, by_name: Map<Text, Overlay>) -> Bool {
   (every name, helper in by_name { helper.name == name and are_in_stock(stock, [helper]) })
-    and (not is_small(stock.state) or by_name.size <= 30)
+    and (not is_small_catalog(stock.state) or by_name.size <= small_catalog_size)
     and every label in labels {
       every name: Text {
         if is_provider(stock, label, name) { by_name.has(name) }

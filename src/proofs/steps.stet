@@ -2,31 +2,41 @@
 // piece of work can cost in such a catalog, with `count` overlays in line.
 part of planner
 
-spec fn is_tiny(overlay: Overlay) -> Bool {
-  overlay.layer.references.size <= 4 and overlay.layer.pin_groups.size <= 4
+// The most labels that a small catalog's overlays can refer to.
+const small_catalog_labels = small_catalog_size * small_overlay_size
+
+// Trying an overlay costs steps for each of its references and pin groups, and none for its labels.
+spec fn is_cheap_to_try(overlay: Overlay) -> Bool {
+  overlay.layer.references.size <= small_overlay_size
+    and overlay.layer.pin_groups.size <= small_overlay_size
 }
 
-spec fn are_tiny(overlays: [Overlay]) -> Bool {
-  every overlay in overlays { is_tiny(overlay) }
+spec fn are_cheap_to_try(overlays: [Overlay]) -> Bool {
+  every overlay in overlays { is_cheap_to_try(overlay) }
 }
 
 // Reading one label's providers.
-const read_price = 31 * read_steps
+const read_price = (1 + small_catalog_size) * read_steps
 
 // Merging the providers of some labels, and keeping so many of them.
-spec fn merging_price(labels: Int, kept: Int) -> Int { 30 * labels + keep_steps * kept }
+spec fn merging_price(labels: Int, kept: Int) -> Int {
+  small_catalog_size * labels + keep_steps * kept
+}
 
 // Finding a lineup's candidates, apart from reading them.
 spec fn finding_price(count: Int) -> Int {
-  4 * count * (1 + count + store_steps) + merging_price(count, 30)
+  small_overlay_size * count * (1 + count + count_steps) + merging_price(count, small_catalog_size)
 }
 
 // Asking whether one is worth trying.
-spec fn asking_price(count: Int) -> Int { (1 + 4 * (1 + count)) + 5 * (1 + count) }
+spec fn asking_price(count: Int) -> Int {
+  (1 + small_overlay_size * (1 + count)) + (1 + small_overlay_size) * (1 + count)
+}
 
 // Adding one to the line.
 spec fn joining_price(count: Int) -> Int {
-  keep_steps + (copy_steps + 4 * count + 4) * (1 + count + copy_steps)
+  keep_steps
+    + (copy_steps + small_overlay_size * count + small_overlay_size) * (1 + count + copy_steps)
 }
 
 // Completing a lineup, apart from trying its candidates.
@@ -35,7 +45,11 @@ spec fn visit_price(count: Int, room: Int) -> Int {
 
   claim if count >= 0 { result >= 0 }
 
-  if room <= 0 { 0 } else { finding_price(count) + 30 * asking_price(count) }
+  if room <= 0 {
+    0
+  } else {
+    finding_price(count) + small_catalog_size * asking_price(count)
+  }
 }
 
 // Trying each set of up to `room` of the overlays that are still untried. Either a set has the
@@ -70,18 +84,21 @@ spec fn turns_price(count: Int, room: Int, turns: Int, untried: Int) -> Int {
 
 // The searches that are left, from the one with this much room to the one with room for three.
 spec fn planning_price(count: Int, room: Int) -> Int {
-  (if room <= 1 { completing_price(count, 1, 30 - count) } else { 0 })
-    + (if room <= 2 { completing_price(count, 2, 30 - count) } else { 0 })
-    + (if room <= 3 { completing_price(count, 3, 30 - count) } else { 0 })
+  (if room <= 1 { completing_price(count, 1, small_catalog_size - count) } else { 0 })
+    + (if room <= 2 { completing_price(count, 2, small_catalog_size - count) } else { 0 })
+    + (if room <= 3 { completing_price(count, 3, small_catalog_size - count) } else { 0 })
 }
 
-// The steps that would be left after reading every label that a small catalog could refer to.
-spec fn Search.spare(self) -> Int { @steps_left - read_price * (120 - @providers.size) }
+// A label's providers are only read once, so the steps for each that's still unread are set aside,
+// and no other price includes them. These are the rest.
+spec fn Search.unreserved_steps(self) -> Int {
+  @steps_left - read_price * (small_catalog_labels - @providers.size)
+}
 
 proof fn finding_comes_first(count: Int, room: Int, untried: Int) {
   require room > 0
   claim completing_price(count, room, untried)
-    == finding_price(count) + turns_price(count, room, 30, untried)
+    == finding_price(count) + turns_price(count, room, small_catalog_size, untried)
 }
 
 proof fn one_turn(count: Int, room: Int, turns: Int, untried: Int) {
@@ -99,13 +116,13 @@ proof fn one_turn(count: Int, room: Int, turns: Int, untried: Int) {
 
 // The more that are chosen, the more each try costs, but the fewer there are to try.
 proof fn the_limit_is_enough(count: Int) {
-  require 0 <= count <= 30
-  claim 120 * read_price + planning_price(count, 0) <= max_steps
+  require 0 <= count <= small_catalog_size
+  claim small_catalog_labels * read_price + planning_price(count, 0) <= max_steps
 }
 
-proof fn stored_ones_are_tiny(state: State, overlays: [Overlay]) {
+proof fn stored_ones_are_cheap(state: State, overlays: [Overlay]) {
   require are_stored(state, overlays)
-  claim if is_small(state) { are_tiny(overlays) }
+  claim if is_small_catalog(state) { are_cheap_to_try(overlays) }
   claim every overlay in overlays {
     every label in overlay.layer.references { is_referred_to(state, label) }
   }
@@ -114,14 +131,14 @@ proof fn stored_ones_are_tiny(state: State, overlays: [Overlay]) {
 proof fn there_are_few_names(state: State, names: [Text]) {
   require names.all_distinct(name => name)
   require every name in names { is_stored_name(state, name) }
-  claim if is_small(state) { names.size <= 30 }
+  claim if is_small_catalog(state) { names.size <= small_catalog_size }
 
   pigeonhole(names, name => name, state.overlays().map(((key, _)) => key.1))
 }
 
 proof fn few_are_tried(tried: Set<Text>, state: State, lineup: Lineup) {
   require are_tries(tried, state, lineup)
-  claim if is_small(state) { tried.size <= 30 }
+  claim if is_small_catalog(state) { tried.size <= small_catalog_size }
 
   there_are_few_names(state, tried.keys())
 }
@@ -131,8 +148,8 @@ spec fn references_in(rows: [(Key, Entry)]) -> List<Name> {
     every label in entry.description.references { result.has(label) }
   }
 
-  claim if (every (_, entry) in rows { entry.description.references.size <= 4 }) {
-    result.size <= 4 * rows.size
+  claim if (every (_, entry) in rows { entry.description.references.size <= small_overlay_size }) {
+    result.size <= small_overlay_size * rows.size
   }
 
   (_, last) = rows.last() else return []
@@ -142,21 +159,21 @@ spec fn references_in(rows: [(Key, Entry)]) -> List<Name> {
 proof fn there_are_few_labels(state: State, labels: [Name]) {
   require labels.all_distinct(label => label)
   require every label in labels { is_referred_to(state, label) }
-  claim if is_small(state) { labels.size <= 120 }
+  claim if is_small_catalog(state) { labels.size <= small_catalog_labels }
 
   pigeonhole(labels, label => label, references_in(state.overlays()))
 }
 
 proof fn few_labels_are_read(search: Search, stock: Stock) {
   require search.knows_providers(stock)
-  claim if is_small(stock.state) { search.providers.size <= 120 }
+  claim if is_small_catalog(stock.state) { search.providers.size <= small_catalog_labels }
 
   there_are_few_labels(stock.state, search.providers.keys())
 }
 
 proof fn few_are_missing(lineup: Lineup) {
-  claim if are_tiny(lineup.line) {
-    lineup.missing.sum(labels => labels.size) <= 4 * lineup.line.size
+  claim if are_cheap_to_try(lineup.line) {
+    lineup.missing.sum(labels => labels.size) <= small_overlay_size * lineup.line.size
   }
 }
 
