@@ -79,7 +79,12 @@ pub fn plan(
   }
 
   // The smallest searches come first, so whatever is found has the fewest helpers.
-  var search = Search { chosen_count: chosen.size, steps_left: limit, tried: Set.of(chosen) }
+  var search = Search {
+    chosen_count: chosen.size,
+    budget: Budget { steps_left: limit },
+    tried: Set.of(chosen),
+  }
+
   for room in 0..min(max_helpers, max_overlays - chosen.size) + 1 {
     invariant needs_helpers(state, board, chosen, left_out, room)
     invariant differ_by(search.tried, Set.of(chosen), [])

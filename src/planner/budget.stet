@@ -11,10 +11,12 @@ const read_steps = 100  // reading an overlay from the store
 const copy_steps = 4    // copying a line
 const keep_steps = 40   // keeping an overlay in a set or a sorted list
 
+type Budget { steps_left: Size }
+
 type GaveUp {}
 
 // Each piece of work is paid for first, at the most that it could cost.
-fn Search.spend(edit self, steps: Int) {
+fn Budget.spend(edit self, steps: Int) {
   if steps > @steps_left { fail GaveUp {} }
   @steps_left -= steps
 }

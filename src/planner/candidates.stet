@@ -4,87 +4,40 @@
 // search only tries the overlays that declare one, and the rest of the catalog costs it nothing.
 part of planner
 
-// Every way to complete this lineup has one of these helpers. They're in order of name, each once.
-fn Search.candidates(edit self, stock: Stock, lineup: Lineup) -> Frozen<List<Overlay>> {
-  proved require @knows_providers(stock) and not lineup.is_all_placed()
-  proved require are_stored(stock.state, lineup.line)
-  claim @knows_providers(stock) and @has_only_read(old self)
-  claim if succeeds { are_candidates(stock, lineup, result.value) }
-  claim if succeeds and is_small_catalog(stock.state) { result.value.size <= small_catalog_size }
+// The overlays that declare each label that a search has asked about. It only pays to read them
+// once.
+type Providers { by_label: Map<Name, Frozen<List<Overlay>>> = Map() }
 
-  spec least_left = (old self).unreserved_steps() - finding_price(lineup.line.size)
-  claim if is_small_catalog(stock.state) and least_left >= 0 {
-    if fails failure { failure is not GaveUp } else { @unreserved_steps() >= least_left }
+// Every way to complete this lineup has one of these helpers. They're in order of name, each once.
+fn find_candidates(
+  stock: Stock,
+  lineup: Lineup,
+  edit providers: Providers,
+  edit budget: Budget,
+) -> Frozen<List<Overlay>> {
+  proved require providers.are_from(stock) and not lineup.is_all_placed()
+  proved require are_stored(stock.state, lineup.line)
+  claim providers.are_from(stock)
+  claim if succeeds {
+    are_candidates(stock, lineup, result.value) and are_few(stock, result.value)
+  }
+
+  spec least_left = unreserved_steps(old budget, old providers) - finding_price(lineup.line.size)
+  claim if can_afford(stock, least_left) {
+    succeeds and unreserved_steps(budget, providers) >= least_left
   }
 
   proof stored_ones_are_cheap(stock.state, lineup.line)
   proof few_are_missing(lineup)
-  proof few_labels_are_read(self, stock)
-  @spend(lineup.count_missing() * (1 + lineup.line.size + count_steps))
+  proof few_labels_are_read(providers, stock)
+  budget.spend(lineup.count_missing() * (1 + lineup.line.size + count_steps))
   wanted = Set.of(wanted_labels(stock, lineup)).keys()
   prove wanted.size <= lineup.line.size
-  if wanted is [label] { return @providers_of(stock, label) }
+  if wanted is [label] { return providers.of(label, stock, edit budget) }
 
-  providers = @providers_of_any(stock, wanted)
-  proof providers_are_candidates(stock, lineup, wanted, providers)
-  Frozen.of(providers)
-}
-
-// In order of name, each once.
-fn Search.providers_of_any(edit self, stock: Stock, labels: [Name]) -> List<Overlay> {
-  proved require @knows_providers(stock)
-  proved require every label in labels { is_referred_to(stock.state, label) }
-  claim @knows_providers(stock) and @has_only_read(old self)
-  claim if succeeds {
-    are_in_stock(stock, result) and every label in labels { are_providers(stock, label, result) }
-  }
-
-  claim if succeeds and is_small_catalog(stock.state) { result.size <= small_catalog_size }
-
-  spec can_pay = is_small_catalog(stock.state)
-    and (old self).unreserved_steps() >= merging_price(labels.size, small_catalog_size)
-  claim if can_pay {
-    if fails failure {
-      failure is not GaveUp
-    } else {
-      @unreserved_steps()
-        >= (old self).unreserved_steps() - merging_price(labels.size, small_catalog_size)
-    }
-  }
-
-  var by_name = Map<Text, Overlay>()
-  for at, label in labels {
-    invariant is_merge_of(labels[..at], stock, by_name)
-    invariant if can_pay {
-      @unreserved_steps() >= (old self).unreserved_steps() - merging_price(at, by_name.size)
-    }
-
-    providers = @providers_of(stock, label)
-    proof few_labels_are_read(self, stock)
-    for turn, helper in providers.value {
-      // The map has this label's earlier providers too, and each of those has cost one more step.
-      invariant is_merge_of(labels[..at], stock, by_name)
-      invariant every done in providers.value[..turn] { by_name.has(done.name) }
-      invariant if can_pay {
-        @unreserved_steps()
-          >= (old self).unreserved_steps() - merging_price(at, by_name.size) - turn
-      }
-
-      @spend(1)
-      if by_name.has(helper.name) { continue }
-
-      proof there_are_few_names(stock.state, by_name.keys() + [helper.name])
-      @spend(keep_steps)
-      by_name[helper.name] = helper
-    }
-  }
-
-  merged = by_name.values().sorted_by(helper => helper.name[..])
-  prove every name, _ in by_name {
-    any helper in merged { helper.name == name }
-  }
-
-  merged
+  merged = providers.of_any(wanted, stock, edit budget)
+  proof providers_are_candidates(stock, lineup, wanted, merged)
+  Frozen.of(merged)
 }
 
 // Every way to complete this lineup has a helper that declares one of these labels.
@@ -132,24 +85,78 @@ fn wanted_labels(stock: Stock, lineup: Lineup) -> List<Name> {
 }
 
 // The overlays that declare a label, in order of name.
-fn Search.providers_of(edit self, stock: Stock, label: Name) -> Frozen<List<Overlay>> {
-  proved require @knows_providers(stock) and is_referred_to(stock.state, label)
-  claim @knows_providers(stock) and @has_only_read(old self)
-  claim if succeeds { are_providers(stock, label, result.value) }
-  claim if succeeds and is_small_catalog(stock.state) { result.value.size <= small_catalog_size }
-  claim if is_small_catalog(stock.state) and (old self).unreserved_steps() >= 0 {
-    if fails failure {
-      failure is not GaveUp
-    } else {
-      @unreserved_steps() >= (old self).unreserved_steps()
+fn Providers.of(
+  edit self,
+  label: Name,
+  stock: Stock,
+  edit budget: Budget,
+) -> Frozen<List<Overlay>> {
+  proved require @are_from(stock) and is_referred_to(stock.state, label)
+  claim @are_from(stock)
+  claim if succeeds {
+    are_providers(stock, label, result.value) and are_few(stock, result.value)
+  }
+
+  spec least_left = unreserved_steps(old budget, old self)
+  claim if can_afford(stock, least_left) {
+    succeeds and unreserved_steps(budget, self) >= least_left
+  }
+
+  if @by_label.get(label) is some(known) { return known }
+
+  proof there_are_few_labels(stock.state, @by_label.keys() + [label])
+  budget.spend((1 + stock.count_declaring(label)) * read_steps)
+  found = Frozen.of(stock.declaring(label))
+  @by_label[label] = found
+  found
+}
+
+// The overlays that declare any of these labels, in order of name, each once.
+fn Providers.of_any(edit self, labels: [Name], stock: Stock, edit budget: Budget) -> List<Overlay> {
+  proved require @are_from(stock)
+  proved require every label in labels { is_referred_to(stock.state, label) }
+  claim @are_from(stock)
+  claim if succeeds { are_in_stock(stock, result) and are_few(stock, result) }
+  claim if succeeds {
+    every label in labels { are_providers(stock, label, result) }
+  }
+
+  spec at_first = unreserved_steps(old budget, old self)
+  spec least_left = at_first - merging_price(labels.size, small_catalog_size)
+  claim if can_afford(stock, least_left) {
+    succeeds and unreserved_steps(budget, self) >= least_left
+  }
+
+  var by_name = Map<Text, Overlay>()
+  for at, label in labels {
+    invariant is_merge_of(labels[..at], stock, by_name)
+    invariant if can_afford(stock, least_left) {
+      unreserved_steps(budget, self) >= at_first - merging_price(at, by_name.size)
+    }
+
+    helpers = @of(label, stock, edit budget)
+    proof few_labels_are_read(self, stock)
+    for turn, helper in helpers.value {
+      // The map has this label's earlier providers too, and each of those has cost one more step.
+      invariant is_merge_of(labels[..at], stock, by_name)
+      invariant every done in helpers.value[..turn] { by_name.has(done.name) }
+      invariant if can_afford(stock, least_left) {
+        unreserved_steps(budget, self) >= at_first - merging_price(at, by_name.size) - turn
+      }
+
+      budget.spend(1)
+      if by_name.has(helper.name) { continue }
+
+      proof there_are_few_names(stock.state, by_name.keys() + [helper.name])
+      budget.spend(keep_steps)
+      by_name[helper.name] = helper
     }
   }
 
-  if @providers.get(label) is some(known) { return known }
+  merged = by_name.values().sorted_by(helper => helper.name[..])
+  prove every name, _ in by_name {
+    any helper in merged { helper.name == name }
+  }
 
-  proof there_are_few_labels(stock.state, @providers.keys() + [label])
-  @spend((1 + stock.count_declaring(label)) * read_steps)
-  found = Frozen.of(stock.declaring(label))
-  @providers[label] = found
-  found
+  merged
 }

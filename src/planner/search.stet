@@ -3,23 +3,22 @@ part of planner
 
 type Search {
   chosen_count: Size,
-  steps_left: Size,
+  budget: Budget,
+  providers: Providers = Providers {},
 
   // The names of the overlays in line, and of each helper that had its turn before one of those.
   // Passing over them means that a set of helpers is tried once, and not in every order.
   tried: Set<Text>,
-
-  providers: Map<Name, Frozen<List<Overlay>>> = Map(),  // the ones that it has read so far
 }
 
 // Adds up to `room` helpers so that everything is placed, or returns none if that can't be done
 // with untried ones. Provided that fewer wouldn't do, it takes the set of helpers that's first by
 // name.
 fn Search.complete(edit self, stock: Stock, lineup: Lineup, room: Size) -> Lineup? {
-  proved require @knows_providers(stock) and fit_together(stock, lineup.board, lineup.line)
+  proved require @providers.are_from(stock) and fit_together(stock, lineup.board, lineup.line)
   proved require are_tries(@tried, stock.state, lineup)
   decreases room
-  claim @knows_providers(stock) and @chosen_count == old @chosen_count
+  claim @providers.are_from(stock) and @chosen_count == old @chosen_count
   claim if room == 0 { succeeds }
   claim if succeeds { differ_by(@tried, old @tried, []) }
   claim if succeeds and result is some(full) { is_within(full, room, stock, lineup) }
@@ -33,10 +32,8 @@ fn Search.complete(edit self, stock: Stock, lineup: Lineup, room: Size) -> Lineu
 
   spec least_left = (old self).unreserved_steps()
     - completing_price(lineup.line.size, room, small_catalog_size - (old @tried).size)
-  spec can_pay = is_small_catalog(stock.state) and least_left >= 0
-  claim if can_pay {
-    if fails failure { failure is not GaveUp } else { @unreserved_steps() >= least_left }
-  }
+  spec can_pay = can_afford(stock, least_left)
+  claim if can_pay { succeeds and @unreserved_steps() >= least_left }
 
   if lineup.is_all_placed() { return lineup }
 
@@ -49,7 +46,7 @@ fn Search.complete(edit self, stock: Stock, lineup: Lineup, room: Size) -> Lineu
   if room == 0 { return none }
 
   proof finding_comes_first(lineup.line.size, room, small_catalog_size - @tried.size)
-  candidates = @candidates(stock, lineup)
+  candidates = find_candidates(stock, lineup, edit @providers, edit @budget)
   proof stored_ones_are_cheap(stock.state, lineup.line)
   proof stored_ones_are_cheap(stock.state, candidates.value)
 
@@ -83,13 +80,15 @@ fn Search.complete(edit self, stock: Stock, lineup: Lineup, room: Size) -> Lineu
       small_catalog_size - turn,
       small_catalog_size - @tried.size,
     )
-    proof few_labels_are_read(self, stock)
+    proof few_labels_are_read(@providers, stock)
     proof when_a_helper_can_join(helper, room, stock, lineup)
-    if not @is_worth_trying(helper, lineup, room) or not @tried.add(helper.name) { continue }
+    if not is_worth_trying(helper, lineup, room, edit @budget) or not @tried.add(helper.name) {
+      continue
+    }
 
     tried_here.push(helper.name)
     proof few_are_tried(@tried, stock.state, lineup)
-    longer = @joined(lineup, helper)
+    longer = joined(lineup, helper, edit @budget)
     proof once_a_helper_has_joined(helper, room, stock, lineup, longer)
     proof what_is_ruled_out_stays_so(tried_before, @tried, helper, room, stock, lineup, longer)
 
@@ -122,39 +121,37 @@ fn remove_each(edit tried: Set<Text>, names: [Text]) {
   }
 }
 
-fn Search.is_worth_trying(edit self, helper: Overlay, lineup: Lineup, room: Size) -> Bool {
-  claim identical(self, Search { ..old self, steps_left: @steps_left })
+fn is_worth_trying(helper: Overlay, lineup: Lineup, room: Size, edit budget: Budget) -> Bool {
   claim if succeeds { result == can_join(helper, room, lineup) }
-  claim if is_cheap_to_try(helper) and old @steps_left >= asking_price(lineup.line.size) {
-    succeeds and @steps_left >= old @steps_left - asking_price(lineup.line.size)
+  claim if is_cheap_to_try(helper) and old budget.steps_left >= asking_price(lineup.line.size) {
+    succeeds and budget.steps_left >= old budget.steps_left - asking_price(lineup.line.size)
   }
 
   proof few_are_placed(lineup)
 
   // Nothing more is placed until the last helper is, so that one can't wait for anything.
   if room == 1 {
-    @spend(1 + helper.layer.references.size * (1 + lineup.placed.size))
+    budget.spend(1 + helper.layer.references.size * (1 + lineup.placed.size))
     if not lineup.is_ready_for(helper) { return false }
   }
 
-  @spend((1 + helper.layer.pin_groups.size) * (1 + lineup.line.size))
+  budget.spend((1 + helper.layer.pin_groups.size) * (1 + lineup.line.size))
   not contests(helper, lineup.board, lineup.line)
 }
 
-fn Search.joined(edit self, lineup: Lineup, helper: Overlay) -> Lineup {
-  claim identical(self, Search { ..old self, steps_left: @steps_left })
+fn joined(lineup: Lineup, helper: Overlay, edit budget: Budget) -> Lineup {
   claim if succeeds {
     identical(result.board, lineup.board) and identical(result.line, lineup.line + [helper])
   }
 
   claim if is_cheap_to_try(helper)
       and are_cheap_to_try(lineup.line)
-      and old @steps_left >= joining_price(lineup.line.size) {
-    succeeds and @steps_left >= old @steps_left - joining_price(lineup.line.size)
+      and old budget.steps_left >= joining_price(lineup.line.size) {
+    succeeds and budget.steps_left >= old budget.steps_left - joining_price(lineup.line.size)
   }
 
   names = copy_steps + lineup.count_missing() + helper.layer.references.size
-  @spend(keep_steps + names * (1 + lineup.line.size + copy_steps))
+  budget.spend(keep_steps + names * (1 + lineup.line.size + copy_steps))
   var longer = copy lineup
   longer.add(helper)
   longer

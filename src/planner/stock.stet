@@ -33,12 +33,12 @@ fn Stock.count_declaring(self, label: Name) -> Int {
 
 // In order of name.
 fn Stock.declaring(self, label: Name) -> List<Overlay> {
-  claim if succeeds {
-    are_providers(self, label, result) and result.size <= @state.overlays().size
-  }
+  claim are_providers(self, label, result) and result.size <= @state.overlays().size
 
   names = @state.declaring(:overlay, label).filter(name => not @left_out.has(name.lower_ascii()))
-  names.map(name => overlay_named(@state, name))
+  names.map(name => overlay_named(@state, name)) catch _ {
+    panic("the index has only stored names")
+  }
 }
 
 fn overlay_named(state: State, name: Str) -> Overlay {

@@ -10,17 +10,13 @@ spec fn completes(stock: Stock, lineup: Lineup, stack: [Overlay]) -> Bool {
     and are_among(lineup.line, stack)
 }
 
-spec fn Search.knows_providers(self, stock: Stock) -> Bool {
+spec fn Providers.are_from(self, stock: Stock) -> Bool {
   opaque
-  every label, overlays in @providers {
+  every label, overlays in @by_label {
     are_providers(stock, label, overlays.value)
       and is_referred_to(stock.state, label)
       and overlays.value.size <= stock.state.overlays().size
   }
-}
-
-spec fn Search.has_only_read(self, was: Search) -> Bool {
-  @chosen_count == was.chosen_count and identical(@tried, was.tried)
 }
 
 // They're names of the catalog's overlays, including all that are in line.

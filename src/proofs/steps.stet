@@ -91,8 +91,21 @@ spec fn planning_price(count: Int, room: Int) -> Int {
 
 // A label's providers are only read once, so the steps for each that's still unread are set aside,
 // and no other price includes them. These are the rest.
-spec fn Search.unreserved_steps(self) -> Int {
-  @steps_left - read_price * (small_catalog_labels - @providers.size)
+spec fn unreserved_steps(budget: Budget, providers: Providers) -> Int {
+  budget.steps_left - read_price * (small_catalog_labels - providers.by_label.size)
+}
+
+spec fn Search.unreserved_steps(self) -> Int { unreserved_steps(@budget, @providers) }
+
+// Whether some work is sure to be paid for, if its price would leave this many unreserved steps.
+// The prices only hold in a small catalog.
+spec fn can_afford(stock: Stock, least_left: Int) -> Bool {
+  is_small_catalog(stock.state) and least_left >= 0
+}
+
+// If the catalog is small, there are no more of these than it can have.
+spec fn are_few(stock: Stock, overlays: [Overlay]) -> Bool {
+  not is_small_catalog(stock.state) or overlays.size <= small_catalog_size
 }
 
 proof fn finding_comes_first(count: Int, room: Int, untried: Int) {
@@ -164,11 +177,11 @@ proof fn there_are_few_labels(state: State, labels: [Name]) {
   pigeonhole(labels, label => label, references_in(state.overlays()))
 }
 
-proof fn few_labels_are_read(search: Search, stock: Stock) {
-  require search.knows_providers(stock)
-  claim if is_small_catalog(stock.state) { search.providers.size <= small_catalog_labels }
+proof fn few_labels_are_read(providers: Providers, stock: Stock) {
+  require providers.are_from(stock)
+  claim if is_small_catalog(stock.state) { providers.by_label.size <= small_catalog_labels }
 
-  there_are_few_labels(stock.state, search.providers.keys())
+  there_are_few_labels(stock.state, providers.by_label.keys())
 }
 
 proof fn few_are_missing(lineup: Lineup) {
