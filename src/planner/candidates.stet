@@ -16,7 +16,7 @@ fn find_candidates(
   edit budget: Budget,
 ) -> Frozen<List<Overlay>> {
   proved require providers.are_from(stock) and not lineup.is_all_placed()
-  proved require are_stored(stock.state, lineup.line)
+  proved require are_in_stock(stock, lineup.line)
   claim providers.are_from(stock)
   claim if succeeds {
     are_candidates(stock, lineup, result.value) and are_few(stock, result.value)
@@ -27,7 +27,7 @@ fn find_candidates(
     succeeds and unreserved_steps(budget, providers) >= least_left
   }
 
-  proof stored_ones_are_cheap(stock.state, lineup.line)
+  proof stored_ones_are_cheap(stock, lineup.line)
   proof few_are_missing(lineup)
   proof few_labels_are_read(providers, stock)
   budget.spend(lineup.count_missing() * (1 + lineup.line.size + count_steps))

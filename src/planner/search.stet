@@ -14,83 +14,39 @@ type Search {
 // Adds up to `room` helpers so that everything is placed, or returns none if that can't be done
 // with untried ones. Provided that fewer wouldn't do, it takes the set of helpers that's first by
 // name.
+//
+// It's proved that what it finds works, that it misses nothing, and that it has enough steps for a
+// small catalog. Each of those arguments has its own file in src/proofs/.
 fn Search.complete(edit self, stock: Stock, lineup: Lineup, room: Size) -> Lineup? {
-  proved require @providers.are_from(stock) and fit_together(stock, lineup.board, lineup.line)
-  proved require are_tries(@tried, stock.state, lineup)
+  proved require @can_go_on_from(lineup, stock)
   decreases room
-  claim @providers.are_from(stock) and @chosen_count == old @chosen_count
   claim if room == 0 { succeeds }
-  claim if succeeds { differ_by(@tried, old @tried, []) }
-  claim if succeeds and result is some(full) { is_within(full, room, stock, lineup) }
+  claim if succeeds { @is_back_to(old self, stock) }
+  claim if succeeds { works_if_found(result, room, stock, lineup) }
+  claim if succeeds and result is none { nothing_is_missed(old @tried, room, stock, lineup) }
 
-  spec nothing_is_missed = are_ruled_out(old @tried, room, stock, lineup)
-  claim if succeeds and result is none and nothing_is_missed {
-    every stack: List<Overlay> {
-      if completes(stock, lineup, stack) { stack.size > lineup.line.size + room }
-    }
-  }
-
-  spec least_left = (old self).unreserved_steps()
-    - completing_price(lineup.line.size, room, small_catalog_size - (old @tried).size)
-  spec can_pay = can_afford(stock, least_left)
-  claim if can_pay { succeeds and @unreserved_steps() >= least_left }
+  spec least_left = (old self).least_left_after_completing(lineup, room)
+  claim if can_afford(stock, least_left) { succeeds and @unreserved_steps() >= least_left }
 
   if lineup.is_all_placed() { return lineup }
-
-  prove every stack: List<Overlay> {
-    if completes(stock, lineup, stack) { stack.size > lineup.line.size }
-  } by {
-    a_waiting_lineup_needs_more(stock, lineup, stack)
-  }
-
   if room == 0 { return none }
 
-  proof finding_comes_first(lineup.line.size, room, small_catalog_size - @tried.size)
+  proof finding_comes_first(self, lineup, room)
   candidates = find_candidates(stock, lineup, edit @providers, edit @budget)
-  proof stored_ones_are_cheap(stock.state, lineup.line)
-  proof stored_ones_are_cheap(stock.state, candidates.value)
-
   var best: Lineup? = none, tried_here = List<Text>()
   for turn, helper in candidates.value {
     invariant differ_by(@tried, old @tried, tried_here) and are_tries(@tried, stock.state, lineup)
+    invariant works_if_found(best, room, stock, lineup)
+    invariant best is not none
+      or nothing_is_missed_yet(old @tried, @tried, candidates.value[..turn], room, stock, lineup)
+    invariant @has_enough_from(turn, least_left, room, stock, lineup)
 
-    // Whatever has been found works, and until then each helper that's been tried is ruled out.
-    invariant if best is some(full) { is_within(full, room, stock, lineup) }
-    invariant if best is none and nothing_is_missed {
-      are_ruled_out(@tried, room, stock, lineup) and every passed in candidates.value[..turn] {
-        is_ruled_out(passed.name, room, stock, lineup)
-      }
-    }
-
-    // There are enough steps for the turns that are left.
-    invariant if can_pay {
-      @unreserved_steps()
-        >= least_left + turns_price(
-          lineup.line.size,
-          room,
-          small_catalog_size - turn,
-          small_catalog_size - @tried.size,
-        )
-    }
-
-    spec tried_before = @tried
-    proof one_turn(
-      lineup.line.size,
-      room,
-      small_catalog_size - turn,
-      small_catalog_size - @tried.size,
-    )
-    proof few_labels_are_read(@providers, stock)
-    proof when_a_helper_can_join(helper, room, stock, lineup)
-    if not is_worth_trying(helper, lineup, room, edit @budget) or not @tried.add(helper.name) {
-      continue
-    }
+    proof the_price_of_a_turn(self, lineup, room, turn)
+    if not is_worth_trying(helper, lineup, room, edit @budget) { continue }
+    if not @tried.add(helper.name) { continue }
 
     tried_here.push(helper.name)
-    proof few_are_tried(@tried, stock.state, lineup)
     longer = joined(lineup, helper, edit @budget)
-    proof once_a_helper_has_joined(helper, room, stock, lineup, longer)
-    proof what_is_ruled_out_stays_so(tried_before, @tried, helper, room, stock, lineup, longer)
 
     // allow(deep-input): there's only room for three helpers.
     found = @complete(stock, longer, room - 1) else continue
@@ -103,7 +59,6 @@ fn Search.complete(edit self, stock: Stock, lineup: Lineup, room: Size) -> Lineu
   }
 
   remove_each(edit @tried, tried_here)
-  proof every_candidate_is_ruled_out(candidates.value, room, stock, lineup)
   best
 }
 

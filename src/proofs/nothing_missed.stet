@@ -1,4 +1,4 @@
-// Why the search misses no plan.
+// Why the search misses no plan. A lemma with an `about` is used without being called.
 part of planner
 
 // The stack works on this board, and has everything that's in line.
@@ -17,6 +17,20 @@ spec fn Providers.are_from(self, stock: Stock) -> Bool {
       and is_referred_to(stock.state, label)
       and overlays.value.size <= stock.state.overlays().size
   }
+}
+
+// What `Search.complete` needs: the line could be part of a plan, and the search is up to date.
+spec fn Search.can_go_on_from(self, lineup: Lineup, stock: Stock) -> Bool {
+  fit_together(stock, lineup.board, lineup.line)
+    and @providers.are_from(stock)
+    and are_tries(@tried, stock.state, lineup)
+}
+
+// It's as it was, apart from the steps that it has spent and the providers that it has read.
+spec fn Search.is_back_to(self, was: Search, stock: Stock) -> Bool {
+  @chosen_count == was.chosen_count
+    and differ_by(@tried, was.tried, [])
+    and @providers.are_from(stock)
 }
 
 // They're names of the catalog's overlays, including all that are in line.
@@ -70,6 +84,28 @@ spec fn are_ruled_out(names: Set<Text>, room: Int, stock: Stock, lineup: Lineup)
   every name in names { is_ruled_out(name, room, stock, lineup) }
 }
 
+// No stack completes the lineup with up to `room` helpers, provided that the search was right to
+// pass over the ones that it had tried.
+spec fn nothing_is_missed(tried: Set<Text>, room: Int, stock: Stock, lineup: Lineup) -> Bool {
+  not are_ruled_out(tried, room, stock, lineup) or every stack: List<Overlay> {
+    if completes(stock, lineup, stack) { stack.size > lineup.line.size + room }
+  }
+}
+
+// On the same proviso, it was right to try each one since, and to pass these candidates.
+spec fn nothing_is_missed_yet(
+  tried_at_first: Set<Text>,
+  tried: Set<Text>,
+  passed: [Overlay],
+  room: Int,
+  stock: Stock,
+  lineup: Lineup,
+) -> Bool {
+  not are_ruled_out(tried_at_first, room, stock, lineup)
+    or (are_ruled_out(tried, room, stock, lineup)
+      and every helper in passed { is_ruled_out(helper.name, room, stock, lineup) })
+}
+
 proof fn fewer_are_no_more(fewer: [Overlay], all: [Overlay]) {
   require are_among(fewer, all), has_distinct_names(fewer)
   claim fewer.size <= all.size
@@ -97,6 +133,8 @@ proof fn a_plan_completes_the_start(
 proof fn a_waiting_lineup_needs_more(stock: Stock, lineup: Lineup, stack: [Overlay]) {
   require fit_together(stock, lineup.board, lineup.line), not lineup.is_all_placed()
   require completes(stock, lineup, stack)
+
+  about completes(stock, lineup, stack)
   claim stack.size > lineup.line.size
 
   someone_needs_help(lineup, stack)
@@ -125,6 +163,8 @@ proof fn there_is_one_last_helper(helper: Overlay, line: [Overlay], stack: [Over
 proof fn when_a_helper_can_join(helper: Overlay, room: Int, stock: Stock, lineup: Lineup) {
   require fit_together(stock, lineup.board, lineup.line), are_in_stock(stock, [helper])
   require not lineup.is_all_placed()
+
+  about can_join(helper, room, lineup), fit_together(stock, lineup.board, lineup.line)
   claim can_join(helper, room, lineup) or is_ruled_out(helper.name, room, stock, lineup)
 
   prove every stack: List<Overlay> {
@@ -152,6 +192,8 @@ proof fn once_a_helper_has_joined(
     can_join(helper, room, lineup),
     every other in lineup.line { other.name != helper.name }
   require identical(longer.board, lineup.board), identical(longer.line, lineup.line + [helper])
+
+  about can_join(helper, room, lineup), fit_together(stock, longer.board, longer.line)
   claim fit_together(stock, longer.board, longer.line)
   claim is_ruled_out(helper.name, room, stock, lineup) or any stack: List<Overlay> {
     completes(stock, longer, stack) and stack.size <= lineup.line.size + room
@@ -169,6 +211,10 @@ proof fn what_is_ruled_out_stays_so(
 ) {
   require every name in tried { was.has(name) or name == helper.name }
   require identical(longer.board, lineup.board), identical(longer.line, lineup.line + [helper])
+
+  about are_ruled_out(was, room, stock, lineup),
+    can_join(helper, room, lineup),
+    are_ruled_out(tried, room - 1, stock, longer)
   claim if are_ruled_out(was, room, stock, lineup) { are_ruled_out(tried, room - 1, stock, longer) }
 
   prove every stack: List<Overlay> {
@@ -194,15 +240,16 @@ proof fn providers_are_candidates(
 }
 
 proof fn every_candidate_is_ruled_out(
+  tried: Set<Text>,
   candidates: [Overlay],
   room: Int,
   stock: Stock,
   lineup: Lineup,
 ) {
   require are_candidates(stock, lineup, candidates)
+
+  about are_candidates(stock, lineup, candidates), nothing_is_missed(tried, room, stock, lineup)
   claim if (every helper in candidates { is_ruled_out(helper.name, room, stock, lineup) }) {
-    every stack: List<Overlay> {
-      if completes(stock, lineup, stack) { stack.size > lineup.line.size + room }
-    }
+    nothing_is_missed(tried, room, stock, lineup)
   }
 }

@@ -52,6 +52,10 @@ spec fn is_within(lineup: Lineup, room: Int, stock: Stock, start: Lineup) -> Boo
     and fit_together(stock, lineup.board, lineup.line)
 }
 
+spec fn works_if_found(found: Lineup?, room: Int, stock: Stock, start: Lineup) -> Bool {
+  found is not some(full) or is_within(full, room, stock, start)
+}
+
 spec fn is_ordering_of(full: Lineup, stack: [Overlay]) -> Bool {
   is_in_order(full.board, stack)
     and has_distinct_names(stack)

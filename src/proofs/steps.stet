@@ -1,5 +1,6 @@
 // Why a search of a small catalog never runs out of steps. Each price here is the most that some
-// piece of work can cost in such a catalog, with `count` overlays in line.
+// piece of work can cost in such a catalog, with `count` overlays in line. A lemma with an `about`
+// is used without being called.
 part of planner
 
 // The most labels that a small catalog's overlays can refer to.
@@ -103,20 +104,45 @@ spec fn can_afford(stock: Stock, least_left: Int) -> Bool {
   is_small_catalog(stock.state) and least_left >= 0
 }
 
+// The most overlays that can still be untried.
+spec fn Search.untried(self) -> Int { small_catalog_size - @tried.size }
+
+spec fn Search.least_left_after_completing(self, lineup: Lineup, room: Int) -> Int {
+  @unreserved_steps() - completing_price(lineup.line.size, room, @untried())
+}
+
+// There are enough steps for this candidate's turn and all the later ones, and `least_left` more.
+spec fn Search.has_enough_from(
+  self,
+  turn: Int,
+  least_left: Int,
+  room: Int,
+  stock: Stock,
+  lineup: Lineup,
+) -> Bool {
+  (turns, untried) = (small_catalog_size - turn, @untried())
+  not can_afford(stock, least_left)
+    or @unreserved_steps() >= least_left + turns_price(lineup.line.size, room, turns, untried)
+}
+
 // If the catalog is small, there are no more of these than it can have.
 spec fn are_few(stock: Stock, overlays: [Overlay]) -> Bool {
   not is_small_catalog(stock.state) or overlays.size <= small_catalog_size
 }
 
-proof fn finding_comes_first(count: Int, room: Int, untried: Int) {
+proof fn finding_comes_first(search: Search, lineup: Lineup, room: Int) {
   require room > 0
+
+  spec (count, untried) = (lineup.line.size, search.untried())
   claim completing_price(count, room, untried)
     == finding_price(count) + turns_price(count, room, small_catalog_size, untried)
 }
 
-proof fn one_turn(count: Int, room: Int, turns: Int, untried: Int) {
+// A turn's price is that of asking about a candidate, and of trying it if any is still untried.
+proof fn the_price_of_a_turn(search: Search, lineup: Lineup, room: Int, turn: Int) {
   require room > 0
 
+  spec (count, turns, untried) = (lineup.line.size, small_catalog_size - turn, search.untried())
   spec rest = turns_price(count, room, turns - 1, untried)
   claim turns_price(count, room, turns, untried) == asking_price(count) + rest
   claim if untried > 0 {
@@ -133,11 +159,13 @@ proof fn the_limit_is_enough(count: Int) {
   claim small_catalog_labels * read_price + planning_price(count, 0) <= max_steps
 }
 
-proof fn stored_ones_are_cheap(state: State, overlays: [Overlay]) {
-  require are_stored(state, overlays)
-  claim if is_small_catalog(state) { are_cheap_to_try(overlays) }
+proof fn stored_ones_are_cheap(stock: Stock, overlays: [Overlay]) {
+  require are_in_stock(stock, overlays)
+
+  about are_in_stock(stock, overlays)
+  claim if is_small_catalog(stock.state) { are_cheap_to_try(overlays) }
   claim every overlay in overlays {
-    every label in overlay.layer.references { is_referred_to(state, label) }
+    every label in overlay.layer.references { is_referred_to(stock.state, label) }
   }
 }
 
@@ -149,11 +177,16 @@ proof fn there_are_few_names(state: State, names: [Text]) {
   pigeonhole(names, name => name, state.overlays().map(((key, _)) => key.1))
 }
 
-proof fn few_are_tried(tried: Set<Text>, state: State, lineup: Lineup) {
-  require are_tries(tried, state, lineup)
-  claim if is_small_catalog(state) { tried.size <= small_catalog_size }
+proof fn there_is_room_to_try(helper: Overlay, tried: Set<Text>, stock: Stock, lineup: Lineup) {
+  require are_tries(tried, stock.state, lineup), are_in_stock(stock, [helper])
+  require is_small_catalog(stock.state), not tried.has(helper.name)
 
-  there_are_few_names(state, tried.keys())
+  about are_tries(tried, stock.state, lineup),
+    is_cheap_to_try(helper),
+    are_in_stock(stock, lineup.line)
+  claim tried.size < small_catalog_size
+
+  there_are_few_names(stock.state, tried.keys() + [helper.name])
 }
 
 spec fn references_in(rows: [(Key, Entry)]) -> List<Name> {
@@ -179,6 +212,8 @@ proof fn there_are_few_labels(state: State, labels: [Name]) {
 
 proof fn few_labels_are_read(providers: Providers, stock: Stock) {
   require providers.are_from(stock)
+
+  about providers.are_from(stock)
   claim if is_small_catalog(stock.state) { providers.by_label.size <= small_catalog_labels }
 
   there_are_few_labels(stock.state, providers.by_label.keys())
