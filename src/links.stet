@@ -1,6 +1,7 @@
 // The site's addresses.
 import markup
 import ./description { Kind }
+import ./plan_question { PlanQuestion }
 
 pub fn entry(kind: Kind, name: Str) -> Href { "/{kind.plural}/{name}" }
 
@@ -12,13 +13,27 @@ pub fn stack(board: Str, overlays: [Text]) -> Href {
   with_fields("/stack?board={board}", "overlay", overlays)
 }
 
-pub fn plan(board: Str, overlays: [Text], left_out: [Text] = []) -> Href {
-  with_fields(with_fields("/plan?board={board}", "overlay", overlays), "without", left_out)
+// The plan for a stack's overlays, just as they are in it.
+pub fn plan_for_stack(board: Str, overlays: [Text]) -> Href {
+  with_fields("/plan?board={board}", "overlay", overlays)
+}
+
+pub fn plan(question: PlanQuestion) -> Href {
+  with_overlays_of("/plan?board={question.board}", question)
+}
+
+// The same, with one more overlay left out.
+pub fn plan_without(question: PlanQuestion, overlay: Str) -> Href {
+  with_fields(plan(question), "without", [overlay])
 }
 
 // The page of each board's plan that starts from this name.
-pub fn plans(from: Str, overlays: [Text], left_out: [Text]) -> Href {
-  with_fields(with_fields("/plan?from={from}", "overlay", overlays), "without", left_out)
+pub fn plans(question: PlanQuestion, from: Str) -> Href {
+  with_overlays_of("/plan?from={from}", question)
+}
+
+fn with_overlays_of(start: Href, question: PlanQuestion) -> Href {
+  with_fields(with_fields(start, "overlay", question.chosen), "without", question.left_out)
 }
 
 // Adds a field to an address's query for each name.

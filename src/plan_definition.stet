@@ -2,25 +2,20 @@
 // out, so that they don't come from the code that it judges.
 import ./compatibility { Verdict }
 import ./lineup { Overlay }
+import ./plan_question { PlanQuestion }
 import ./state { State }
 
 // A compatible stack from the catalog, with every chosen overlay and up to three others, each once,
 // and none that's left out.
-pub spec fn is_plan(
-  state: State,
-  board: Str,
-  chosen: [Text],
-  left_out: [Text],
-  stack: [Overlay],
-) -> Bool {
-  state.stored(:board, board) is some(entry)
+pub spec fn is_plan(state: State, question: PlanQuestion, stack: [Overlay]) -> Bool {
+  state.stored(:board, question.board) is some(entry)
     and are_stored(state, stack)
     and stack.all_distinct(overlay => overlay.name)
-    and (every name in chosen {
+    and (every name in question.chosen {
       any overlay in stack { overlay.name == name }
     })
-    and has_none_of(stack, left_out)
-    and stack.size <= min(chosen.size + 3, 32)
+    and has_none_of(stack, question.left_out)
+    and stack.size <= min(question.chosen.size + 3, 32)
     and compatibility.works([entry.description] + stack.map(overlay => overlay.layer))
 }
 
@@ -39,27 +34,19 @@ pub spec fn are_stored(state: State, overlays: [Overlay]) -> Bool {
 // So /stack, whose verdict is proved to be this one, calls a plan compatible.
 pub proof fn a_plan_is_compatible(
   state: State,
-  board: Str,
-  chosen: [Text],
-  left_out: [Text],
+  question: PlanQuestion,
   stack: [Overlay],
   verdict: Verdict,
 ) {
-  require is_plan(state, board, chosen, left_out, stack)
-  require state.gives_verdict([board] + stack.map(overlay => overlay.name), verdict)
+  require is_plan(state, question, stack)
+  require state.gives_verdict([question.board] + stack.map(overlay => overlay.name), verdict)
   claim verdict.is_compatible()
 }
 
 // Every plan has at least this many helpers.
-pub spec fn needs_helpers(
-  state: State,
-  board: Str,
-  chosen: [Text],
-  left_out: [Text],
-  count: Int,
-) -> Bool {
+pub spec fn needs_helpers(state: State, question: PlanQuestion, count: Int) -> Bool {
   every stack: List<Overlay> {
-    if is_plan(state, board, chosen, left_out, stack) { stack.size >= chosen.size + count }
+    if is_plan(state, question, stack) { stack.size >= question.chosen.size + count }
   }
 }
 
@@ -74,11 +61,4 @@ pub spec fn is_small_catalog(state: State) -> Bool {
     layer = entry.description
     layer.labels.size + layer.pin_groups.size + layer.references.size <= small_overlay_size
   }
-}
-
-// Some different names, in lower case, and no more than a stack can have.
-pub spec fn is_choice(names: [Text]) -> Bool {
-  names.size <= 32
-    and names.all_distinct(name => name)
-    and every name in names { name == name.lower_ascii() }
 }

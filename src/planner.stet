@@ -9,9 +9,10 @@ import ./lineup {
   Lineup, Overlay, someone_needs_help, the_last_helper_is_ready,
 }
 import ./plan_definition {
-  are_stored, has_none_of, is_choice, is_plan, is_small_catalog, needs_helpers, small_catalog_size,
+  are_stored, has_none_of, is_plan, is_small_catalog, needs_helpers, small_catalog_size,
   small_overlay_size,
 }
+import ./plan_question { PlanQuestion }
 import ./state { Entry, Key, State }
 
 const max_helpers = 3
@@ -19,84 +20,80 @@ const max_helpers = 3
 pub type Answer = plan(List<Overlay>) | no_plan | gave_up
 
 // Fails with 404 if the board or an overlay isn't in the catalog.
-pub fn plan(
-  state: State,
-  board: Str,
-  chosen: [Text],
-  left_out: [Text],
-  limit: Size = max_steps,
-) -> Answer {
-  proved require is_choice(chosen) and is_choice(left_out)
-
+pub fn plan(state: State, question: PlanQuestion, limit: Size = max_steps) -> Answer {
   // The harm: someone solders a plan that doesn't work, or that lacks an overlay that they wanted.
-  claim if succeeds and result is :plan(stack) { is_plan(state, board, chosen, left_out, stack) }
+  claim if succeeds and result is :plan(stack) { is_plan(state, question, stack) }
 
   // Or it has a part that they've said they can't get.
   claim if succeeds and result is :plan(stack) {
-    every name in left_out {
+    every name in question.left_out {
       every overlay in stack { overlay.name != name }
     }
   }
 
   // Or they buy a helper that they don't need, or drop a project that could have worked.
   claim if succeeds and result is :plan(stack) {
-    needs_helpers(state, board, chosen, left_out, stack.size - chosen.size)
+    needs_helpers(state, question, stack.size - question.chosen.size)
   }
 
   claim if succeeds and result is :no_plan {
-    every stack: List<Overlay> { not is_plan(state, board, chosen, left_out, stack) }
+    every stack: List<Overlay> { not is_plan(state, question, stack) }
   }
 
   // Whatever the limit, it only gives up if the chosen overlays can't work by themselves.
-  claim if succeeds and result is :gave_up { needs_helpers(state, board, chosen, left_out, 1) }
+  claim if succeeds and result is :gave_up { needs_helpers(state, question, 1) }
 
   // And at the usual limit, a small catalog always gets a plan or "no plan".
   claim if succeeds and limit == max_steps and is_small_catalog(state) { result is not :gave_up }
 
   // A plan can neither have nor lack an overlay that's both chosen and left out.
-  claim if succeeds and (any name in chosen { left_out.has(name) }) { result is :no_plan }
+  claim if succeeds and (any name in question.chosen { question.left_out.has(name) }) {
+    result is :no_plan
+  }
 
-  start = line_up(state, board, chosen)
-  stock = Stock(state, left_out)
+  start = line_up(state, question)
+  stock = Stock(state, question.left_out)
   prove every stack: List<Overlay> {
-    if is_plan(state, board, chosen, left_out, stack) {
+    if is_plan(state, question, stack) {
       completes(stock, start, stack)
-        and stack.size >= chosen.size
+        and stack.size >= question.chosen.size
         and is_self_contained(start.board)
         and share_no_pin_group(start.board, start.line)
     }
   } by {
-    a_plan_completes_the_start(stock, board, chosen, start, stack)
+    a_plan_completes_the_start(stock, question, start, stack)
   }
 
-  if chosen.any(name => left_out.has(name)) or is_hopeless(start) { return :no_plan }
+  if question.chosen.any(name => question.left_out.has(name)) or is_hopeless(start) {
+    return :no_plan
+  }
 
-  proof there_are_few_names(state, chosen)
+  proof there_are_few_names(state, question.chosen)
   prove if is_small_catalog(state) {
-    small_catalog_labels * read_price + planning_price(chosen.size, 0) <= max_steps
+    small_catalog_labels * read_price + planning_price(question.chosen.size, 0) <= max_steps
   } by {
-    the_limit_is_enough(chosen.size)
+    the_limit_is_enough(question.chosen.size)
   }
 
   // The smallest searches come first, so whatever is found has the fewest helpers.
   var search = Search {
-    chosen_count: chosen.size,
+    chosen_count: question.chosen.size,
     budget: Budget { steps_left: limit },
-    tried: Set.of(chosen),
+    tried: Set.of(question.chosen),
   }
 
-  for room in 0..min(max_helpers, max_overlays - chosen.size) + 1 {
-    invariant needs_helpers(state, board, chosen, left_out, room)
-    invariant differ_by(search.tried, Set.of(chosen), [])
+  for room in 0..min(max_helpers, max_overlays - question.chosen.size) + 1 {
+    invariant needs_helpers(state, question, room)
+    invariant differ_by(search.tried, Set.of(question.chosen), [])
     invariant if limit == max_steps and is_small_catalog(state) {
-      search.unreserved_steps() >= planning_price(chosen.size, room)
+      search.unreserved_steps() >= planning_price(question.chosen.size, room)
     }
 
     prove are_ruled_out(search.tried, room, stock, start)
     found = search.complete(stock, start, room) catch GaveUp { return :gave_up }
     full = found else continue
     stack = in_final_order(start, full)
-    proof a_full_lineup_gives_a_plan(stock, board, chosen, start, full, stack)
+    proof a_full_lineup_gives_a_plan(stock, question, start, full, stack)
     return :plan(stack)
   }
 
@@ -122,10 +119,13 @@ fn in_final_order(start: Lineup, full: Lineup) -> List<Overlay> {
 }
 
 // The chosen overlays alone.
-pub fn line_up(state: State, board: Str, chosen: [Text]) -> Lineup {
-  claim if succeeds and is_choice(chosen) { is_start(result, state, board, chosen) }
+pub fn line_up(state: State, question: PlanQuestion) -> Lineup {
+  claim if succeeds { is_start(result, state, question) }
 
-  Lineup(state.entry(:board, board).description, chosen.map(name => overlay_named(state, name)))
+  Lineup(
+    state.entry(:board, question.board).description,
+    question.chosen.map(name => overlay_named(state, name)),
+  )
 }
 
 // No helper can resolve a board's own reference, or free a pin group.

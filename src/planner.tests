@@ -9,7 +9,7 @@ pub fn planned(
   left_out: [Text] = [],
   limit: Size = max_steps,
 ) -> Text {
-  match plan(state, board, chosen, left_out, limit) {
+  match plan(state, PlanQuestion(board, chosen, left_out), limit) {
     :plan(stack) => stack.map(overlay => overlay.name).join(" ")
     :no_plan => "no plan"
     :gave_up => "gave up"

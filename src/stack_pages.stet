@@ -104,7 +104,9 @@ pub fn report(state: State, board: Str, overlays: [Text], offers_plan: Bool = tr
     """
 
   if offers_plan and not verdict.is_compatible() {
-    content.add("<p><a href='{links.plan(board, overlays)}'>Look for a plan that works</a></p>")
+    content.add(
+      "<p><a href='{links.plan_for_stack(board, overlays)}'>Look for a plan that works</a></p>"
+    )
   }
 
   content

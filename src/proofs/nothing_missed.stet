@@ -115,15 +115,14 @@ proof fn fewer_are_no_more(fewer: [Overlay], all: [Overlay]) {
 
 proof fn a_plan_completes_the_start(
   stock: Stock,
-  board: Str,
-  chosen: [Text],
+  question: PlanQuestion,
   start: Lineup,
   stack: [Overlay],
 ) {
-  require is_choice(chosen),
-    is_start(start, stock.state, board, chosen),
-    is_plan(stock.state, board, chosen, stock.left_out, stack)
-  claim completes(stock, start, stack) and stack.size >= chosen.size
+  require stock.left_out == question.left_out,
+    is_start(start, stock.state, question),
+    is_plan(stock.state, question, stack)
+  claim completes(stock, start, stack) and stack.size >= question.chosen.size
   claim is_self_contained(start.board) and share_no_pin_group(start.board, start.line)
 
   works_means(start.board, stack)

@@ -30,12 +30,12 @@ spec fn fit_together(stock: Stock, board: Layer, overlays: [Overlay]) -> Bool {
     and share_no_pin_group(board, overlays)
 }
 
-spec fn is_start(lineup: Lineup, state: State, board: Str, chosen: [Text]) -> Bool {
-  state.stored(:board, board) is some(entry)
+spec fn is_start(lineup: Lineup, state: State, question: PlanQuestion) -> Bool {
+  state.stored(:board, question.board) is some(entry)
     and identical(entry.description, lineup.board)
     and are_stored(state, lineup.line)
-    and lineup.line.size == chosen.size
-    and every at, overlay in lineup.line { overlay.name == chosen[at] }
+    and lineup.line.size == question.chosen.size
+    and every at, overlay in lineup.line { overlay.name == question.chosen[at] }
 }
 
 spec fn extends(lineup: Lineup, start: Lineup) -> Bool {
@@ -77,15 +77,16 @@ proof fn fewer_share_no_pin_group(board: Layer, fewer: [Overlay], all: [Overlay]
 
 proof fn a_full_lineup_gives_a_plan(
   stock: Stock,
-  board: Str,
-  chosen: [Text],
+  question: PlanQuestion,
   start: Lineup,
   full: Lineup,
   stack: [Overlay],
 ) {
-  require is_start(start, stock.state, board, chosen), is_self_contained(start.board)
-  require is_within(full, min(3, 32 - chosen.size), stock, start), is_ordering_of(full, stack)
-  claim is_plan(stock.state, board, chosen, stock.left_out, stack)
+  require stock.left_out == question.left_out
+  require is_start(start, stock.state, question), is_self_contained(start.board)
+  require is_within(full, min(3, 32 - question.chosen.size), stock, start),
+    is_ordering_of(full, stack)
+  claim is_plan(stock.state, question, stack)
 
   fewer_share_no_pin_group(start.board, stack, full.line)
   works_means(start.board, stack)
