@@ -11,7 +11,7 @@ import ./plan_definition { is_small_catalog }
 import ./plan_question { PlanQuestion }
 import ./planner { Answer }
 import ./stack_form { filled_in }
-import ./stack_pages
+import ./stack_report { report }
 import ./state { database, State }
 
 const page_size = 25
@@ -156,7 +156,7 @@ fn answer_in_full(state: State, question: PlanQuestion, answer: Answer) -> Html 
 // What /stack says of the chosen overlays, once they're in order as far as they go.
 fn report_on_chosen(state: State, question: PlanQuestion) -> Html {
   names = names_of(planner.line_up(state, question).in_order())
-  stack_pages.report(state, question.board, names, offers_plan: false)
+  report(state, question.board, names).html
 }
 
 fn plan_of(question: PlanQuestion, stack: [Overlay]) -> Html {

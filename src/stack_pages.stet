@@ -2,12 +2,11 @@
 import markup
 import server/http { Anyone, Request, Response }
 import server/verbs { Verbs }
-import ./compatibility
 import ./layout
 import ./links
 import ./stack_form { filled_in }
+import ./stack_report { report }
 import ./state { database, State }
-import ./verdict_view
 
 pub fn add_routes(edit router: http.Router<Text>) {
   router.read("GET /pairings/:board/:overlay", pairing)
@@ -15,7 +14,7 @@ pub fn add_routes(edit router: http.Router<Text>) {
 }
 
 fn pairing(_: Anyone, request: Request, board: Str, overlay: Str) -> Response {
-  claim before report(_, its_board, its_overlays, _) {
+  claim before report(_, its_board, its_overlays) {
     its_board == board.lower_ascii() and its_overlays == [overlay.lower_ascii()]
   }
 
@@ -23,7 +22,7 @@ fn pairing(_: Anyone, request: Request, board: Str, overlay: Str) -> Response {
 }
 
 fn pairing_page(request: Request, board: Str, overlay: Str) -> Response {
-  outcome = database.read(request, state => report(state, board, [overlay]))
+  outcome = database.read(request, state => report_with_offer(state, board, [overlay]))
   content: Html = """
     {outcome}
     <p><a href="/stack?board={board}&amp;overlay={overlay}">Stack more overlays on it</a></p>
@@ -36,7 +35,7 @@ data StackForm is http.Query { board: Text = "", overlay: List<Text> = [] }
 
 fn stack(_: Anyone, request: Request, form: StackForm) -> Response {
   // The harm: an overlay is left out or moved, and a stack that can't work is shown as compatible.
-  claim before report(_, its_board, its_overlays, _) {
+  claim before report(_, its_board, its_overlays) {
     its_board == form.board.trim().lower_ascii() and its_overlays == filled_in(form.overlay)
   }
 
@@ -62,7 +61,7 @@ fn stack_outcome(state: State, board: Str, overlays: [Text]) -> (u16, Html) {
 
   if stack_form.unknown_name(state, board, overlays) is some(notice) { return (404, notice) }
   if overlays.is_empty() { return (200, "<p>Choose the overlays to put on it.</p>") }
-  (200, report(state, board, overlays))
+  (200, report_with_offer(state, board, overlays))
 }
 
 fn form_of(state: State, board: Str, overlays: [Text]) -> Html {
@@ -77,37 +76,12 @@ fn form_of(state: State, board: Str, overlays: [Text]) -> Html {
     """
 }
 
-// Fails with 404 if the board or one of the overlays isn't in the catalog.
-pub fn report(state: State, board: Str, overlays: [Text], offers_plan: Bool = true) -> Html {
-  claim before verdict_view.word(verdict) { state.gives_verdict([board] + overlays, verdict) }
-  claim before verdict_view.reasons(verdict, names, _) {
-    names == [board] + overlays and state.gives_verdict(names, verdict)
+fn report_with_offer(state: State, board: Str, overlays: [Text]) -> Html {
+  var found = report(state, board, overlays)
+  if not found.is_compatible {
+    plan = links.plan_for_stack(board, overlays)
+    found.html.add("<p><a href='{plan}'>Look for a plan that works</a></p>")
   }
 
-  claim if succeeds { verdict_view.word called and verdict_view.reasons called }
-
-  var names: List<Text> = [board], layers = List<compatibility.Layer>()
-  layers.push(state.entry(:board, board).description)
-  for overlay in overlays {
-    names.push(overlay)
-    layers.push(state.entry(:overlay, overlay).description)
-  }
-
-  verdict = compatibility.judge(layers)
-  word = verdict_view.word(verdict)
-  items = overlays.map<Html>(name => "<li>{links.named(:overlay, name)}</li>")
-  var content: Html = """
-    <p class="verdict {word}">{word}</p>
-    {verdict_view.reasons(verdict, names)}
-    <p>Checked on the board {links.named(:board, board)}, with:</p>
-    <ol>{items}</ol>
-    """
-
-  if offers_plan and not verdict.is_compatible() {
-    content.add(
-      "<p><a href='{links.plan_for_stack(board, overlays)}'>Look for a plan that works</a></p>"
-    )
-  }
-
-  content
+  found.html
 }
