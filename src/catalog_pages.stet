@@ -47,7 +47,7 @@ fn list(kind: Kind, start: Start) -> Response {
 
   var content = titled_list(state, kind, listing.names)
   if listing.next is some(next) {
-    content.add("<p><a rel='next' href='/{kind.plural}?from={next}'>More {kind.plural}</a></p>")
+    content.add("<p><a rel='next' href='{links.list(kind, next)}'>More {kind.plural}</a></p>")
   }
 
   layout.respond(kind.heading, content)
@@ -94,9 +94,7 @@ fn show_label(_: Anyone, name: Str, start: LabelStart) -> Response {
   }
 
   if next is some((kind, from)) {
-    content.add(
-      "<p><a rel='next' href='/labels/{label}?kind={kind.name}&amp;from={from}'>More</a></p>"
-    )
+    content.add("<p><a rel='next' href='{links.declarers(label, kind, from)}'>More</a></p>")
   }
 
   layout.respond(title, content)
@@ -114,7 +112,7 @@ fn show(kind: Kind, typed: Str) -> Response {
 
   plans: Html = match kind {
     :board => ""
-    :overlay => "<p><a href='/plan?overlay={name}'>See its plans on all boards</a></p>"
+    :overlay => "<p><a href='{links.plans_for_overlay(name)}'>See its plans on all boards</a></p>"
   }
 
   content: Html = """

@@ -45,7 +45,7 @@ fn own_list(kind: Kind, names: [Text]) -> Html {
 
 fn own_item(kind: Kind, name: Str) -> Html {
   """
-    <li><form method="post" action="/{kind.plural}/{name}/remove">
+    <li><form method="post" action="{links.removal(kind, name)}">
     {links.named(kind, name)} <button aria-label="Remove {name}">Remove</button>
     </form></li>
     """

@@ -60,10 +60,10 @@ fn row(state: State, member: Member, position: Position) -> Html {
 // The cells with the button that changes an account's approval, and the form for its password.
 fn forms(member: Member, action: Str, caption: Str, position: Position) -> Html {
   """
-    <td><form method="post" action="/keeper/{member.id}/{action}?after={position.after}">
+    <td><form method="post" action="{links.account_form(member.id, action, position.after)}">
     <button aria-label="{caption}: {member.name}">{caption}</button>
     </form></td>
-    <td><form method="post" action="/keeper/{member.id}/password?after={position.after}">
+    <td><form method="post" action="{links.account_form(member.id, "password", position.after)}">
     <input name="password" type="password" required autocomplete="new-password"
     aria-label="New password for {member.name}">
     <button>Set password</button>

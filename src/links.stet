@@ -1,4 +1,4 @@
-// The site's addresses.
+// The site's addresses. A page only writes one itself if it never varies, as with /matrix.
 import markup
 import ./description { Kind }
 import ./plan_question { PlanQuestion }
@@ -6,6 +6,16 @@ import ./plan_question { PlanQuestion }
 pub fn entry(kind: Kind, name: Str) -> Href { "/{kind.plural}/{name}" }
 
 pub fn file(kind: Kind, name: Str) -> Href { "/{kind.plural}/{name}/file" }
+
+pub fn removal(kind: Kind, name: Str) -> Href { "/{kind.plural}/{name}/remove" }
+
+// The page of the list of boards or overlays that starts from this name.
+pub fn list(kind: Kind, from: Str) -> Href { "/{kind.plural}?from={from}" }
+
+// The page of what declares a label that starts from this entry.
+pub fn declarers(label: Str, kind: Kind, from: Str) -> Href {
+  "/labels/{label}?kind={kind.name}&from={from}"
+}
 
 pub fn pairing(board: Str, overlay: Str) -> Href { "/pairings/{board}/{overlay}" }
 
@@ -17,6 +27,9 @@ pub fn stack(board: Str, overlays: [Text]) -> Href {
 pub fn plan_for_stack(board: Str, overlays: [Text]) -> Href {
   with_fields("/plan?board={board}", "overlay", overlays)
 }
+
+// One overlay's plan on each board.
+pub fn plans_for_overlay(name: Str) -> Href { "/plan?overlay={name}" }
 
 pub fn plan(question: PlanQuestion) -> Href {
   with_overlays_of("/plan?board={question.board}", question)
@@ -47,6 +60,11 @@ pub fn matrix(board: Str, overlay: Str) -> Href { "/matrix?board={board}&overlay
 
 // The page of a keeper's list of accounts that follows this cursor.
 pub fn accounts(after: Str) -> Href { "/keeper?after={after}" }
+
+// Where a keeper's form about an account is sent, from that page of the list.
+pub fn account_form(id: Str, action: Str, after: Str) -> Href {
+  "/keeper/{id}/{action}?after={after}"
+}
 
 // An entry's name, as a link to its page.
 pub fn named(kind: Kind, name: Str) -> Html { "<a href='{entry(kind, name)}'>{name}</a>" }

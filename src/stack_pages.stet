@@ -25,7 +25,7 @@ fn pairing_page(request: Request, board: Str, overlay: Str) -> Response {
   outcome = database.read(request, state => report_with_offer(state, board, [overlay]))
   content: Html = """
     {outcome}
-    <p><a href="/stack?board={board}&amp;overlay={overlay}">Stack more overlays on it</a></p>
+    <p><a href="{links.stack(board, [overlay])}">Stack more overlays on it</a></p>
     """
 
   layout.respond("{overlay} on {board}", content)
