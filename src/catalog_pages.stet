@@ -73,31 +73,40 @@ fn show_label(_: Anyone, name: Str, start: LabelStart) -> Response {
     return layout.respond(title, "<p>Nothing declares this label.</p>")
   }
 
-  var found = List<(Kind, Text)>()
-  for kind in Kind.all[Int(start.kind)..] {
-    from = if kind == start.kind { start.from[..] } else { "" }
-    names = state.listing_by_label(kind, label, from, list_page_size + 1 - found.size)
-    for listed in names { found.push((kind, listed)) }
-  }
-
-  if found.is_empty() {
+  page = label_page(state, label, start)
+  if page.sections.is_empty() {
     return layout.respond(title, "<p>There are no more here.</p>")
   }
 
-  next = if found.size > list_page_size { found.pop() } else { none }
   var content: Html = ""
-  for kind in Kind.all {
-    names = found.filter(entry => entry.0 == kind).map(entry => entry.1)
-    if names.is_empty() { continue }
-
+  for (kind, names) in page.sections {
     content.add("<h2>{kind.heading} that declare it</h2>{titled_list(state, kind, names)}")
   }
 
-  if next is some((kind, from)) {
+  if page.next is some(LabelStart { kind, from }) {
     content.add("<p><a rel='next' href='{links.declarers(label, kind, from)}'>More</a></p>")
   }
 
   layout.respond(title, content)
+}
+
+// The names on one page of a label's list, under each kind that has any.
+type LabelPage { sections: List<(Kind, List<Text>)>, next: LabelStart? }
+
+// Boards come first, and overlays get the room that's left.
+fn label_page(state: State, label: Str, start: LabelStart) -> LabelPage {
+  var sections = List<(Kind, List<Text>)>(), room = list_page_size
+  for kind in Kind.all[Int(start.kind)..] {
+    from = if kind == start.kind { start.from[..] } else { "" }
+    listing = state.listing_by_label(kind, label, from, room)
+    room -= listing.names.size
+    if not listing.names.is_empty() { sections.push((kind, listing.names)) }
+    if listing.next is some(name) {
+      return LabelPage { sections, next: LabelStart { kind, from: name } }
+    }
+  }
+
+  LabelPage { sections, next: none }
 }
 
 fn show(kind: Kind, typed: Str) -> Response {

@@ -100,17 +100,22 @@ pub fn State.entry(self, kind: Kind, name: Str) -> Entry {
 // Some names in alphabetical order, and the one that follows them.
 pub data Listing { names: List<Text>, next: Text? }
 
-pub fn State.listing(self, kind: Kind, from: Str, limit: Size) -> Listing {
-  rows = @entries.all().under(kind.name).from(key_of(kind, from)).limit(limit + 1)
-  var names = rows.keys().map(((_, name)) => name)
+// Makes a listing from up to one key more than its limit.
+fn Listing.of(keys: [Key], limit: Size) -> Listing {
+  var names = keys.map(((_, name)) => name)
   next = if names.size > limit { names.pop() } else { none }
   Listing { names, next }
 }
 
-// The names of the first few entries of a kind that declare a label, in alphabetical order.
-pub fn State.listing_by_label(self, kind: Kind, label: Str, from: Str, limit: Size) -> List<Text> {
+pub fn State.listing(self, kind: Kind, from: Str, limit: Size) -> Listing {
+  rows = @entries.all().under(kind.name).from(key_of(kind, from))
+  Listing.of(rows.limit(limit + 1).keys(), limit)
+}
+
+// The same, of just the entries that declare a label.
+pub fn State.listing_by_label(self, kind: Kind, label: Str, from: Str, limit: Size) -> Listing {
   rows = @entries.all_with_key(it => it.label, (kind.name, label)).from(key_of(kind, from))
-  rows.limit(limit).keys().map(((_, name)) => name)
+  Listing.of(rows.limit(limit + 1).keys(), limit)
 }
 
 // All of those names, in the same order.
