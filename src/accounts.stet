@@ -1,7 +1,6 @@
 // Signing up, logging in and logging out. Only contributors need an account.
 import error
 import markup
-import unicode
 import server/account
 import server/http { Anyone, NoLimit, Request, Response, SignedIn }
 import server/members
@@ -26,18 +25,6 @@ pub const name_rule: Literal = "A name has up to 64 ASCII letters, digits, dots,
 // Whether a new account may have this name. It's the rule for a file's name, in either case.
 // Logging in doesn't ask, since an older account may have any name.
 pub fn is_good_name(name: Str) -> Bool { description.is_name(name.lower_ascii()) }
-
-pub const password_rule: Literal = "the password can't be the name that the account signs in with"
-
-// Sign-up refuses such a password, whatever its case or the spaces around it. The library's other
-// functions only apply the rest of sign-up's rules, so ask this before calling one.
-pub fn is_own_name(password: Str, name: Str) -> Bool { caseless(password) == caseless(name) }
-
-// This isn't `unicode.name_key`, since sign-up also takes Turkish's İ and ı for an i.
-fn caseless(typed: Str) -> Text {
-  folded = unicode.fold_simple(unicode.nfc(unicode.trim(typed)))
-  folded.replace("ß", "ss").replace("İ", "i").replace("ı", "i")
-}
 
 // server/members limits the rate of these two itself.
 fn join(_: Anyone<NoLimit>, request: Request, form: Credentials) -> Response {

@@ -4,9 +4,9 @@ import markup
 import server/http { Request, Response, Staff }
 import server/members { Member }
 import server/verbs { Verbs }
-import ./accounts
 import ./layout
 import ./links
+import ./passwords
 import ./state { database, keeper_role, State }
 
 const page_size = 200
@@ -18,7 +18,7 @@ pub fn add_routes(edit router: http.Router<Text>) {
   router.read("GET /keeper", show)
   router.write("POST /keeper/:id/approve", approve)
   router.write("POST /keeper/:id/withdraw", withdraw)
-  router.with(members.slow, group => group.write("POST /keeper/:id/password", reset_password))
+  router.with(members.slow, group => group.write("POST /keeper/:id/password", give_password))
 }
 
 // Which page of the list a keeper is on. Each form has it too, so as to lead back there.
@@ -93,26 +93,22 @@ fn set_approved(
   })
 }
 
-// It's Text because `hash_password` doesn't take an `account.Password`.
+// It's Text because `passwords.hash` doesn't take an `account.Password`.
 data NewPassword is http.Form { password: Text }
 
-fn reset_password(
+fn give_password(
   keeper: Staff<Text>,
   request: Request,
   id: Str,
   position: Position,
   form: NewPassword,
 ) -> Response {
-  hash = members.hash_password(form.password, database)
+  password = passwords.hash(form.password)
   database.write(request, keeper, (state, tx) => {
     claim identical(state, old state)
 
     member = ordinary_account(tx.members, id)
-    if accounts.is_own_name(form.password, member.name) {
-      fail error.bad_request("{accounts.password_rule}")
-    }
-
-    members.set_password(edit tx, id, hash, members.as_staff(keeper), database)
+    passwords.set(edit tx, member, password, members.as_staff(keeper))
     content: Html = """
       <p>{member.name} has a new password, and has been logged out everywhere.</p>
       <p><a href="{links.accounts(position.after)}">Back to the accounts</a></p>

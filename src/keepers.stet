@@ -4,11 +4,15 @@ import settings
 import server/members
 import server/rules
 import ./accounts
+import ./passwords
 import ./state { database, keeper_role }
 
 // Fails unless KEEPER_NAME is unset or ends up a keeper's name. The library would only warn, and a
 // site that was meant to have a keeper would then let anyone upload.
 pub fn add_from_settings() {
+  // The library reads the password for itself, so it has to have been checked by then.
+  claim before members.add_admin_from_env_with(_, _, _, _, _) { passwords.from_settings returned _ }
+
   name = settings.text("KEEPER_NAME") else {
     if not settings.has("KEEPER_PASSWORD") { return }
     fail settings.invalid("KEEPER_PASSWORD", "needs KEEPER_NAME too")
@@ -23,8 +27,7 @@ pub fn add_from_settings() {
     fail settings.invalid("KEEPER_NAME", "{accounts.name_rule}")
   }
 
-  if settings.secret("KEEPER_PASSWORD") is some(password) { check_password(password, name) }
-
+  _ = passwords.from_settings(name)
   members.add_admin_from_env_with(
     "KEEPER_NAME",
     "KEEPER_PASSWORD",
@@ -54,30 +57,15 @@ pub fn reset_in_settings() -> Reset? {
   name =
     settings.text("KEEPER_NAME") else fail settings.invalid("KEEPER_RESET", "needs KEEPER_NAME too")
 
-  password = settings.secret("KEEPER_PASSWORD")
+  password = passwords.from_settings(name)
     else fail settings.invalid("KEEPER_RESET", "needs KEEPER_PASSWORD too")
 
-  check_password(password, name)
   Reset { name: copy Str(name), password }
-}
-
-// Sign-up refuses these two, and the library doesn't when it hashes a keeper's password.
-fn check_password(password: settings.Secret, name: Str) {
-  typed = password.expose().exact_bytes().into_text()
-    else fail settings.invalid("KEEPER_PASSWORD", "has to be UTF-8")
-
-  if accounts.is_own_name(typed, name) {
-    fail settings.invalid("KEEPER_PASSWORD", "{accounts.password_rule}")
-  }
 }
 
 // Gives a keeper a new password, which also ends their sessions.
 pub fn reset_password(reset: Reset) {
-  hash = members.hash_password(reset.password.expose(), database) catch refusal {
-    if refusal.status != 400 { fail refusal }
-    fail settings.invalid("KEEPER_PASSWORD", "{refusal.public_message()}")
-  }
-
+  password = passwords.hash_setting(reset.password)
   database.change(rules.no_caller(), (state, tx) => {
     claim identical(state, old state)
 
@@ -87,7 +75,7 @@ pub fn reset_password(reset: Reset) {
     }
 
     keeper = keeper_named(tx.members, reset.name)
-    members.set_password(edit tx, keeper.id, hash, members.allowed_by_app(), database)
+    passwords.set(edit tx, keeper, password, members.allowed_by_app())
   })
 
   Log.line("The keeper has a new password. Unset KEEPER_RESET, or each start will set it again.")

@@ -16,6 +16,7 @@ import ./keeper_page
 import ./keepers
 import ./layout
 import ./matrix_page
+import ./passwords
 import ./plan_pages
 import ./stack_pages
 import ./state { database, keeper_role, State }
@@ -37,10 +38,12 @@ claim before members.sign_up_and_log_in(_, login, _, _) {
 // And there's no other way to sign up.
 claim never uses account.sign_up_with_rules except [members.sign_up_and_log_in]
 
-// A password is only ever set on the keepers' page, or by a reset as the site starts.
-claim never uses members.set_password except [keeper_page.reset_password, keepers.reset_password]
+// Apart from sign-up, a password is set in three ways, which passwords.tests compares with it. An
+// account gets a new one on the keepers' page, or from a reset as the site starts.
+claim never uses members.set_password except [passwords.set]
+claim never uses passwords.set except [keeper_page.give_password, keepers.reset_password]
 
-// Or for a new keeper. passwords.tests compares each of those three ways with sign-up.
+// And a new keeper gets their first as the site starts.
 claim never uses members.add_account except [members.sign_up_and_log_in, keepers.add_from_settings]
 claim never uses members.add_admin_from_env_with except [keepers.add_from_settings]
 
