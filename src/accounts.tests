@@ -1,19 +1,69 @@
-import server/scenarios { Reply, anonymous, as_user }
-import ./helpers { publish, sign_up, with_server }
+import server/scenarios { anonymous, as_user }
+import ./helpers { credentials, publish, sign_up, try_sign_up, upload_file, with_server }
 
 with scenarios
 
 const rule =
   "up to 64 ASCII letters, digits, dots, dashes and underscores, and begins with a letter"
 
-fn try_join(name: Str) -> Reply {
-  anonymous().post("/join", "name={name.percent_encode()}&password=a+long+password", :form)
+test "a contributor signs up, logs out and logs in again" {
+  with_server(() => {
+    var browser = anonymous().with_cookies()
+    expect browser.get("/contribute").contains("Sign up")
+    expect browser.post("/join", credentials("ann", "ann password")).contains("logged in as ann")
+
+    _ = browser.post("/logout", "")
+    expect browser.get("/contribute").contains("Sign up")
+    expect browser.post("/login", credentials("ann", "a wrong guess")).status() == 401
+    expect browser.post("/login", credentials("ann", "ann password")).contains("logged in as ann")
+  })
+}
+
+test "nobody can sign up under another contributor's name" {
+  with_server(() => {
+    _ = sign_up("ann")
+    expect try_sign_up("Ann", "another password").status() == 409
+    expect helpers.log_in("ann").get("/contribute").contains("logged in as ann")
+  })
+}
+
+test "a refused sign-up or login is explained in words" {
+  with_server(() => {
+    _ = sign_up("ann")
+    (path, form, message) = each(
+      ("/join", credentials("ann", "another password"), "has signed up with that name"),
+      ("/join", credentials("bo", "short"), "at least 8 characters"),
+      ("/join", credentials("a b/c", "another password"), "A name has up to 64 ASCII letters"),
+      ("/login", credentials("ann", "a wrong guess"), "Wrong name or password"),
+      ("/logout", "", "log in</a> first"),
+    )
+
+    expect anonymous().post(path, form, :form).body.contains(message)
+  })
+}
+
+test "a session that has logged out can't upload or remove a file" {
+  with_server(() => {
+    ann = sign_up("ann")
+    publish(ann, ["board pi # kept", "overlay pi # kept"])
+    expect ann.post("/logout", "", :form).status() == 303
+    expect upload_file(ann, "board pi").status() == 401
+    for path in ["/boards/pi", "/overlays/pi"] {
+      expect ann.post("{path}/remove", "", :form).status() == 401
+      expect anonymous().get("{path}/file").body.ends_with("# kept")
+    }
+
+    // The old cookie doesn't get in the way of logging in again.
+    expect ann.get("/contribute").contains("Sign up")
+    expect ann.post("/login", credentials("ann", "ann password"), :form).status() == 303
+  })
 }
 
 test "a name that could pass for another's is refused with the rule" {
   with_server(() => {
     _ = sign_up("ann")
-    reply = try_join(each("\u{430}nn", "an n", "-ann"))  // The first has a Cyrillic "a".
+    name = each("\u{430}nn", "an n", "-ann")  // The first has a Cyrillic "a".
+    reply = try_sign_up(name, "a long password")
     expect reply.status() == 400 and reply.contains(rule)
     publish(sign_up("Ann_2"), ["board pi"])
   })
@@ -41,7 +91,7 @@ fn check_name(name: Str) {
     and first.bytes.has(name[0])
     and name.bytes.all(byte => "{first}._-".bytes.has(byte))
 
-  reply = try_join(name)
+  reply = try_sign_up(name, "a long password")
   if is_good {
     expect as_user("new").with_login(reply).get("/contribute").contains("logged in as {name}.")
   } else {

@@ -28,12 +28,21 @@ pub const clock_catalog: List<Text> = [
   "overlay rtc\ntitle Clock <v2>\nref i2c1\nlabel time",
 ]
 
+// What the forms to sign up and to log in send.
+pub fn credentials(name: Str, password: Str) -> Text {
+  "name={name.percent_encode()}&password={password.percent_encode()}"
+}
+
+pub fn try_sign_up(name: Str, password: Str) -> Reply {
+  anonymous().post("/join", credentials(name, password), :form)
+}
+
 pub fn sign_up(name: Str) -> TestClient {
-  as_user(name).with_login(anonymous().post("/join", "name={name}&password={name}+password", :form))
+  as_user(name).with_login(try_sign_up(name, "{name} password"))
 }
 
 pub fn try_log_in(name: Str, password: Str) -> Reply {
-  anonymous().post("/login", "name={name}&password={password.percent_encode()}", :form)
+  anonymous().post("/login", credentials(name, password), :form)
 }
 
 pub fn log_in(name: Str) -> TestClient {

@@ -4,7 +4,7 @@ import server/scenarios {
 }
 import ./helpers {
   accounts_on, between, form_for, log_in, press, publish, set_password, sign_up, try_log_in,
-  upload_file, with_keeper, with_server,
+  try_sign_up, upload_file, with_keeper, with_server,
 }
 
 with scenarios
@@ -156,7 +156,7 @@ test "a new password is held to the same rules as at sign-up" {
       ("xy".repeat(2_048) + "z", false),
     )
 
-    joined = anonymous().post("/join", "name=bob&password={password.percent_encode()}", :form)
+    joined = try_sign_up("bob", password)
     reply = set_password(kim, "ann", password)
     if is_good {
       expect joined.status() == 303 and reply.status() == 200

@@ -1,5 +1,7 @@
 import server/scenarios { anonymous, as_user, kill, power_loss, run_command, start }
-import ./helpers { log_in, publish, sign_up, try_log_in, upload_file, with_keeper, with_server }
+import ./helpers {
+  log_in, publish, sign_up, try_log_in, try_sign_up, upload_file, with_keeper, with_server,
+}
 
 with scenarios
 
@@ -89,8 +91,7 @@ test "a reset that's refused changes nothing, and says why" {
 test "a reset refuses each kind of password that sign-up does" {
   with_server(() => {
     password = each("1234567", "éééééé", "iloveyou", "x".repeat(4_097), "kimberley", "KimBerley")
-    form = "name=kimberley&password={password.percent_encode()}"
-    expect anonymous().post("/join", form, :form).status() == 400
+    expect try_sign_up("kimberley", password).status() == 400
 
     start(["KEEPER_NAME=kimberley", "KEEPER_PASSWORD=kimberley password"])
     kill()

@@ -69,59 +69,6 @@ test "a name in an address ignores case" {
   })
 }
 
-test "a contributor signs up, logs out and logs in again" {
-  with_server(() => {
-    var browser = anonymous().with_cookies()
-    expect browser.get("/contribute").contains("Sign up")
-    expect browser.post("/join", "name=ann&password=ann+password").contains("logged in as ann")
-
-    _ = browser.post("/logout", "")
-    expect browser.get("/contribute").contains("Sign up")
-    expect browser.post("/login", "name=ann&password=a+wrong+guess").status() == 401
-    expect browser.post("/login", "name=ann&password=ann+password").contains("logged in as ann")
-  })
-}
-
-test "nobody can sign up under another contributor's name" {
-  with_server(() => {
-    _ = sign_up("ann")
-    expect anonymous().post("/join", "name=Ann&password=another+password", :form).status() == 409
-    expect log_in("ann").get("/contribute").contains("logged in as ann")
-  })
-}
-
-test "a refused sign-up or login is explained in words" {
-  with_server(() => {
-    _ = sign_up("ann")
-    (path, form, message) = each(
-      ("/join", "name=ann&password=another+password", "has signed up with that name"),
-      ("/join", "name=bo&password=short", "at least 8 characters"),
-      ("/join", "name=a+b/c&password=another+password", "A name has up to 64 ASCII letters"),
-      ("/login", "name=ann&password=a+wrong+guess", "Wrong name or password"),
-      ("/logout", "", "log in</a> first"),
-    )
-
-    expect anonymous().post(path, form, :form).body.contains(message)
-  })
-}
-
-test "a session that has logged out can't upload or remove a file" {
-  with_server(() => {
-    ann = sign_up("ann")
-    publish(ann, ["board pi # kept", "overlay pi # kept"])
-    expect ann.post("/logout", "", :form).status() == 303
-    expect upload_file(ann, "board pi").status() == 401
-    for path in ["/boards/pi", "/overlays/pi"] {
-      expect ann.post("{path}/remove", "", :form).status() == 401
-      expect anonymous().get("{path}/file").body.ends_with("# kept")
-    }
-
-    // The old cookie doesn't get in the way of logging in again.
-    expect ann.get("/contribute").contains("Sign up")
-    expect ann.post("/login", "name=ann&password=ann+password", :form).status() == 303
-  })
-}
-
 fn every_page() -> List<Text> {
   paths = [
     "/", "/boards", "/overlays", "/boards/pi", "/boards/pi/file", "/overlays/rtc",

@@ -1,7 +1,9 @@
 // Each way of setting a password has to refuse what sign-up refuses.
 import shlex
-import server/scenarios { anonymous, kill, program_is_running, start, start_command }
-import ./helpers { log_in, publish, set_password, sign_up, try_log_in, with_keeper, with_server }
+import server/scenarios { kill, program_is_running, start, start_command }
+import ./helpers {
+  log_in, publish, set_password, sign_up, try_log_in, try_sign_up, with_keeper, with_server,
+}
 
 with scenarios
 
@@ -134,7 +136,7 @@ fn check_against_sign_up(way: Way, password: Str) {
   }
 
   // Sign-up judges a password before it finds that the name is taken.
-  joined = anonymous().post("/join", "name=Kristisson&password={password.percent_encode()}", :form)
+  joined = try_sign_up("Kristisson", password)
   expect joined.status() == if was_set { 409 } else { 400 }
 }
 
