@@ -1,8 +1,9 @@
 // Who may upload, on a site that has a keeper.
 import tasks
-import server/scenarios { anonymous, count_writes_containing, kill, run_command, start }
+import server/scenarios { anonymous, count_writes_containing, kill, start }
 import ./helpers {
-  accounts_on, form_for, log_in, press, publish, shown_on, sign_up, upload_file, with_keeper,
+  accounts_on, form_for, keeper_settings, log_in, press, publish, refusal_at_start, shown_on,
+  sign_up, upload_file, with_keeper,
 }
 
 with scenarios
@@ -61,9 +62,7 @@ test "approval is needed for good, even when the site starts without a keeper's 
     publish(ann, ["board pi"])
     expect upload_file(bob, "board bone").status() == 403
 
-    kill()
-    refused = run_command("PORT=8090 DATA=data KEEPER_NAME=bob KEEPER_PASSWORD=a-long-password")
-    expect refused.exit_code == 2
+    expect refusal_at_start(keeper_settings("bob", "a-long-password")) is not none
     start([])
     expect accounts_on(log_in("kim"))
       == ["kim, 0, keeper", "ann, 1, approved", "bob, 0, not approved"]

@@ -1,6 +1,9 @@
 // What the tests of the whole server share. They run it on a simulated network, disk and clock.
 import multipart
-import server/scenarios { Reply, TestClient, anonymous, as_user }
+import shlex
+import server/scenarios {
+  Reply, TestClient, anonymous, as_user, kill, program_is_running, start_command,
+}
 import ./main
 
 pub fn with_server(scene: fn()) { scenarios.run(main.main, scene) }
@@ -8,6 +11,31 @@ pub fn with_server(scene: fn()) { scenarios.run(main.main, scene) }
 // A new site, whose keeper is kim.
 pub fn with_keeper(scene: fn()) {
   scenarios.run(main.main, settings: ["KEEPER_NAME=kim", "KEEPER_PASSWORD=kim password"], scene)
+}
+
+// Starts the site with these settings, each "NAME=value", and leaves it stopped. Returns why it
+// refused to start, if it did.
+pub fn refusal_at_start(settings: [Text]) -> Text? {
+  if program_is_running() { kill() }
+  quoted = settings.map(setting => {
+    (name, value) = setting.cut('=')
+    "{name}={shlex.quote(value else panic("a setting has a value"))}"
+  })
+
+  site = start_command(quoted.join(" "))
+  exit_code = site.wait_for_exit(10s) else {
+    expect site.stdout().starts_with("ready")
+    site.signal(:term)
+    expect site.wait_for_exit(1m) is not none
+    return none
+  }
+
+  expect exit_code == 2
+  site.stderr()
+}
+
+pub fn keeper_settings(name: Str, password: Str, reset: Str = "") -> List<Text> {
+  ["KEEPER_RESET={reset}", "KEEPER_NAME={name}", "KEEPER_PASSWORD={password}"]
 }
 
 // Overlays that need each other, and boards that they fit more or less well.

@@ -4,7 +4,7 @@ import server/scenarios {
 }
 import ./helpers {
   accounts_on, between, form_for, log_in, press, publish, set_password, sign_up, try_log_in,
-  try_sign_up, upload_file, with_keeper, with_server,
+  upload_file, with_keeper, with_server,
 }
 
 with scenarios
@@ -138,33 +138,6 @@ test "a keeper gives an account a new password, which ends the old one and its s
     expect anonymous().get("/boards/pi/file").body == "board pi #2"
     expect count_writes_containing("another long password") == 0
     expect since.places_reached("another long password").is_empty()
-  })
-}
-
-test "a new password is held to the same rules as at sign-up" {
-  with_keeper(() => {
-    (kim, _) = (log_in("kim"), sign_up("ann"))
-    (password, is_good) = each(
-      ("", false),
-      ("7 chars", false),
-      ("8 chars.", true),
-      ("ééééééé", false),
-      ("password", false),
-      ("  spaces  ", true),
-      ("e\u{301} and \0 too", true),
-      ("xy".repeat(2_048), true),
-      ("xy".repeat(2_048) + "z", false),
-    )
-
-    joined = try_sign_up("bob", password)
-    reply = set_password(kim, "ann", password)
-    if is_good {
-      expect joined.status() == 303 and reply.status() == 200
-    } else {
-      expect joined.status() == 400 and reply.status() == 400 and reply.body == joined.body
-    }
-
-    expect try_log_in("ann", if is_good { password } else { "ann password" }).status() == 303
   })
 }
 

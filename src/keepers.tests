@@ -1,6 +1,7 @@
-import server/scenarios { anonymous, as_user, kill, power_loss, run_command, start }
+import server/scenarios { anonymous, as_user, power_loss, start }
 import ./helpers {
-  log_in, publish, sign_up, try_log_in, try_sign_up, upload_file, with_keeper, with_server,
+  keeper_settings, log_in, publish, refusal_at_start, sign_up, try_log_in, upload_file, with_keeper,
+  with_server,
 }
 
 with scenarios
@@ -22,7 +23,6 @@ test "starting with a keeper's name again changes nothing, and a new name adds a
 test "the site refuses to start if it can't make the keeper, and says why" {
   with_server(() => {
     _ = sign_up("bob")
-    kill()
     (given, reason) = each(
       ("KEEPER_NAME=bob KEEPER_PASSWORD=a-long-password", "an ordinary account's name"),
       ("KEEPER_NAME=BOB KEEPER_PASSWORD=a-long-password", "an ordinary account's name"),
@@ -32,8 +32,7 @@ test "the site refuses to start if it can't make the keeper, and says why" {
       ("KEEPER_PASSWORD=a-long-password", "needs KEEPER_NAME"),
     )
 
-    refused = run_command("PORT=8090 DATA=data {given}")
-    expect refused.exit_code == 2 and refused.stderr.contains(reason)
+    expect refusal_at_start(given.words().map(it => "{it}")) is some(why) and why.contains(reason)
 
     start([])
     expect try_log_in(each("bob", "kim"), "a-long-password").status() == 401
@@ -66,7 +65,6 @@ test "a reset gives a keeper a new password, and ends the old one and their sess
 test "a reset that's refused changes nothing, and says why" {
   with_keeper(() => {
     (kim, ann) = (log_in("kim"), sign_up("ann"))
-    kill()
     (reset, name, password, reason) = each(
       ("yes", "ann", "a-long-password", "isn't a keeper's name"),
       ("yes", "lee", "a-long-password", "isn't a keeper's name"),
@@ -78,27 +76,12 @@ test "a reset that's refused changes nothing, and says why" {
       ("true", "lee", "a-long-password", "has to be yes"),
     )
 
-    refused = run_command("KEEPER_RESET={reset} KEEPER_NAME={name} KEEPER_PASSWORD={password}")
-    expect refused.exit_code == 2 and refused.stderr.contains(reason)
+    refusal = refusal_at_start(keeper_settings(name, password, reset))
+    expect refusal is some(why) and why.contains(reason)
 
     start([])
     expect kim.get("/keeper").status() == 200 and ann.get("/keeper").status() == 403
     for known in ["kim", "ann"] { expect try_log_in(known, "{known} password").status() == 303 }
     for tried in ["kim", "ann", "lee"] { expect try_log_in(tried, password).status() == 401 }
-  })
-}
-
-test "a reset refuses each kind of password that sign-up does" {
-  with_server(() => {
-    password = each("1234567", "éééééé", "iloveyou", "x".repeat(4_097), "kimberley", "KimBerley")
-    expect try_sign_up("kimberley", password).status() == 400
-
-    start(["KEEPER_NAME=kimberley", "KEEPER_PASSWORD=kimberley password"])
-    kill()
-    refused = run_command("KEEPER_RESET=yes KEEPER_PASSWORD={password}")
-    expect refused.exit_code == 2 and refused.stderr.contains("KEEPER_PASSWORD: ")
-
-    start([])
-    expect log_in("kimberley").get("/keeper").status() == 200
   })
 }

@@ -1,36 +1,20 @@
 // Each way of setting a password has to refuse what sign-up refuses.
-import shlex
-import server/scenarios { kill, program_is_running, start, start_command }
+import server/scenarios { start }
 import ./helpers {
-  log_in, publish, set_password, sign_up, try_log_in, try_sign_up, with_keeper, with_server,
+  keeper_settings, log_in, publish, refusal_at_start, set_password, sign_up, try_log_in,
+  try_sign_up, with_keeper, with_server,
 }
 
 with scenarios
 
-const reason = "can't be the name"
-
-// Starts the site with a keeper's settings, and stops it again. Returns why it refused, if it did.
-fn refusal_at_start(name: Str, password: Str, reset: Str = "") -> Text? {
-  if program_is_running() { kill() }
-  keeper = "KEEPER_NAME={shlex.quote(name)} KEEPER_PASSWORD={shlex.quote(password)}"
-  site = start_command("KEEPER_RESET={reset} {keeper}")
-  exit_code = site.wait_for_exit(10s) else {
-    expect site.stdout().starts_with("ready")
-    site.signal(:term)
-    expect site.wait_for_exit(1m) is not none
-    return none
-  }
-
-  expect exit_code == 2
-  site.stderr()
-}
+const own_name_reason = "can't be the name"
 
 test "a keeper can't make an account's name its password" {
   with_keeper(() => {
     (kim, owner) = (log_in("kim"), sign_up("hobbyist42"))
     for password in ["hobbyist42", "HOBBYIST42", " hobbyist42"] {
       refusal = set_password(kim, "hobbyist42", password)
-      expect refusal.status() == 400 and refusal.contains(reason)
+      expect refusal.status() == 400 and refusal.contains(own_name_reason)
       expect try_log_in("hobbyist42", password).status() == 401
     }
 
@@ -44,7 +28,8 @@ test "a keeper can't make an account's name its password" {
 
 test "a new keeper can't have their name as their password" {
   with_server(() => {
-    expect refusal_at_start("kimberley", "KIMBERLEY") is some(why) and why.contains(reason)
+    expect refusal_at_start(keeper_settings("kimberley", "KIMBERLEY")) is some(why)
+      and why.contains(own_name_reason)
 
     start([])
     expect try_log_in("kimberley", "KIMBERLEY").status() == 401
@@ -55,7 +40,8 @@ test "a new keeper can't have their name as their password" {
 test "a reset can't make a keeper's name their password" {
   with_server(() => {
     start(["KEEPER_NAME=kimberley", "KEEPER_PASSWORD=kimberley password"])
-    expect refusal_at_start("kimberley", " kimberley", "yes") is some(why) and why.contains(reason)
+    expect refusal_at_start(keeper_settings("kimberley", " kimberley", reset: "yes")) is some(why)
+      and why.contains(own_name_reason)
 
     start([])
     expect try_log_in("kimberley", " kimberley").status() == 401
@@ -65,8 +51,8 @@ test "a reset can't make a keeper's name their password" {
 
 test "a keeper's name as the password doesn't stop a site that already has that keeper" {
   with_server(() => {
-    expect refusal_at_start("kimberley", "kimberley password") is none
-    expect refusal_at_start("kimberley", "kimberley") is none
+    expect refusal_at_start(keeper_settings("kimberley", "kimberley password")) is none
+    expect refusal_at_start(keeper_settings("kimberley", "kimberley")) is none
 
     start([])
     expect try_log_in("kimberley", "kimberley").status() == 401
@@ -74,7 +60,81 @@ test "a keeper's name as the password doesn't stop a site that already has that 
   })
 }
 
-// The rest draws passwords that are close to each kind of bad one, and lets sign-up judge them.
+type Way = keepers_page | new_keeper | reset
+
+// Tries one way to give a new account this password, and checks the outcome against sign-up's.
+// Returns whether it was set.
+fn check_against_sign_up(way: Way, name: Str, password: Str) -> Bool {
+  refusal = refusal_of(way, name, password)
+  start([])
+  expect try_log_in(name, password).status() == if refusal is none { 303 } else { 401 }
+  if refusal is not none and way != :new_keeper {
+    expect log_in(name).get("/keeper").status() == if way == :reset { 200 } else { 403 }
+  }
+
+  // Sign-up judges a password before it finds that the name is taken.
+  joined = try_sign_up(name, password)
+  expect joined.status() == if refusal is none { 409 } else { 400 }
+
+  why = refusal else return true
+  if joined.contains(own_name_reason) {
+    expect why.replace("&#39;", "'").contains(own_name_reason)
+  } else if way == :keepers_page {
+    expect why == joined.body
+  }
+
+  // An empty setting is unset, which keepers.tests covers.
+  if way != :keepers_page and not password.is_empty() { expect why.contains("KEEPER_PASSWORD: ") }
+  false
+}
+
+// The page or the message that refused the password, if it was refused.
+fn refusal_of(way: Way, name: Str, password: Str) -> Text? {
+  match way {
+    :keepers_page => {
+      _ = sign_up(name)
+      reply = set_password(log_in("kim"), name, password)
+      expect reply.status() is 200 | 400
+      was_set = reply.status() == 200
+      expect try_log_in(name, if was_set { password } else { "{name} password" }).status() == 303
+      if was_set { none } else { reply.body }
+    }
+    :new_keeper => refusal_at_start(keeper_settings(name, password))
+    :reset => {
+      expect refusal_at_start(keeper_settings(name, "{name} password")) is none
+      refusal_at_start(keeper_settings(name.upper_ascii(), password, reset: "yes"))
+    }
+  }
+}
+
+test "each way refuses a short, long or common password or the name, and takes the rest" {
+  (password, is_good) = each(
+    ("", false),
+    ("1234567", false),
+    ("7 chars", false),
+    ("8 chars.", true),
+    ("éééééé", false),
+    ("ééééééé", false),
+    ("iloveyou", false),
+    ("password", false),
+    ("kimberley", false),
+    ("KimBerley", false),
+    ("  spaces  ", true),
+    ("e\u{301} and \0 too", true),
+    ("x".repeat(4_097), false),
+    ("xy".repeat(2_048), true),
+    ("xy".repeat(2_048) + "z", false),
+  )
+
+  // A setting can't hold a zero byte.
+  way = if password.has('\0') { Way.keepers_page } else { each(Way.all) }
+  with_keeper(() => {
+    expect check_against_sign_up(way, "kimberley", password) == is_good
+    if is_good { expect try_sign_up("bob", password).status() == 303 }
+  })
+}
+
+// The rest makes passwords that are close to each kind of bad one, and lets sign-up judge them.
 table Stem | word: Str {
   own_name | "kristisson"
   common   | "password"
@@ -111,42 +171,17 @@ fn Drawn.spelled(self) -> Text {
   "{@before.spelled}{word}{@after.spelled}"
 }
 
-type Way = keepers_page | new_keeper | reset
-
-// Tries one way to give Kristisson a password, and checks the outcome against sign-up's.
-fn check_against_sign_up(way: Way, password: Str) {
-  was_set = match way {
-    :keepers_page => {
-      _ = sign_up("Kristisson")
-      status = set_password(log_in("kim"), "Kristisson", password).status()
-      expect status is 200 | 400
-      status == 200
-    }
-    :new_keeper => refusal_at_start("Kristisson", password) is none
-    :reset => {
-      expect refusal_at_start("Kristisson", "Kristisson password") is none
-      refusal_at_start("KRISTISSON", password, reset: "yes") is none
-    }
-  }
-
-  start([])
-  expect try_log_in("Kristisson", password).status() == if was_set { 303 } else { 401 }
-  if not was_set and way != :new_keeper {
-    expect try_log_in("Kristisson", "Kristisson password").status() == 303
-  }
-
-  // Sign-up judges a password before it finds that the name is taken.
-  joined = try_sign_up("Kristisson", password)
-  expect joined.status() == if was_set { 409 } else { 400 }
-}
-
 test "each way sets just the passwords that sign-up takes" (way: Way, drawn: Drawn) {
-  with_keeper(() => check_against_sign_up(way, drawn.spelled()))
+  with_keeper(() => {
+    _ = check_against_sign_up(way, "Kristisson", drawn.spelled())
+  })
 }
 
 test "each way agrees with sign-up on every single change to the name, or to a common password" {
   stem = each(Stem.own_name, Stem.common).word
   passwords = Padding.all.map(it => "{it.spelled}{stem}")
     + Respelling.all.map(it => stem.replace(it.from, it.to))
-  with_keeper(() => check_against_sign_up(each(Way.all), each(passwords)))
+  with_keeper(() => {
+    _ = check_against_sign_up(each(Way.all), "Kristisson", each(passwords))
+  })
 }
