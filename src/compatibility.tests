@@ -1,4 +1,4 @@
-fn layer(labels: [Name] = [], claims: [Name] = [], needs: [Name] = []) -> Layer {
+pub fn layer(labels: [Name] = [], claims: [Name] = [], needs: [Name] = []) -> Layer {
   Frozen.of(Description {
     labels: Set.of(labels),
     pin_groups: Set.of(claims),

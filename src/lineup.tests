@@ -1,12 +1,7 @@
-import ./compatibility
-import ./description { Description }
-
-fn layer(labels: [Name] = [], needs: [Name] = []) -> Layer {
-  Frozen.of(Description { labels: Set.of(labels), references: Set.of(needs) })
-}
+import ./compatibility { layer }
 
 fn overlay(name: Str, labels: [Name] = [], needs: [Name] = []) -> Overlay {
-  Overlay { name, layer: layer(labels, needs) }
+  Overlay { name, layer: layer(labels, needs: needs) }
 }
 
 fn names_in(lineup: Lineup) -> List<Text> { lineup.in_order().map(it => it.name) }

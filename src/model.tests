@@ -5,6 +5,7 @@ import ./helpers {
   accounts_on, between, cells_on, declarers_on, log_in, matrix_pages, plans_on, press, publish,
   set_password, shown_on, sign_up, try_log_in, upload_file, with_server,
 }
+import ./model_files { Named }
 import ./plan_model
 
 with scenarios
@@ -13,7 +14,8 @@ type Slot = a | b | c
 type Word = x | y | z
 type Person = ann | bo
 
-data File { labels: List<Word>, claims: List<Word>, refs: List<Word> }
+type File = model_files.File<Word>
+
 data Place { is_board: Bool, slot: Slot }
 data Owned { owner: Person, file: File }
 
@@ -36,21 +38,13 @@ fn Slot.in_address(self) -> Text { @name.upper_ascii() }
 
 fn Place.path(self) -> Text { "/{@kind()}s/{@slot.in_address()}" }
 
-fn File.written_as(self, kind: Str, name: Str) -> Text {
-  var text = "{kind} {name}\n"
-  for word in @labels { text.add("label {word}\n") }
-  for word in @claims { text.add("claim {word}\n") }
-  for word in @refs { text.add("ref {word}\n") }
-  text
-}
-
 fn Place.text_of(self, file: File) -> Text { file.written_as(@kind(), @slot.name) }
 
 // What the page of this stack should say. Its first layer is the board.
-fn expected_for(layers: [(Text, File)]) -> List<Text> {
-  var labels = Set.of(layers[0].1.labels), holders = Map<Word, Text>()
+fn expected_for(layers: [Named<Word>]) -> List<Text> {
+  var labels = Set.of(layers[0].file.labels), holders = Map<Word, Text>()
   var unresolved = List<Text>(), contested = List<Text>()
-  for at, (name, file) in layers {
+  for at, Named { name, file } in layers {
     number = if layers.size > 2 { " (overlay {at})" } else { "" }
     who = if at == 0 { "the board {name}" } else { "{name}{number}" }
     for word in Set.of(file.refs) {
@@ -76,47 +70,37 @@ fn expected_for(layers: [(Text, File)]) -> List<Text> {
   lines
 }
 
-fn layer_at(catalog: Map<Place, Owned>, is_board: Bool, slot: Slot) -> (Text, File)? {
-  owned = try catalog.get(Place { is_board, slot })
-  (slot.name, owned.file)
+// The boards or the overlays in these slots, where the catalog has one.
+fn layers_at(catalog: Map<Place, Owned>, is_board: Bool, slots: [Slot]) -> List<Named<Word>> {
+  slots.filter_map(slot => {
+    catalog.get(Place { is_board, slot }).map(owned => Named { name: slot.name, file: owned.file })
+  })
 }
 
 fn check_verdicts(catalog: Map<Place, Owned>, stack: [Slot]) {
-  boards = Slot.all.filter_map(slot => layer_at(catalog, true, slot))
-  overlays = Slot.all.filter_map(slot => layer_at(catalog, false, slot))
-  stacked = stack.filter_map(slot => layer_at(catalog, false, slot))
+  (boards, overlays) = (layers_at(catalog, true, Slot.all), layers_at(catalog, false, Slot.all))
+  stacked = layers_at(catalog, false, stack)
 
   cells = cells_on("/matrix")
   expect cells.size == boards.size * overlays.size
   for board in boards {
     for overlay in overlays {
-      (pairing, expected) = ("{board.0}/{overlay.0}", expected_for([board, overlay]))
+      (pairing, expected) = ("{board.name}/{overlay.name}", expected_for([board, overlay]))
       expect cells.get(pairing) == expected
       expect shown_on("/pairings/{pairing.upper_ascii()}") == expected
     }
 
     if stacked.is_empty() { continue }
 
-    query = stacked.map(((name, _)) => "&overlay={name}").join("")
-    expect shown_on("/stack?board={board.0}{query}") == expected_for([board] + stacked)
+    query = stacked.map(overlay => "&overlay={overlay.name}").join("")
+    expect shown_on("/stack?board={board.name}{query}") == expected_for([board] + stacked)
   }
-}
-
-fn plan_files(catalog: Map<Place, Owned>, is_board: Bool, slots: [Slot]) -> List<plan_model.File> {
-  slots
-    .filter_map(slot => layer_at(catalog, is_board, slot))
-    .map(((name, file)) => plan_model.File {
-      name,
-      labels: file.labels.map(word => "{word}"),
-      claims: file.claims.map(word => "{word}"),
-      refs: file.refs.map(word => "{word}"),
-    })
 }
 
 // Reading the rows also checks each against its own page.
 fn check_plans(catalog: Map<Place, Owned>, typed: [Slot]) {
-  (boards, overlays) = (plan_files(catalog, true, Slot.all), plan_files(catalog, false, Slot.all))
-  chosen = plan_files(catalog, false, Set.of(typed).keys())
+  (boards, overlays) = (layers_at(catalog, true, Slot.all), layers_at(catalog, false, Slot.all))
+  chosen = layers_at(catalog, false, Set.of(typed).keys())
   if chosen.is_empty() { return }
 
   rows = boards.map(board => {
@@ -126,7 +110,7 @@ fn check_plans(catalog: Map<Place, Owned>, typed: [Slot]) {
     "{board.name}: {marked.join(", ")}"
   })
 
-  expect plans_on("/plan?{chosen.map(file => "overlay={file.name}").join("&")}") == rows
+  expect plans_on("/plan?{chosen.map(it => "overlay={it.name}").join("&")}") == rows
 }
 
 fn check_label(catalog: Map<Place, Owned>, word: Word) {
@@ -323,7 +307,10 @@ fn check_whole_matrix(boards: Map<Text, File>, overlays: Map<Text, File>, page_s
   cells = Map.of_pairs(pages.flat_map(page => page.map((pairing, shown) => (pairing, shown))))
   for board, board_file in boards {
     for overlay, overlay_file in overlays {
-      expected = expected_for([(board, board_file), (overlay, overlay_file)])
+      expected = expected_for([
+        Named { name: board, file: board_file },
+        Named { name: overlay, file: overlay_file },
+      ])
       expect cells.get("{board}/{overlay}") == expected
     }
   }

@@ -1,28 +1,21 @@
 // Compares the planner with a plain model, which is written from the rules in NOTES.md and calls
 // none of the site's code. It tries every set of helpers, so its catalogs are small.
 import random
+import ./model_files { File, Named }
 import ./planner { planned }
 import ./state { catalog_of, State }
 
-pub data File { name: Text, labels: List<Text>, claims: List<Text>, refs: List<Text> }
-
-fn File.written_as(self, kind: Str) -> Text {
-  lines =
-    @labels.map(it => "label {it}") + @claims.map(it => "claim {it}") + @refs.map(it => "ref {it}")
-  "{kind} {@name}\n{lines.join("\n")}"
-}
-
 // Returns none unless the overlays that are lined up make a compatible stack.
-fn ordered(board: File, line: [File]) -> List<Text>? {
+fn ordered<Word: Key + Copy + Shown>(board: File<Word>, line: [Named<Word>]) -> List<Text>? {
   if not board.refs.all(label => board.labels.has(label)) { return none }
 
-  claims = Set.of(board.claims).keys() + line.flat_map(file => Set.of(file.claims).keys())
+  claims = Set.of(board.claims).keys() + line.flat_map(it => Set.of(it.file.claims).keys())
   if Set.of(claims).size < claims.size { return none }
 
   var left = copy line, labels = copy board.labels, names = List<Text>()
   while not left.is_empty() {
-    next = left.remove(try left.find_where(file => file.refs.all(label => labels.has(label))))
-    labels.extend(next.labels)
+    next = left.remove(try left.find_where(it => it.file.refs.all(label => labels.has(label))))
+    labels.extend(next.file.labels)
     names.push(next.name)
   }
 
@@ -30,8 +23,8 @@ fn ordered(board: File, line: [File]) -> List<Text>? {
 }
 
 // Every set of this many files, in the order that decides a tie. `files` is in order of name.
-fn sets_of(files: [File], size: Int) -> List<List<File>> {
-  var sets = List<List<File>>()
+fn sets_of<T: Copy>(files: [T], size: Int) -> List<List<T>> {
+  var sets = List<List<T>>()
   if size == 0 { sets.push([]) }
   if size == 0 { return sets }
 
@@ -43,38 +36,41 @@ fn sets_of(files: [File], size: Int) -> List<List<File>> {
 }
 
 // The names in the plan, in order, or none if there's no plan. `chosen` has no file twice.
-pub fn expected_plan(
-  board: File,
-  overlays: [File],
-  chosen: [File],
+pub fn expected_plan<Word: Key + Copy + Shown>(
+  board: Named<Word>,
+  overlays: [Named<Word>],
+  chosen: [Named<Word>],
   left_out: [Text] = [],
 ) -> List<Text>? {
   others = overlays.filter(file => not chosen.has(file)).sorted_by(file => file.name[..])
   for count in 0..=3 {
     for helpers in sets_of(others, count) {
       if (chosen + helpers).any(file => left_out.has(file.name)) { continue }
-      if ordered(board, chosen + helpers) is some(names) and names.size <= 32 { return names }
+      if ordered(board.file, chosen + helpers) is some(names) and names.size <= 32 { return names }
     }
   }
 
   none
 }
 
+type Drawn = Named<Text>
+
 fn draw_names(edit rng: random.Rng, prefix: Str, least: Int, most: Int, out_of: Int) -> List<Text> {
   List.filled_by(least + rng.below(most - least + 1), _ => "{prefix}{rng.below(out_of)}")
 }
 
-fn draw_file(edit rng: random.Rng, name: Str, label_count: Int) -> File {
+fn draw_file(edit rng: random.Rng, name: Str, label_count: Int) -> Drawn {
   labels = draw_names(edit rng, "l", 1, 2, label_count)
   claims = draw_names(edit rng, "g", 0, 1, 6)
-  File { name, labels, claims, refs: draw_names(edit rng, "l", 0, 2, label_count) }
+  refs = draw_names(edit rng, "l", 0, 2, label_count)
+  Named { name, file: File { labels, claims, refs } }
 }
 
 // Returns a board, the catalog's overlays, and the chosen ones.
-fn draw_case(edit rng: random.Rng) -> (File, List<File>, List<File>) {
+fn draw_case(edit rng: random.Rng) -> (Drawn, List<Drawn>, List<Drawn>) {
   label_count = 4 + rng.below(6)
   var board = draw_file(edit rng, "o1", label_count)
-  if rng.below(8) > 0 { board.refs = [] }
+  if rng.below(8) > 0 { board.file.refs = [] }
 
   var overlays = List.filled_by(12, i => draw_file(edit rng, "o{i}", label_count))
   rng.shuffle(edit overlays)
@@ -82,8 +78,11 @@ fn draw_case(edit rng: random.Rng) -> (File, List<File>, List<File>) {
   (board, overlays, chosen)
 }
 
-fn state_of(board: File, overlays: [File]) -> State {
-  catalog_of([board.written_as("board")] + overlays.map(file => file.written_as("overlay")))
+fn state_of(board: Drawn, overlays: [Drawn]) -> State {
+  catalog_of(
+    [board.file.written_as("board", board.name)]
+      + overlays.map(it => it.file.written_as("overlay", it.name))
+  )
 }
 
 // Draws a catalog and some chosen overlays, checks their plan, and returns its number of helpers.
@@ -149,23 +148,19 @@ test "the planner agrees with the model, as one helper after another is left out
 
 // A file of up to four names. Its labels and references come from so few that many overlays pass a
 // label through, or wait for each other, and nearly all of them are worth trying.
-fn draw_tiny_file(edit rng: random.Rng, name: Str, label_count: Int) -> File {
+fn draw_tiny_file(edit rng: random.Rng, name: Str, label_count: Int) -> Drawn {
   refs = draw_names(edit rng, "l", if rng.below(8) == 0 { 0 } else { 1 }, 2, label_count)
   claims = draw_names(edit rng, "g", 0, 1, 200)
   labels = draw_names(edit rng, "l", 1, 4 - refs.size - claims.size, label_count)
-  File { name, labels, claims, refs }
+  Named { name, file: File { labels, claims, refs } }
 }
 
 // Checks a plan among 30 such files, and then with one more of them chosen. Returns how many
 // helpers the first has.
 fn check_small_catalog(edit rng: random.Rng) -> Int? {
   label_count = 2 + rng.below(12)
-  board = File {
-    name: "pi",
-    labels: draw_names(edit rng, "b", 100, 100, 999),
-    claims: [],
-    refs: [],
-  }
+  labels = draw_names(edit rng, "b", 100, 100, 999)
+  board = Named { name: "pi", file: File { labels, claims: [], refs: [] } }
 
   var overlays = List.filled_by(30, i => draw_tiny_file(edit rng, "o{i}", label_count))
   rng.shuffle(edit overlays)
