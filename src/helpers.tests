@@ -51,6 +51,20 @@ pub const relay_catalog: List<Text> = [
   "overlay rtc\nref i2c1\nclaim gpio4",
 ]
 
+// The overlay `want` needs the labels p, q and r, and `count` overlays declare each, from p001,
+// q001 and r001 on. `more` gives any other lines of the one with that name.
+pub fn crowd(count: Size, more: fn(Str) -> Text) -> List<Text> {
+  var files: List<Text> = ["overlay want\nref p q r"]
+  for letter in ["p", "q", "r"] {
+    for number in 1..=count {
+      name = "{letter}{number.zero_pad(3)}"
+      files.push("overlay {name}\nlabel {letter}\n{more(name)}")
+    }
+  }
+
+  files
+}
+
 pub const clock_catalog: List<Text> = [
   "board pi\ntitle Pi 4\nlabel i2c1",
   "overlay rtc\ntitle Clock <v2>\nref i2c1\nlabel time",

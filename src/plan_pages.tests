@@ -1,8 +1,8 @@
 import tasks
 import server/scenarios { anonymous }
 import ./helpers {
-  between, clock_catalog, left_out_on, link_on, plan_on, plans_on, publish, relay_catalog, shown_on,
-  sign_up, with_server,
+  between, clock_catalog, crowd, left_out_on, link_on, plan_on, plans_on, publish, relay_catalog,
+  shown_on, sign_up, with_server,
 }
 
 with scenarios
@@ -142,32 +142,21 @@ test "choosing an overlay from a label's page doesn't lose a small catalog's pla
 
 test "a search that's too large gives up, and naming a helper gets past that" {
   with_server(() => {
-    ann = sign_up("ann")
-    publish(ann, ["board pi", "overlay want\nref p q r"])
-    for letter in ["p", "q", "r"] {
-      publish(ann, List.filled_by(250, i => "overlay {letter}{i}\nlabel {letter}"))
-    }
-
+    publish(sign_up("ann"), ["board pi"] + crowd(250, _ => ""))
     path = plan_for("pi", "want")
     expect plan_on(path) == "gave up" and anonymous().get(path).contains("Try naming some")
     expect anonymous().get(path).contains("though that doesn't always work")
     expect plans_on("/plan?overlay=want") == ["pi: gave up"]
     expect link_on(path, "q") == "/labels/q"
-    expect plan_on(plan_for("pi", "want q7")) == "q7, p0 (added, for p), r0 (added, for r), want"
+    expect plan_on(plan_for("pi", "want q007"))
+      == "q007, p001 (added, for p), r001 (added, for r), want"
   })
 }
 
 test "a search gives up between 130 and 131 choices for each helper, not counting those left out" {
   with_server(() => {
     ann = sign_up("ann")
-    publish(ann, ["board pi", "overlay want\nref p q r"])
-    for letter in ["p", "q", "r"] {
-      publish(
-        ann,
-        List.filled_by(130, i => "overlay {letter}{(i + 1).zero_pad(3)}\nlabel {letter}"),
-      )
-    }
-
+    publish(ann, ["board pi"] + crowd(130, _ => ""))
     plan = "p001 (added, for p), q001 (added, for q), r001 (added, for r), want"
     expect plan_on(plan_for("pi", "want")) == plan
 

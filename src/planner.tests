@@ -1,4 +1,4 @@
-import ./helpers { relay_catalog }
+import ./helpers { crowd, relay_catalog }
 import ./state { catalog_of }
 
 // Returns the names in a plan, with a space between them, or else "no plan" or "gave up".
@@ -83,29 +83,16 @@ test "a search with no steps to spend only gives up if it needs a helper" {
   expect planned(state, "pi", ["relay"], limit: 0) == "gave up"
 }
 
-// `want` needs the labels p, q and r, and `count` overlays declare each.
-fn crowd(count: Size, is_busy: fn(Str) -> Bool) -> List<Text> {
-  var files: List<Text> = ["overlay want\nref p q r"]
-  for letter in ["p", "q", "r"] {
-    for number in 1..=count {
-      name = "{letter}{number.zero_pad(2)}"
-      files.push("overlay {name}\nlabel {letter}\n{if is_busy(name) { "claim busy" } else { "" }}")
-    }
-  }
-
-  files
-}
-
 test "overlays that nothing refers to don't make a search give up" {
   idle = List.filled_by(2_000, i => "overlay idle{i}\nlabel unused{i}")
-  files = crowd(20, name => name != "q20" and name != "r20")
-  expect on_pi(files + idle, ["want"]) == "p01 q20 r20 want"
+  files = crowd(20, name => if name is "q020" | "r020" { "" } else { "claim busy" })
+  expect on_pi(files + idle, ["want"]) == "p001 q020 r020 want"
 }
 
 test "a hundred choices for each of three helpers aren't too many, but 600 that clash are" {
-  expect on_pi(crowd(100, _ => false), ["want"]) == "p01 q01 r01 want"
-  expect on_pi(crowd(500, _ => true), ["want"]) == "no plan"
-  expect on_pi(crowd(600, _ => true), ["want"]) == "gave up"
+  expect on_pi(crowd(100, _ => ""), ["want"]) == "p001 q001 r001 want"
+  expect on_pi(crowd(500, _ => "claim busy"), ["want"]) == "no plan"
+  expect on_pi(crowd(600, _ => "claim busy"), ["want"]) == "gave up"
 }
 
 test "a chain of three helpers with a hundred choices each gets a plan, or no plan" {
@@ -126,25 +113,19 @@ test "a chain of three helpers with a hundred choices each gets a plan, or no pl
 }
 
 test "the one helper in forty whose references resolve is found" {
-  var files: List<Text> = ["overlay want\nref p q r"]
-  for letter in ["p", "q", "r"] {
-    for number in 0..40 {
-      need = if letter == "r" and number < 39 { "ref absent" } else { "" }
-      files.push("overlay {letter}{number.zero_pad(2)}\nlabel {letter}\n{need}")
-    }
-  }
-
-  expect on_pi(files, ["want"]) == "p00 q00 r39 want"
+  files =
+    crowd(40, name => if name.starts_with("r") and name != "r040" { "ref absent" } else { "" })
+  expect on_pi(files, ["want"]) == "p001 q001 r040 want"
 }
 
 test "choosing a helper can make the search larger, as the advice on giving up warns" {
-  files = crowd(600, _ => false) + ["overlay needy\nlabel mux0\nref p q r"]
+  files = crowd(600, _ => "") + ["overlay needy\nlabel mux0\nref p q r"]
   expect on_pi(files, ["expander"]) == "mux-a expander"
   expect on_pi(files, ["expander", "needy"]) == "gave up"
 }
 
 test "a label that only boards declare settles it at once, however many others are missing" {
-  files = crowd(600, _ => false) + ["overlay want\nref p q r i2c0"]
+  files = crowd(600, _ => "") + ["overlay want\nref p q r i2c0"]
   expect planned(catalog_of(relay_catalog + files), "pi", ["want"], limit: 1_000) == "no plan"
 }
 
@@ -164,7 +145,7 @@ test "there's no plan if an overlay is both chosen and left out" {
 }
 
 test "a label whose overlays are all left out settles it at once, even if it wasn't the rarest" {
-  state = catalog_of(relay_catalog + crowd(32, _ => false))
-  left_out = List.filled_by(32, i => "r{(i + 1).zero_pad(2)}")
+  state = catalog_of(relay_catalog + crowd(32, _ => ""))
+  left_out = List.filled_by(32, i => "r{(i + 1).zero_pad(3)}")
   expect planned(state, "pi", ["want"], left_out, limit: 1_000) == "no plan"
 }
