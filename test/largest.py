@@ -1,26 +1,8 @@
 #!/usr/bin/env python3
 """Runs the built server on the largest inputs that its limits allow, and then kills it."""
-import time
-
-from client import call, form_for, post, start, upload
+from client import call, form_for, log_in, name, names, post, running, sign_up, upload, view
 
 MAX_FILE_BYTES = 256 * 1024
-
-
-def view(what, path):
-    began = time.monotonic()
-    status, page = call(path)
-    print(f"{what}: {len(page):,} characters in {time.monotonic() - began:.3f} s")
-    assert status == 200, (what, status)
-    return page
-
-
-def name(prefix, number):
-    return f"{prefix}{number:04}".ljust(64, "x")
-
-
-def names(prefix):
-    return " ".join(name(prefix, number) for number in range(2000))
 
 
 def check_largest_files():
@@ -34,12 +16,12 @@ def check_largest_files():
 
 def check_largest_matrix_and_stack():
     for number in range(25):
-        assert upload(f"board {name('a', number)}\nlabel {names('label')}") == 200
-        assert upload(f"board {name('dangling', number)}\nref {names('absent')}") == 200
+        assert upload(f"board {name('a', number)}\nlabel {names('label', 2000)}") == 200
+        assert upload(f"board {name('dangling', number)}\nref {names('absent', 2000)}") == 200
     for number in range(100):
-        assert upload(f"overlay {name('fits', number)}\nref {names('label')}") == 200
-    assert upload(f"overlay {name('greedy', 0)}\nclaim {names('pins')}") == 200
-    assert upload(f"overlay {name('needy', 0)}\nref {names('absent')}") == 200
+        assert upload(f"overlay {name('fits', number)}\nref {names('label', 2000)}") == 200
+    assert upload(f"overlay {name('greedy', 0)}\nclaim {names('pins', 2000)}") == 200
+    assert upload(f"overlay {name('needy', 0)}\nref {names('absent', 2000)}") == 200
 
     for what in ["a full page of the matrix", "the same page, from the cache"]:
         assert view(what, "/matrix").count(">compatible<") == 25 * 100
@@ -52,7 +34,7 @@ def check_largest_matrix_and_stack():
 
 
 def check_most_files():
-    assert call("/join", b"name=bo&password=a+long+password")[0] == 200
+    sign_up("bo")
     for number in range(1000):
         assert upload(f"{'overlay' if number % 2 else 'board'} z{number}") == 200
     assert upload("board one-more") == 409
@@ -66,10 +48,10 @@ def check_most_files():
 
 def check_most_accounts():
     for number in range(200):
-        assert post("/join", name=name("user", number), password="a long password") == 200
+        sign_up(name("user", number))
     assert upload("board stranger\n#".ljust(MAX_FILE_BYTES, "x")) == 403
 
-    assert post("/login", name="kim", password="kim password") == 200
+    log_in("kim", "kim password")
     page = view("a full page of accounts", "/keeper")
     assert page.count("<th scope='row'>") == 200 and ">bo</th><td>1000</td>" in page
 
@@ -77,29 +59,24 @@ def check_most_accounts():
     assert post(form_for(page, "bo", "approve")) == 200
     assert post(form_for(page, "bo", "password"), password=longest + "x") == 400
     assert post(form_for(page, "bo", "password"), password=longest) == 200
-    assert post("/login", name="bo", password=longest) == 200
+    log_in("bo", longest)
     assert upload("board z2\n#".ljust(MAX_FILE_BYTES, "x")) == 200
 
 
 def main():
-    server = start()
-    try:
-        assert call("/join", b"name=ann&password=a+long+password")[0] == 200
+    with running():
+        sign_up("ann")
         check_largest_files()
         check_largest_matrix_and_stack()
         check_most_files()
-
         before = call("/matrix")
-        server.kill()
-        server.wait()
-        server = start(KEEPER_NAME="kim", KEEPER_PASSWORD="kim password")
+
+    with running(KEEPER_NAME="kim", KEEPER_PASSWORD="kim password") as server:
         assert call("/matrix") == before
         check_most_accounts()
 
         server.terminate()
         assert server.wait(15) == 0
-    finally:
-        server.kill()
 
 
 main()

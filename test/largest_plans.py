@@ -1,44 +1,26 @@
 #!/usr/bin/env python3
 """Times the built server's plans on the catalogs that make them slowest."""
-import time
-
-from client import call, post, start, upload
+from client import name, names, running, sign_up, upload, view
 
 BOARDS = 25
+MAX_SECONDS = 5
 uploads = 0
-
-
-def name(prefix, number):
-    return f"{prefix}-{number:04}".ljust(64, "x")
-
-
-def names(prefix, count):
-    return " ".join(name(prefix, number) for number in range(count))
 
 
 def publish(text):
     global uploads
     if uploads % 1000 == 0:
-        assert post("/join", name=f"user{uploads}", password="a long password") == 200
+        sign_up(f"user{uploads}")
     uploads += 1
     assert upload(text) == 200, text[:200]
-
-
-def view(what, path):
-    began = time.monotonic()
-    status, page = call(path)
-    seconds = time.monotonic() - began
-    print(f"{what}: {len(page):,} characters in {seconds:.3f} s")
-    assert status == 200 and seconds < 5, (what, status)
-    return page
 
 
 def check(what, chosen, answer=None, helpers=0, left_out=()):
     """Views a full page of boards, and one board's page. `answer` is none if there's a plan."""
     query = "&".join(f"overlay={overlay}" for overlay in chosen)
     query += "".join(f"&without={overlay}" for overlay in left_out)
-    rows = view(f"{what}, on {BOARDS} boards", f"/plan?{query}")
-    page = view(f"{what}, on one", f"/plan?board={name('board', 0)}&{query}")
+    rows = view(f"{what}, on {BOARDS} boards", f"/plan?{query}", MAX_SECONDS)
+    page = view(f"{what}, on one", f"/plan?board={name('board', 0)}&{query}", MAX_SECONDS)
     if answer:
         assert rows.count(f"<td>{answer}</td>") == BOARDS and f">{answer}</p>" in page
     else:
@@ -143,8 +125,7 @@ def check_most_left_out():
 
 
 def main():
-    server = start()
-    try:
+    with running():
         body = f"label {names('c0', 1000)}\nclaim {names('own', 1000)}"
         for number in range(BOARDS):
             publish(f"board {name('board', number)}\n{body}")
@@ -153,9 +134,7 @@ def main():
         check_most_candidates()
         check_small_catalog()
         check_most_left_out()
-        assert view("a full page of a label", "/labels/p").count("<li>") == 200
-    finally:
-        server.kill()
+        assert view("a full page of a label", "/labels/p", MAX_SECONDS).count("<li>") == 200
 
 
 main()

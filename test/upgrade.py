@@ -5,11 +5,7 @@ import re
 import shutil
 import tarfile
 
-from client import call, form_for, post, start, upload
-
-
-def log_in(name, password):
-    assert post("/login", name=name, password=password) == 200
+from client import call, form_for, log_in, post, running, upload
 
 
 def unpack(fixture):
@@ -21,8 +17,7 @@ def unpack(fixture):
 def check_before_keepers():
     """José signed up and uploaded `board pi`, before there were keepers or a rule for names."""
     unpack("before_keepers")
-    server = start(KEEPER_NAME="kim", KEEPER_PASSWORD="kim password")
-    try:
+    with running(KEEPER_NAME="kim", KEEPER_PASSWORD="kim password"):
         page = call("/boards/pi")[1]
         assert "Uploaded by José on 2027-01-07." in page
         assert "<code><a href='/labels/i2c1'>i2c1</a></code>" in page
@@ -32,10 +27,8 @@ def check_before_keepers():
         assert upload("board pi") == 403
         assert call("/boards/pi")[1] == page
 
-        # He's still waiting when the site starts without the settings.
-        server.kill()
-        server.wait()
-        server = start()
+    # He's still waiting when the site starts without the settings.
+    with running():
         assert upload("board pi") == 403
 
         log_in("kim", "kim password")
@@ -43,16 +36,12 @@ def check_before_keepers():
         log_in("José", "a long password")
         assert upload("board pi") == 200
         assert call("/boards/pi/file") == (200, "board pi")
-    finally:
-        server.kill()
-        server.wait()
 
 
 def check_claim_among_labels():
     """Ann uploaded pi, a fan that claims gpio4, and a clock that would now be refused."""
     unpack("claim_among_labels")
-    server = start()
-    try:
+    with running():
         clock = "overlay clock\nlabel rtc claim gpio4"
         log_in("ann", "a long password")
         assert upload(clock) == 422
@@ -61,21 +50,14 @@ def check_claim_among_labels():
         assert re.findall("href='/labels/([^']*)'", page) == ["rtc", "claim", "gpio4"]
         assert call("/overlays/clock/file") == (200, clock)
         assert ">compatible<" in call("/stack?board=pi&overlay=clock&overlay=fan")[1]
-    finally:
-        server.kill()
-        server.wait()
 
 
 def check_name_as_password():
     """A keeper set hobbyist42's password to "hobbyist42", which would now be refused."""
     unpack("name_as_password")
-    server = start()
-    try:
+    with running():
         log_in("hobbyist42", "hobbyist42")
         assert "logged in as hobbyist42" in call("/contribute")[1]
-    finally:
-        server.kill()
-        server.wait()
 
 
 check_before_keepers()
