@@ -1,5 +1,11 @@
 #!/usr/bin/env python3
-"""Times the built server's plans on the catalogs that make them slowest."""
+"""Times the built server's plans on the catalogs that make them slowest.
+
+Most checks share one site, which grows to thousands of overlays, but any of them can run alone. Each
+asks for the overlays that it shares with others, and those are uploaded the first time.
+"""
+from functools import cache
+
 from client import name, names, running, sign_up, upload, view
 
 BOARDS = 25
@@ -36,18 +42,65 @@ def publish_many(prefix, count, body):
     return names(prefix, count).split()
 
 
+def publish_boards():
+    """Begins a new site. Each board has the labels that the chain starts from."""
+    global uploads
+    uploads = 0
+    body = f"label {names('c0', 1000)}\nclaim {names('own', 1000)}"
+    for number in range(BOARDS):
+        publish(f"board {name('board', number)}\n{body}")
+
+
+@cache
+def many_pins():
+    """32 overlays, each with 2,000 pin groups of its own."""
+    return publish_many("pins", 32, lambda n: f"claim {names(f'g{n}', 2000)}")
+
+
+@cache
+def chain():
+    """32 overlays, each of which needs the 1,000 labels of the one before it."""
+    links = [names(f"c{number}", 1000) for number in range(33)]
+    return publish_many("chain", 32, lambda n: f"label {links[n + 1]}\nref {links[n]}")
+
+
+def idle_labels(number, count):
+    return names(f"i{number}", count)
+
+
+@cache
+def idle():
+    """16 overlays, each with 2,000 `idle_labels` of its own."""
+    return publish_many("idle", 16, lambda n: f"label {idle_labels(n, 2000)}")
+
+
+@cache
+def wants_clashing_helpers():
+    """One overlay that needs p, q and r. 900 declare each, and they all claim one pin group."""
+    publish("overlay want\nref p q r")
+    for letter in "pqr":
+        publish_many(letter, 900, lambda _: f"label {letter}\nclaim {name('busy', 0)}")
+    return ["want"]
+
+
+@cache
+def wants_free_helpers():
+    """One overlay that needs three labels. 600 declare each, and they claim nothing."""
+    labels = [name(letter, 0) for letter in "stu"]
+    publish(f"overlay want-free\nref {' '.join(labels)}")
+    for letter, label in zip("stu", labels):
+        publish_many(letter, 600, lambda _: f"label {label}")
+    return ["want-free"]
+
+
 def check_largest_choices():
     """The limit on steps doesn't cover ordering the chosen overlays. These are the worst cases."""
-    pins = publish_many("pins", 32, lambda n: f"claim {names(f'g{n}', 2000)}")
-    check("32 with many pin groups", pins)
+    check("32 with many pin groups", many_pins())
+    check("a chain of 32, backward", chain()[::-1])
 
-    links = [names(f"c{number}", 1000) for number in range(33)]
-    chain = publish_many("chain", 32, lambda n: f"label {links[n + 1]}\nref {links[n]}")
-    check("a chain of 32, backward", chain[::-1])
-
-    idle = publish_many("idle", 16, lambda n: f"label {names(f'i{n}', 2000)}")
-    late = publish_many("late", 16, lambda _: f"ref {names('i15', 2000)}")
-    check("16 that wait for the last of 16 others", late + idle)
+    declarers = idle()
+    late = publish_many("late", 16, lambda _: f"ref {idle_labels(15, 2000)}")
+    check("16 that wait for the last of 16 others", late + declarers)
     check("those 16 with a helper", late, helpers=1)
 
     needy = publish_many("needy", 32, lambda n: f"ref {names(f'absent{n}', 2000)}")
@@ -58,28 +111,21 @@ def check_largest_choices():
 
 def check_longest_searches():
     """Each of these spends all of its steps on one kind of work."""
-    publish("overlay want\nref p q r")
-    for letter in "pqr":
-        publish_many(letter, 900, lambda _: f"label {letter}\nclaim {name('busy', 0)}")
-    check("900 helpers for each label, which clash", ["want"], "gave up")
+    check("900 helpers for each label, which clash", wants_clashing_helpers(), "gave up")
 
-    free = [name(letter, 0) for letter in "stu"]
-    publish(f"overlay want-free\nref {' '.join(free)}")
-    for letter, label in zip("stu", free):
-        publish_many(letter, 600, lambda _: f"label {label}")
-    check("600 helpers for each label, which don't", ["want-free"], "gave up")
-    check("the same, with 16 large overlays", ["want-free"] + names("idle", 16).split(), "gave up")
-
-    backward = names("chain", 28).split()[::-1]
-    check("the same, with a chain of 28", ["want-free"] + backward, "gave up")
+    want = wants_free_helpers()
+    check("600 helpers for each label, which don't", want, "gave up")
+    check("the same, with 16 large overlays", want + idle(), "gave up")
+    check("the same, with a chain of 28", want + chain()[:28][::-1], "gave up")
 
     publish("overlay want-pins\nref v w")
     for letter in "vw":
         publish_many(letter, 40, lambda n: f"label {letter}\nclaim {names(f'{letter}{n}', 1998)} z")
-    check("helpers with many pin groups", ["want-pins"] + names("pins", 28).split(), "gave up")
+    check("helpers with many pin groups", ["want-pins"] + many_pins()[:28], "gave up")
 
+    idle()
     publish("overlay want-refs\nref x")
-    publish_many("x", 100, lambda n: f"label x\nref {names(f'i{n % 16}', 1998)} absent")
+    publish_many("x", 100, lambda n: f"label x\nref {idle_labels(n % 16, 1998)} absent")
     check("helpers with many references", ["want-refs"], "gave up")
 
 
@@ -101,20 +147,21 @@ def check_most_candidates():
     check("1,000 last helpers that all wait", ["want-deep"], "gave up")
 
 
-def check_small_catalog():
+def check_crowd_of_30():
     """30 tiny overlays, where four of the 20 helpers would do, and so no three are enough."""
     labels = names("tiny", 4).split()
     chosen = publish_many("selfish", 10, lambda n: f"label {labels[n % 4]}\nref {labels[n % 4]}")
     publish_many("mend", 20, lambda n: f"label {labels[n % 4]}")
-    check("a crowded small catalog", chosen, "no plan")
+    check("a crowd of 30", chosen, "no plan")
 
 
 def check_most_left_out():
     """Nor does the limit cover counting the labels of what's left out. These have the most."""
     spare = publish_many("spare", 32, lambda n: f"label {names(f'e{n}', 2000)}")
-    backward = names("chain", 32).split()[::-1]
+    backward = chain()[::-1]
     check("a chain of 32, with 32 left out", backward, left_out=spare)
-    check("a long search, with 32 left out", ["want-free"] + backward[4:], "gave up", left_out=spare)
+    chosen = wants_free_helpers() + backward[4:]
+    check("a long search, with 32 left out", chosen, "gave up", left_out=spare)
 
     twins = publish_many("twin", 33, lambda _: f"label {names('f', 2000)}")
     publish(f"overlay want-twin\nref {names('f', 2000)}")
@@ -124,17 +171,28 @@ def check_most_left_out():
     check("the only helper left out", ["want-none"], "no plan", left_out=spare)
 
 
-def main():
-    with running():
-        body = f"label {names('c0', 1000)}\nclaim {names('own', 1000)}"
-        for number in range(BOARDS):
-            publish(f"board {name('board', number)}\n{body}")
+def check_fullest_label():
+    wants_clashing_helpers()
+    assert view("a full page of a label", "/labels/p", MAX_SECONDS).count("<li>") == 200
+
+
+def check_small_catalog():
+    """The crowd is all that this site has, so README.md promises that its search won't give up."""
+    with running(DATA="small"):
+        publish_boards()
+        check_crowd_of_30()
+
+
+def check_large_catalog():
+    with running(DATA="large"):
+        publish_boards()
         check_largest_choices()
         check_longest_searches()
         check_most_candidates()
-        check_small_catalog()
+        check_crowd_of_30()
         check_most_left_out()
-        assert view("a full page of a label", "/labels/p", MAX_SECONDS).count("<li>") == 200
+        check_fullest_label()
 
 
-main()
+check_small_catalog()
+check_large_catalog()
