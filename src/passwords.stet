@@ -9,6 +9,8 @@ import server/members { Member }
 import server/saved_state { Tx }
 import ./state { database }
 
+const own_name_refusal: Literal = "the password can't be the name that the account signs in with"
+
 // A password that the library has accepted, for whichever account. Only `set` can use its hash.
 pub type Hashed { typed: Text, hash: members.PasswordHash }
 
@@ -19,7 +21,8 @@ pub fn hash(typed: Str) -> Hashed {
 
 // Gives an account this password, which also ends its sessions. Fails with 400 if it's their name.
 pub inline fn set(edit tx: Tx, member: Member, password: Hashed, permission: members.Permission) {
-  refuse_own_name(password.typed, member.name)
+  if is_own_name(password.typed, member.name) { fail error.bad_request("{own_name_refusal}") }
+
   members.set_password(edit tx, member.id, password.hash, permission, database)
 }
 
@@ -30,7 +33,10 @@ pub fn from_settings(keeper: Str) -> settings.Secret? {
   typed = password.expose().exact_bytes().into_text()
     else fail settings.invalid("KEEPER_PASSWORD", "has to be UTF-8")
 
-  refuse_own_name(typed, keeper) catch refusal { fail as_bad_setting(refusal) }
+  if is_own_name(typed, keeper) {
+    fail settings.invalid("KEEPER_PASSWORD", "{own_name_refusal}")
+  }
+
   password
 }
 
@@ -38,20 +44,12 @@ pub fn from_settings(keeper: Str) -> settings.Secret? {
 pub fn hash_setting(password: settings.Secret) -> Hashed {
   hash(password.expose()) catch refusal {
     if refusal.status != 400 { fail refusal }
-    fail as_bad_setting(refusal)
+    fail settings.invalid("KEEPER_PASSWORD", "{refusal.public_message()}")
   }
-}
-
-fn as_bad_setting(refusal: error.Error) -> settings.Invalid {
-  settings.invalid("KEEPER_PASSWORD", "{refusal.public_message()}")
 }
 
 // Neither its case nor the spaces around it make a difference.
-fn refuse_own_name(password: Str, name: Str) {
-  if caseless(password) == caseless(name) {
-    fail error.bad_request("the password can't be the name that the account signs in with")
-  }
-}
+fn is_own_name(password: Str, name: Str) -> Bool { caseless(password) == caseless(name) }
 
 // This isn't `unicode.name_key`, since sign-up also takes Turkish's İ and ı for an i.
 fn caseless(typed: Str) -> Text {

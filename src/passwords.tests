@@ -29,7 +29,7 @@ test "a keeper can't make an account's name its password" {
 test "a new keeper can't have their name as their password" {
   with_server(() => {
     expect refusal_at_start(keeper_settings("kimberley", "KIMBERLEY")) is some(why)
-      and why.contains(own_name_reason)
+      and why.contains("KEEPER_PASSWORD: the password can't be the name that the account signs in")
 
     start([])
     expect try_log_in("kimberley", "KIMBERLEY").status() == 401
