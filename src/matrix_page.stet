@@ -49,6 +49,16 @@ fn page_of(request: Request, state: State, corner: Corner) -> Response {
         state.gives_verdict([boards.names[column], overlays.names[at]], verdict)
       }
     }
+  } by {
+    // The proof is much slower without this step.
+    prove every at, overlay in overlay_entries {
+      every column, board in board_entries {
+        state.has_stack(
+          [boards.names[column], overlays.names[at]],
+          [board.description, overlay.description],
+        )
+      }
+    }
   }
 
   grid = request.compute(() => table_of(boards.names, overlays.names, rows))

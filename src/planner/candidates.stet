@@ -33,7 +33,13 @@ fn find_candidates(
   budget.spend(lineup.count_missing() * (1 + lineup.line.size + count_steps))
   wanted = Set.of(wanted_labels(stock, lineup)).keys()
   prove wanted.size <= lineup.line.size
-  if wanted is [label] { return providers.of(label, stock, edit budget) }
+  if wanted is [label] {
+    helpers = providers.of(label, stock, edit budget)
+
+    // The proof is much slower without this step.
+    proof providers_are_candidates(stock, lineup, wanted, helpers.value)
+    return helpers
+  }
 
   merged = providers.of_any(wanted, stock, edit budget)
   proof providers_are_candidates(stock, lineup, wanted, merged)
