@@ -1,5 +1,5 @@
-// Compares the site's pages with a plain model, which is written from SPEC.md and NOTES.md and
-// calls none of the site's code. Its names come from small sets, so that they often meet.
+// Compares the site's pages with a plain model, which is written from SPEC.md, README.md and
+// NOTES.md and calls none of the site's code. Its names come from small sets, so they often meet.
 import server/scenarios { TestClient, anonymous, as_user, kill, power_loss, start }
 import ./helpers {
   accounts_on, between, cells_on, declarers_on, log_in, matrix_pages, plans_on, press, publish,

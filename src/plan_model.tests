@@ -1,4 +1,4 @@
-// Compares the planner with a plain model, which is written from the rules in NOTES.md and calls
+// Compares the planner with a plain model, which is written from README.md and NOTES.md and calls
 // none of the site's code. It tries every set of helpers, so its catalogs are small.
 import random
 import ./model_files { File, Named }
