@@ -1,8 +1,8 @@
 #!/usr/bin/env python3
 """Times the built server's plans on the catalogs that make them slowest.
 
-Most checks share one site, which grows to thousands of overlays, but any of them can run alone. Each
-asks for the overlays that it shares with others, and those are uploaded the first time.
+Most checks share one site, which grows to thousands of overlays, but any of them can run alone.
+Each asks for the overlays that it shares with others, and those are uploaded the first time.
 """
 from functools import cache
 
